@@ -1,0 +1,84 @@
+// Reads the catalog, which is a CSV file with a row for each score.
+import csv
+import unicode
+import ./names
+
+// The text of an attribute is tidied, and is empty if the catalog doesn't give it.
+pub data Score {
+  line: Int,
+  file: Text,
+  title: Text,
+  composer: Text = "",
+  instruments: List<Text> = [],
+  period: Text = "",
+  difficulty: Text = "",
+}
+
+// The reasons why a run won't go on, with a line for each. Nothing has been changed.
+pub data Refusal { reasons: List<Text> }
+
+const required_columns: List<Text> = ["file", "composer", "instruments", "period", "difficulty"]
+const instrument_separators = ascii_set(";,")
+
+// Fails with every mistake that it finds, so that they can all be mended at once.
+pub fn parse(text: Str) -> List<Score> {
+  read_rows(text) catch csv.ParseError(error) {
+    fail Refusal { reasons: ["the catalog isn't valid CSV: {error}"] }
+  }
+}
+
+fn read_rows(text: Str) -> List<Score> {
+  var reader = csv.named_reader(text, csv.guess_separator(text))
+  reader.rename_columns(column_name)
+  var reasons = required_columns
+    .filter(column => not reader.names.has(column))
+    .map(column => "the catalog has no column called {column}")
+  if not reasons.is_empty() { fail Refusal { reasons } }
+
+  var scores = List<Score>()
+  while reader.next() {
+    if reader.row.all(cell => cell.is_blank()) { continue }
+    score = read_score(reader)
+    if score.file.is_empty() { reasons.push("line {score.line}: no file is named") }
+    scores.push(score)
+  }
+
+  if not reasons.is_empty() { fail Refusal { reasons } }
+  scores
+}
+
+fn column_name(heading: Str) -> Text {
+  name = heading.trim().lower_ascii()
+  if name == "instrument" { "instruments" } else { name }
+}
+
+fn read_score(reader: csv.Reader) -> Score {
+  file = required_cell(reader, "file").trim()
+  title = names.tidy(reader.get("title") else "")
+  Score {
+    line: reader.line,
+    file,
+    title: if title.is_empty() { names.tidy(names.stem_and_extension(file).0) } else { title },
+    composer: names.tidy(required_cell(reader, "composer")),
+    instruments: parse_instruments(required_cell(reader, "instruments")),
+    period: names.tidy(required_cell(reader, "period")),
+    difficulty: names.tidy(required_cell(reader, "difficulty")),
+  }
+}
+
+fn required_cell(reader: csv.Reader, column: Str) -> Str {
+  reader.get(column) else panic("the header was checked")
+}
+
+// An instrument that's named twice, as in a duet for two violins, is listed once.
+fn parse_instruments(cell: Str) -> List<Text> {
+  var instruments = List<Text>(), seen = Set<Text>()
+  for typed in cell.split_in(instrument_separators) {
+    instrument = names.tidy(typed)
+    if not instrument.is_empty() and seen.add(unicode.name_key(instrument)) {
+      instruments.push(instrument)
+    }
+  }
+
+  instruments
+}

@@ -1,0 +1,53 @@
+const header = "file,title,composer,instruments,period,difficulty\n"
+
+fn reasons_for(text: Str) -> List<Text> {
+  _ = parse(text) catch refusal { return refusal.reasons }
+  []
+}
+
+test "a row becomes a score" {
+  expect parse("{header}a/b.pdf, Duo  No. 1,\"Bach, J. S.\",Violin; Cello,Baroque,3\n") == [
+    Score {
+      line: 2,
+      file: "a/b.pdf",
+      title: "Duo No. 1",
+      composer: "Bach, J. S.",
+      instruments: ["Violin", "Cello"],
+      period: "Baroque",
+      difficulty: "3",
+    },
+  ]
+}
+
+test "a spreadsheet's export is read, whatever its separator, headings and extra columns" {
+  text = "\u{feff}Price;Difficulty; Period;Instrument;Composer;FILE\r\n"
+    + "4,50;;;Oboe, oboe,;;old/air.pdf\r\n;;;;;\r\n"
+  expect parse(text)
+    == [Score { line: 2, file: "old/air.pdf", title: "air", instruments: ["Oboe"] }]
+}
+
+test "a catalog may have no scores" { expect parse(header).is_empty() }
+
+test "every mistake is reported" {
+  expect reasons_for("file,composer,instruments\n")
+    == ["the catalog has no column called period", "the catalog has no column called difficulty"]
+  expect reasons_for("{header},Air,,,,\nb.pdf,,,,,\n ,Jig,,,,\n")
+    == ["line 2: no file is named", "line 4: no file is named"]
+  expect reasons_for("{header}a.pdf,Air\n") == [
+    "the catalog isn't valid CSV: a row has a different number of cells than the header, on line 2",
+  ]
+  expect not reasons_for("").is_empty()
+}
+
+test "a damaged catalog is read or refused" (position: u16, replacement: Char) {
+  var chars = "{header}a.pdf,\"Air, slow\",Bach,Violin;Cello,Baroque,3\n".char_list()
+  chars[Int(position) % chars.size] = replacement
+  var text = ""
+  for char in chars { text.push_char(char) }
+  scores = parse(text) catch refusal {
+    expect not refusal.reasons.is_empty()
+    return
+  }
+
+  expect scores.all(score => not score.file.is_empty())
+}
