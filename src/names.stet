@@ -14,6 +14,18 @@ pub fn tidy(typed: Str) -> Text {
   unicode.words(safe).join(" ")
 }
 
+const ellipsis = "…"
+
+// Drops the middle of a text that's too long, since similar titles often differ at their ends.
+pub fn shorten(text: Str, max_bytes: Size) -> Text {
+  require max_bytes >= ellipsis.size
+  claim result.size <= max_bytes
+
+  if text.size <= max_bytes { return text }
+  half = (max_bytes - ellipsis.size) / 2
+  "{text.first_bytes(half)}{ellipsis}{text.last_bytes(half)}"
+}
+
 // Splits the last name of a path into its stem and its extension, which may be empty.
 pub fn stem_and_extension(path: Str) -> (Str, Str) {
   (before, after) = path.cut_last('/')
@@ -32,3 +44,5 @@ expect tidy("../1/2") == "..\u{2215}1\u{2215}2"
 expect stem_and_extension("bach/bwv.114.pdf") == ("bwv.114", "pdf")
 expect stem_and_extension("v1.0/Sonata No. 3") == ("Sonata No. 3", "")
 expect stem_and_extension(".pdf") == (".pdf", "")
+expect shorten("Sonata", 6) == "Sonata"
+expect shorten("Études, No. 12", 11) == "Étu…. 12"

@@ -1,0 +1,44 @@
+// Names each score's links, as in "Air - Bach.pdf".
+import ./alphabet
+import ./catalog { Score }
+import ./names
+
+// `number` tells apart the scores whose links would have the same name. The first is 1.
+pub data LinkName { text: Text, number: Int }
+
+// The extension only breaks ties, so that "Air.pdf" comes before "Air on G.pdf".
+pub fn LinkName.sort_key(self) -> Text {
+  (stem, extension) = names.stem_and_extension(@text)
+  alphabet.sort_key("{stem} - {extension}")
+}
+
+// With a number and an extension, these keep a name within the 255 bytes that disks allow.
+const max_title_bytes = 130
+const max_composer_bytes = 70
+
+fn link_name(score: Score, number: Int) -> LinkName {
+  // A leading dot would hide the link.
+  title = names.shorten(score.title.trim_start_chars(ascii_set(". ")), max_title_bytes)
+  var text: Text = if title.is_empty() { "Untitled" } else { title }
+  if not score.composer.is_empty() {
+    text.add(" - {names.shorten(score.composer, max_composer_bytes)}")
+  }
+
+  if number != 1 { text.add(" ({number})") }
+  extension = names.stem_and_extension(score.file).1
+  if not extension.is_empty() { text.add(".{extension}") }
+  LinkName { text, number }
+}
+
+// Gives each score a name with a sort key of its own, so that a range of titles can part any two.
+pub fn name_links(scores: [Score]) -> List<LinkName> {
+  var links = List<LinkName>(), taken = Set<Text>(), last_numbers = Map<Text, Int>()
+  for score in scores {
+    edit number = last_numbers.get_or_insert(link_name(score, 1).sort_key(), 0)
+    number += 1
+    while not taken.add(link_name(score, number).sort_key()) { number += 1 }
+    links.push(link_name(score, number))
+  }
+
+  links
+}
