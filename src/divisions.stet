@@ -1,0 +1,53 @@
+// A division is how one folder is split into smaller ones. It has a label for any card that could
+// ever arrive, and only the labels that have cards become folders.
+import ./cards { Attribute, Card, one_per_score }
+import ./labels { Condition, Heading, Label }
+
+// The most entries that a folder may have. With fewer than two, nothing could be divided.
+pub type Limit = Int where it >= 2, "must be at least 2"
+
+pub type Scheme =
+  | values(List<Heading>)  // a folder for each of these, and one for all other values
+  | ranges(List<Text>)     // a folder on each side of each of these cuts, which are in order
+
+pub data Division { attribute: Attribute, scheme: Scheme }
+
+pub data Part { label: Label, cards: List<Card> }
+
+pub fn Part.score_count(self) -> Size { one_per_score(@cards).size }
+
+pub fn Division.labels(self) -> List<Label> {
+  conditions = match @scheme {
+    :values(headings) => value_conditions(headings)
+    :ranges(cuts) => range_conditions(cuts)
+  }
+
+  (conditions + [Condition.unknown]).map(condition => Label { attribute: @attribute, condition })
+}
+
+fn value_conditions(headings: [Heading]) -> List<Condition> {
+  var conditions = headings.map(heading => Condition.equals(heading))
+  conditions.push(:none_of(headings))
+  conditions
+}
+
+fn range_conditions(cuts: [Text]) -> List<Condition> {
+  var conditions = List<Condition>(), from = ""
+  for cut in cuts {
+    conditions.push(:between(from, cut))
+    from = cut
+  }
+
+  conditions.push(:between(from, none))
+  conditions
+}
+
+pub fn Division.split(self, cards: [Card]) -> List<Part> {
+  var parts = List<Part>()
+  for label in @labels() {
+    admitted = cards.filter(card => label.admits(card))
+    if not admitted.is_empty() { parts.push(Part { label, cards: admitted }) }
+  }
+
+  parts
+}

@@ -1,0 +1,52 @@
+// A folder's label says which cards belong in it, and gives the folder its name.
+import codec
+import sha256
+import ./alphabet
+import ./cards { Attribute, Card, value_of }
+import ./names
+
+// A value that has a folder of its own.
+pub data Heading { id: Text, spelling: Text }
+
+pub type Condition =
+  | equals(Heading)
+  | none_of(List<Heading>)             // the headings of the folders beside this one
+  | between(from: Text, until: Text?)  // two cuts, of which only the first is in the range
+  | unknown
+
+pub data Label { attribute: Attribute, condition: Condition }
+
+pub fn Label.admits(self, card: Card) -> Bool {
+  value = value_of(card, @attribute) else return @condition is :unknown
+  match @condition {
+    :equals(heading) => value.id == heading.id
+    :none_of(headings) => headings.all(heading => value.id != heading.id)
+    :between(from, until) => from <= value.sort_key and is_before(value.sort_key, until)
+    :unknown => false
+  }
+}
+
+fn is_before(key: Str, cut: read Text?) -> Bool {
+  if cut is some(end) { key < end } else { true }
+}
+
+// A vague label only says what its scores aren't.
+pub fn Label.is_vague(self) -> Bool { @condition is :none_of(_) | :unknown }
+
+pub fn Label.folder_name(self) -> Text {
+  match @condition {
+    :equals(heading) => fit("{@attribute.singular} - {heading.spelling}")
+    :none_of(_) => "Other {@attribute.plural.lower_ascii()}"
+    :between(from, until) => fit("{@attribute.plural} {alphabet.describe_range(from, until)}")
+    :unknown => "Unknown {@attribute.name}"
+  }
+}
+
+const max_name_bytes = 255
+
+// A name that has to be shortened gets a checksum, to keep it apart from its neighbors.
+fn fit(name: Str) -> Text {
+  if name.size <= max_name_bytes { return name }
+  checksum = " {codec.hex(sha256.sha256(name)[..8])}"
+  names.shorten(name, max_name_bytes - checksum.size) + checksum
+}
