@@ -1,6 +1,6 @@
 // A division is how one folder is split into smaller ones. It has a label for any card that could
 // ever arrive, and only the labels that have cards become folders.
-import ./cards { Attribute, Card, one_per_score }
+import ./cards { Attribute, Card, one_per_score, value_of }
 import ./labels { Condition, Heading, Label }
 
 // The most entries that a folder may have. With fewer than two, nothing could be divided.
@@ -50,4 +50,12 @@ pub fn Division.split(self, cards: [Card]) -> List<Part> {
   }
 
   parts
+}
+
+// A folder with fewer scores than this is nearly empty. New divisions avoid those where they can.
+pub fn enough_scores(limit: Limit) -> Int { max(min(2, limit - 1), limit.ceil_div(5)) }
+
+// How many folders the values or ranges may take, after the one for cards that have no value.
+pub fn room_for_values(attribute: Attribute, cards: [Card], limit: Limit) -> Int {
+  if cards.any(card => value_of(card, attribute) is none) { limit - 1 } else { limit }
 }

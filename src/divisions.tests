@@ -1,8 +1,4 @@
-import ./samples { cards_of, headings }
-
-fn folders(division: Division, cards: [Card]) -> List<Text> {
-  division.split(cards).map(part => "{part.label.folder_name()}: {part.score_count()}")
-}
+import ./samples { cards_of, folders, headings }
 
 test "a duet is under both of its instruments" {
   division = Division { attribute: :instrument, scheme: :values(headings(["Cello", "Violin"])) }

@@ -1,6 +1,7 @@
 // Catalogs for the tests of other modules.
 import ./cards { Card, Value, write_cards }
 import ./catalog
+import ./divisions { Division }
 import ./labels { Heading }
 import ./link_names
 
@@ -31,4 +32,9 @@ pub fn headings(spellings: [Str]) -> List<Heading> {
   spellings
     .filter_map(spelling => Value.of(spelling))
     .map(value => Heading { id: value.id, spelling: value.spelling })
+}
+
+// Describes each folder that a division gives, as in "Period - Baroque: 12".
+pub fn folders(division: Division, cards: [Card]) -> List<Text> {
+  division.split(cards).map(part => "{part.label.folder_name()}: {part.score_count()}")
 }
