@@ -1,0 +1,142 @@
+// Generated stock, and a check of the rules that reads only the names that staff would see.
+import unicode
+import ./alphabet { sort_key }
+import ./samples
+import ./tree { Entry }
+
+// There are few values, so that scores often share one. Some differ only slightly.
+const titles: List<Text> = [
+  "Air", "air", "Air 2", "Air 10", "Air on G", "Bourrée", "1812", "Zamba", "Вальс", "?",
+  "Air - Bach",
+]
+
+const composers: List<Text> = [
+  "Bach", "BACH", "Bach C P E", "Dvořák", "Dvorak", "Liszt", "Satie", "10cc", "Глинка", "",
+]
+
+const instruments: List<Text> = ["Piano", "Violin", "Viola", "Cello", "Oboe", "Harp"]
+const periods: List<Text> = ["Baroque", "Romantic", "Modern", ""]
+const difficulties: List<Text> = ["1", "3", "3+", "10", ""]
+
+pub type SmallLimit = Int where 2 <= it <= 9
+
+pub data Row {
+  file: Text,
+  title: Text,
+  composer: Text,
+  instruments: List<Text>,
+  period: Text,
+  difficulty: Text,
+}
+
+// A delivery of similar scores. Each number picks from one of the lists above.
+pub data Batch {
+  size: u8,
+  title: u8,
+  composer: u8,
+  instruments: (u8, u8),
+  period: u8,
+  difficulty: u8,
+}
+
+pub fn rows_of(batches: [Batch], prefix: Str = "") -> List<Row> {
+  var rows = List<Row>()
+  for batch in batches {
+    played = Int(batch.instruments.0 & batch.instruments.1)
+    for index in 0..=batch.size % 7 {
+      rows.push(Row {
+        file: "{prefix}{rows.size}.pdf",
+        title: titles[(Int(batch.title) + index / 2) % titles.size],
+        composer: composers[Int(batch.composer) % composers.size],
+        instruments: instruments.filter(
+          name => ((played >> (instruments.find(name) else 0)) & 1) == 1
+        ),
+        period: periods[Int(batch.period) % periods.size],
+        difficulty: difficulties[Int(batch.difficulty) % difficulties.size],
+      })
+    }
+  }
+
+  rows
+}
+
+pub fn catalog_of(rows: [Row]) -> Text {
+  samples.header
+    + rows
+      .map(row => {
+        "{row.file},{row.title},{row.composer},{row.instruments.join(";")},{row.period},{row.difficulty}\n"
+      })
+      .join("")
+}
+
+pub fn parent_of(path: Str) -> Str {
+  (parent, name) = path.cut_last('/')
+  if name is none { "" } else { parent }
+}
+
+pub fn names_in(entries: [Entry], folder: Str) -> List<Text> {
+  entries
+    .filter(entry => parent_of(entry.path) == folder)
+    .map(entry => entry.path[folder.size..].trim_prefix("/"))
+}
+
+pub fn check_rules(rows: [Row], entries: [Entry], limit: Int) {
+  expect Set.of(entries.map(entry => unicode.lower(entry.path))).size == entries.size
+  expect names_in(entries, "").size <= limit
+  for entry in entries {
+    if entry.file is some(file) {
+      expect rows.any(row => row.file == file)
+    } else {
+      expect 1 <= names_in(entries, entry.path).size <= limit
+    }
+  }
+
+  for row in rows {
+    paths = entries.filter(entry => entry.file == row.file).map(entry => entry.path)
+    ways: List<Text> = if row.instruments.is_empty() { [""] } else { row.instruments }
+    expect paths.size <= ways.size
+    for way in ways { expect paths.any(path => fits_path(row, way, path, entries)) }
+    for path in paths { expect ways.any(way => fits_path(row, way, path, entries)) }
+  }
+}
+
+fn fits_path(row: Row, instrument: Str, path: Str, entries: [Entry]) -> Bool {
+  steps = path.split('/').list()
+  title = steps[steps.size - 1].trim_suffix(".pdf") + " - pdf"
+  for depth, name in steps[..steps.size - 1] {
+    beside = names_in(entries, steps[..depth].join("/"))
+    fits = fits_name(name, beside, "Instrument", "Instruments", instrument)
+      or fits_name(name, beside, "Composer", "Composers", row.composer)
+      or fits_name(name, beside, "Period", "Periods", row.period)
+      or fits_name(name, beside, "Difficulty", "Difficulties", row.difficulty)
+      or fits_name(name, beside, "Title", "Titles", title)
+    if not fits { return false }
+  }
+
+  true
+}
+
+fn fits_name(name: Str, beside: [Text], singular: Str, plural: Str, value: Str) -> Bool {
+  if value == "" { return name == "Unknown {singular.lower_ascii()}" }
+  own_folder = "{singular} - {value}"
+  if name == "Other {plural.lower_ascii()}" {
+    return not beside.any(other => unicode.equals_no_case(other, own_folder))
+  }
+
+  if name.strip_prefix("{plural} ") is some(range) { return is_in_range(sort_key(value), range) }
+  unicode.equals_no_case(name, own_folder)
+}
+
+fn is_in_range(key: Str, range: Str) -> Bool {
+  (first, rest) = range.trim_suffix(" onward").cut_text(" to ")
+  is_past_z = key >= "z" and not key.starts_with("z")
+  if not (if first == "after Z" { is_past_z } else { first == "#" or key >= sort_key(first) }) {
+    return false
+  }
+
+  if range.ends_with(" onward") or range == "after Z" { return true }
+  if range == "#" { return key < "a" }
+  last = (rest else first).trim_prefix("the end of ")
+  if last.strip_prefix("before ") is some(end) { return key < sort_key(end) }
+  key < sort_key(last) or key.starts_with(sort_key(last))
+}
