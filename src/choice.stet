@@ -61,8 +61,9 @@ fn divide_by_value(attribute: Attribute, cards: [Card], limit: Limit) -> Divisio
 
   // A single value that's left over might as well have its name on the folder.
   count = min(common, room - 1)
-  named = if tallies.size == count + 1 { tallies[..] } else { tallies[..count] }
-  Division { attribute, scheme: :values(named.map(each => each.heading)) }
+  named = if tallies.size == count + 1 { tallies.size } else { count }
+  headings = tallies[..named].map(each => each.heading)
+  Division { attribute, scheme: :values(headings, tallies[named..].map(each => each.heading.id)) }
 }
 
 pub data Tally { heading: Heading, scores: Int }

@@ -7,8 +7,11 @@ import ./labels { Condition, Heading, Label }
 pub type Limit = Int where it >= 2, "must be at least 2"
 
 pub type Scheme =
-  | values(List<Heading>)  // a folder for each of these, and one for all other values
-  | ranges(List<Text>)     // a folder on each side of each of these cuts, which are in order
+  // A folder for each heading, and one for all other values. `others` has the ids that have been
+  // seen in that one, which mustn't get a heading later, since their scores would move.
+  | values(headings: List<Heading>, others: List<Text>)
+  // A folder on each side of each cut. The cuts are in order.
+  | ranges(cuts: List<Text>)
 
 pub data Division { attribute: Attribute, scheme: Scheme }
 
@@ -18,7 +21,7 @@ pub fn Part.score_count(self) -> Size { one_per_score(@cards).size }
 
 pub fn Division.labels(self) -> List<Label> {
   conditions = match @scheme {
-    :values(headings) => value_conditions(headings)
+    :values(headings, _) => value_conditions(headings)
     :ranges(cuts) => range_conditions(cuts)
   }
 
@@ -51,6 +54,8 @@ pub fn Division.split(self, cards: [Card]) -> List<Part> {
 
   parts
 }
+
+pub fn Division.fits(self, cards: [Card], limit: Limit) -> Bool { @split(cards).size <= limit }
 
 // A folder with fewer scores than this is nearly empty. New divisions avoid those where they can.
 pub fn enough_scores(limit: Limit) -> Int { max(min(2, limit - 1), limit.ceil_div(5)) }

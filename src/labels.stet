@@ -26,7 +26,7 @@ pub fn Label.admits(self, card: Card) -> Bool {
   }
 }
 
-fn is_before(key: Str, cut: read Text?) -> Bool {
+pub fn is_before(key: Str, cut: read Text?) -> Bool {
   if cut is some(end) { key < end } else { true }
 }
 

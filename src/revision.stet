@@ -1,0 +1,121 @@
+// Carries a division over to new stock, and changes as little as it can.
+import ./cards { Card, one_per_score }
+import ./choice { Tally }
+import ./divisions { Division, Limit, Part, enough_scores, room_for_values }
+import ./labels { Label, is_before }
+
+// True if `now` has every label of `was`, and moves no value that `was` had seen. It may have more
+// headings, for values that are new.
+pub fn preserves(was: Division, now: Division) -> Bool {
+  :values(headings, others) = was.scheme else return now == was
+  :values(new_headings, _) = now.scheme else return false
+  now.attribute == was.attribute
+    and new_headings.size >= headings.size
+    and new_headings[..headings.size] == headings
+    and new_headings[headings.size..].all(heading => not others.has(heading.id))
+}
+
+// Returns the division for a folder, given the one that it had, if any. `trail` has the labels of
+// the folder and those above it.
+pub fn settle(familiar: read Division?, cards: [Card], trail: [Label], limit: Limit) -> Division {
+  if familiar is some(division) {
+    if division.fits(cards, limit) { return welcome(division, cards, limit) }
+    narrowed = narrow(division, cards, limit)
+    if choice.is_useful(narrowed.split(cards), one_per_score(cards).size) {
+      return welcome(narrowed, cards, limit)
+    }
+  }
+
+  narrow(choice.choose(cards, trail, limit), cards, limit)
+}
+
+// Gives headings to values that the division hasn't seen, while there's room for their folders.
+fn welcome(division: Division, cards: [Card], limit: Limit) -> Division {
+  :values(headings, others) = division.scheme else return division
+  seen = Set.of(headings.map(heading => heading.id) + others)
+  newcomers = choice.tally(division.attribute, cards).filter(each => not seen.has(each.heading.id))
+  if newcomers.is_empty() { return division }
+
+  // The folder for other values may no longer be needed, which makes room for one more.
+  parts = division.split(cards)
+  var count = min(deserving_count(newcomers, parts, limit), limit - parts.size + 1)
+  loop {
+    widened = Division {
+      attribute: division.attribute,
+      scheme: :values(
+        headings + newcomers[..count].map(each => each.heading),
+        others + newcomers[count..].map(each => each.heading.id),
+      ),
+    }
+
+    if count == 0 or widened.fits(cards, limit) { return widened }
+    count -= 1
+  }
+}
+
+// A rare value only gets a folder if it would be alone among the others anyway, and if no folder
+// is nearly empty yet. Otherwise stock that trickles in would fill the shelf with tiny folders.
+fn deserving_count(newcomers: [Tally], parts: [Part], limit: Limit) -> Size {
+  common = newcomers.count(each => each.scores >= enough_scores(limit))
+  new_ids = Set.of(newcomers.map(each => each.heading.id))
+  is_welcome = parts.all(part => match part.label.condition {
+    :equals(_) => part.score_count() >= enough_scores(limit)
+    :none_of(_) =>
+      choice.tally(part.label.attribute, part.cards).all(each => new_ids.has(each.heading.id))
+    :between(_, _) | :unknown => true
+  })
+
+  if newcomers.size == common + 1 and is_welcome { newcomers.size } else { common }
+}
+
+// Merges the smallest folders until the division fits.
+fn narrow(take division: Division, cards: [Card], limit: Limit) -> Division {
+  var narrowed = division
+  while not narrowed.fits(cards, limit) {
+    parts = narrowed.split(cards)
+    room = room_for_values(narrowed.attribute, cards, limit)
+    narrowed.scheme = match narrowed.scheme {
+      :values(headings, others) => {
+        rare = rarest_ids(parts, room - 1)
+        :values(headings.filter(heading => not rare.has(heading.id)), others + rare)
+      }
+      :ranges(cuts) => :ranges(merge_ranges(cuts, parts, room))
+    }
+  }
+
+  narrowed
+}
+
+// Returns the ids of the headings that have stock, apart from the `keep` that have the most.
+fn rarest_ids(parts: [Part], keep: Int) -> List<Text> {
+  var stocked = List<Tally>()
+  for part in parts {
+    if part.label.condition is :equals(heading) {
+      stocked.push(Tally { heading, scores: part.score_count() })
+    }
+  }
+
+  stocked.sort_by(each => -each.scores)
+  stocked[keep..].map(each => each.heading.id)
+}
+
+data Span { from: Text, until: Text?, scores: Int }
+
+// Returns the cuts that remain when the smallest neighbors have been merged to leave `keep` ranges.
+fn merge_ranges(cuts: [Text], parts: [Part], keep: Int) -> List<Text> {
+  var spans = List<Span>()
+  for part in parts {
+    if part.label.condition is :between(from, until) {
+      spans.push(Span { from, until, scores: part.score_count() })
+    }
+  }
+
+  while spans.size > keep {
+    pairs = List.filled_by(spans.size - 1, at => spans[at].scores + spans[at + 1].scores)
+    at = pairs.find_min_by(scores => scores) else panic("at least one range is kept")
+    next = spans.remove(at + 1)
+    spans[at] = Span { from: spans[at].from, until: next.until, scores: pairs[at] }
+  }
+
+  cuts.filter(cut => not spans.any(span => span.from < cut and is_before(cut, span.until)))
+}
