@@ -31,14 +31,23 @@ fn link_name(score: Score, number: Int) -> LinkName {
 }
 
 // Gives each score a name with a sort key of its own, so that a range of titles can part any two.
-pub fn name_links(scores: [Score]) -> List<LinkName> {
-  var links = List<LinkName>(), taken = Set<Text>(), last_numbers = Map<Text, Int>()
+// `familiar` has the names from last time, by file. A score keeps its number, so that its link
+// doesn't come to mean another edition.
+pub fn name_links(scores: [Score], familiar: Map<Text, LinkName> = Map()) -> List<LinkName> {
+  var kept = Map<Text, LinkName>(), taken = Set<Text>()
   for score in scores {
+    link = familiar.get(score.file) else continue
+    if link == link_name(score, link.number) and taken.add(link.sort_key()) {
+      kept[score.file] = link
+    }
+  }
+
+  var last_numbers = Map<Text, Int>()
+  scores.map(score => {
+    if kept.get(score.file) is some(link) { return link }
     edit number = last_numbers.get_or_insert(link_name(score, 1).sort_key(), 0)
     number += 1
     while not taken.add(link_name(score, number).sort_key()) { number += 1 }
-    links.push(link_name(score, number))
-  }
-
-  links
+    link_name(score, number)
+  })
 }

@@ -16,6 +16,18 @@ test "names that would clash are numbered" {
     == ["Air.pdf", "Air (2).pdf", "AIR (3).pdf"]
 }
 
+test "a score keeps its name when a namesake comes or goes" {
+  familiar: Map<Text, LinkName> = Map.of_pairs([
+    ("1.pdf", LinkName { text: "Air.pdf", number: 1 }),
+    ("2.pdf", LinkName { text: "Air (2).pdf", number: 2 }),
+    ("3.pdf", LinkName { text: "Jig.pdf", number: 1 }),
+  ])
+  scores = [score("3.pdf", "Air"), score("2.pdf", "Air"), score("1.pdf", "Air")]
+  expect name_links(scores, familiar).map(link => link.text)
+    == ["Air (3).pdf", "Air (2).pdf", "Air.pdf"]
+  expect name_links([score("2.pdf", "Air")], familiar)[0].text == "Air (2).pdf"
+}
+
 test "no link is hidden" {
   expect texts([score("1", ".."), score("2", "... and Dance")]) == ["Untitled", "and Dance"]
 }

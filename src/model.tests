@@ -74,20 +74,23 @@ pub fn parent_of(path: Str) -> Str {
   if name is none { "" } else { parent }
 }
 
-pub fn names_in(entries: [Entry], folder: Str) -> List<Text> {
-  entries
-    .filter(entry => parent_of(entry.path) == folder)
-    .map(entry => entry.path[folder.size..].trim_prefix("/"))
-}
+// The names in each folder, by its path.
+type Listing = Map<Text, List<Text>>
 
 pub fn check_rules(rows: [Row], entries: [Entry], limit: Int) {
   expect Set.of(entries.map(entry => unicode.lower(entry.path))).size == entries.size
-  expect names_in(entries, "").size <= limit
+  var listing = Listing()
+  for entry in entries {
+    folder = parent_of(entry.path)
+    listing.get_or_insert(folder, []).push(entry.path[folder.size..].trim_prefix("/"))
+  }
+
+  expect listing.all((_, names) => names.size <= limit)
   for entry in entries {
     if entry.file is some(file) {
       expect rows.any(row => row.file == file)
     } else {
-      expect 1 <= names_in(entries, entry.path).size <= limit
+      expect listing.has(entry.path)
     }
   }
 
@@ -95,16 +98,16 @@ pub fn check_rules(rows: [Row], entries: [Entry], limit: Int) {
     paths = entries.filter(entry => entry.file == row.file).map(entry => entry.path)
     ways: List<Text> = if row.instruments.is_empty() { [""] } else { row.instruments }
     expect paths.size <= ways.size
-    for way in ways { expect paths.any(path => fits_path(row, way, path, entries)) }
-    for path in paths { expect ways.any(way => fits_path(row, way, path, entries)) }
+    for way in ways { expect paths.any(path => fits_path(row, way, path, listing)) }
+    for path in paths { expect ways.any(way => fits_path(row, way, path, listing)) }
   }
 }
 
-fn fits_path(row: Row, instrument: Str, path: Str, entries: [Entry]) -> Bool {
+fn fits_path(row: Row, instrument: Str, path: Str, listing: Listing) -> Bool {
   steps = path.split('/').list()
   title = steps[steps.size - 1].trim_suffix(".pdf") + " - pdf"
   for depth, name in steps[..steps.size - 1] {
-    beside = names_in(entries, steps[..depth].join("/"))
+    beside = listing.get(steps[..depth].join("/")) else panic("this folder is in its parent")
     fits = fits_name(name, beside, "Instrument", "Instruments", instrument)
       or fits_name(name, beside, "Composer", "Composers", row.composer)
       or fits_name(name, beside, "Period", "Periods", row.period)

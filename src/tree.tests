@@ -1,17 +1,21 @@
-import ./model { Batch, SmallLimit }
-import ./samples { cards_in, cards_of }
+import ./samples { cards_of }
+
+fn afresh(cards: [Card], limit: Limit) -> Contents {
+  var divisions = Divisions()
+  arrange(cards, limit, edit divisions)
+}
 
 fn paths(contents: Contents) -> List<Text> { contents.entries().map(entry => entry.path) }
 
 test "scores that fit in one folder aren't divided" {
-  expect paths(arrange(cards_of([(1, "Bach,Oboe;Harp,,"), (1, "Liszt,Piano,,")]), 2))
+  expect paths(afresh(cards_of([(1, "Bach,Oboe;Harp,,"), (1, "Liszt,Piano,,")]), 2))
     == ["Piece 1 - Bach.pdf", "Piece 2 - Liszt.pdf"]
-  expect paths(arrange([], 2)).is_empty()
+  expect paths(afresh([], 2)).is_empty()
 }
 
 test "each branch gets the division that suits it" {
   groups = [(2, "A,Oboe,Old,"), (2, "A,Oboe,New,"), (2, "A,Harp,,1"), (2, "A,Harp,,2")]
-  expect paths(arrange(cards_of(groups), 3)).filter(path => not path.ends_with(".pdf")) == [
+  expect paths(afresh(cards_of(groups), 3)).filter(path => not path.ends_with(".pdf")) == [
     "Instrument - Harp",
     "Instrument - Harp/Difficulty - 1",
     "Instrument - Harp/Difficulty - 2",
@@ -21,10 +25,11 @@ test "each branch gets the division that suits it" {
   ]
 }
 
-test "every score is reachable, under true labels, in folders that fit" (
-  batches: List<Batch>,
-  limit: SmallLimit,
-) {
-  rows = model.rows_of(batches)
-  model.check_rules(rows, arrange(cards_in(model.catalog_of(rows)), limit).entries(), limit)
+test "a folder stays divided as its stock goes and comes back" {
+  stock = cards_of([(2, "A,,,"), (2, "B,,,")])
+  var divisions = Divisions()
+  _ = arrange(stock, 3, edit divisions)
+  expect paths(arrange([], 3, edit divisions)).is_empty()
+  expect paths(arrange(stock[..1], 3, edit divisions))
+    == ["Composer - A", "Composer - A/Piece 1 - A.pdf"]
 }

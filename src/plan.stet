@@ -1,0 +1,33 @@
+// Works out what a shelf should hold, from the catalog and what the shelf remembers.
+import ./cards
+import ./catalog { Score }
+import ./divisions { Limit }
+import ./link_names { LinkName }
+import ./revision
+import ./tree { Contents, Divisions }
+
+// What a shelf remembers from one run to the next.
+pub data Memory {
+  max_entries: Limit = 20,
+  divisions: Divisions = Map(),
+  links: Map<Text, LinkName> = Map(),  // by file
+}
+
+pub data Plan {
+  contents: Contents,
+  score_count: Size,
+  memory: Memory,
+  redivided: List<Text>,  // the paths of the folders whose divisions had too many entries
+}
+
+pub fn make(scores: [Score], was: Memory, max_entries: Limit) -> Plan {
+  names = link_names.name_links(scores, was.links)
+  var memory = Memory { max_entries, divisions: was.divisions }
+  for at, score in scores { memory.links[score.file] = names[at] }
+  contents = tree.arrange(cards.write_cards(scores, names), max_entries, edit memory.divisions)
+  redivided = memory.divisions.filter_map((path, now) => {
+    if revision.preserves(try was.divisions.get(path), now) { none } else { copy path }
+  })
+
+  Plan { contents, score_count: scores.size, memory, redivided }
+}

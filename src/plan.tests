@@ -1,0 +1,100 @@
+import random
+import ./catalog
+import ./model { Batch, Row, SmallLimit }
+import ./tree { Entry }
+
+// What happens between two runs.
+data Week { arrivals: Delivery, sold_out: List<u8>, new_limit: SmallLimit? }
+
+type Delivery = List<Batch> where it.size <= 12
+
+fn plan_for(rows: [Row], was: Memory, limit: Limit) -> Plan {
+  make(catalog.parse(model.catalog_of(rows)), was, limit)
+}
+
+// Runs the weeks, and checks every rule after each.
+fn check_history(first_limit: Limit, weeks: [Week]) {
+  var rows = List<Row>(), memory = Memory { max_entries: first_limit }, before = List<Entry>()
+  for number, week in weeks {
+    for pick in week.sold_out {
+      if not rows.is_empty() { _ = rows.remove(Int(pick) % rows.size) }
+    }
+
+    rows = model.rows_of(week.arrivals, "week{number}-") + rows
+    limit = week.new_limit else memory.max_entries
+    plan = plan_for(rows, memory, limit)
+    after = plan.contents.entries()
+    model.check_rules(rows, after, limit)
+    check_nothing_moved(before, after, plan.redivided)
+
+    // A division that was changed had to be: with it put back, its folder is over the limit.
+    for path in plan.redivided {
+      familiar = memory.divisions.get(path) else panic("only a division that existed can change")
+      expect familiar.split(cards_below(path, rows, plan)).size > limit
+    }
+
+    // A run that's repeated, as after a crash, reaches the same shelf, whatever the rows' order.
+    again = plan_for(rows.reversed(), plan.memory, limit)
+    expect again.contents.entries() == after and again.memory == plan.memory
+    memory = plan.memory
+    before = after
+  }
+}
+
+// A link that's still in stock is where it was, or deeper if its folder filled up, unless a folder
+// above it was reported as divided anew.
+fn check_nothing_moved(before: [Entry], after: [Entry], redivided: [Text]) {
+  for link in before {
+    successors = after.filter(entry => link.file is not none and entry.file == link.file)
+    if successors.is_empty() { continue }
+    if redivided.any(path => path == "" or link.path.starts_with("{path}/")) { continue }
+    folder = model.parent_of(link.path)
+    name = link.path[folder.size..]
+    expect successors.any(entry => entry.path.starts_with(folder) and entry.path.ends_with(name))
+  }
+}
+
+fn cards_below(path: Str, rows: [Row], plan: Plan) -> List<cards.Card> {
+  scores = catalog.parse(model.catalog_of(rows))
+  var below = cards.write_cards(scores, link_names.name_links(scores, plan.memory.links))
+  var contents = plan.contents
+  for name in path.split('/').filter(step => step != "") {
+    :folders(folders) = contents else panic("the path leads through folders")
+    folder = folders.first_where(each => each.label.folder_name() == name) else panic("it's there")
+    below.retain(card => folder.label.admits(card))
+    contents = folder.contents
+  }
+
+  below
+}
+
+test "the rules hold as stock comes and goes" (limit: SmallLimit, first: Week, later: [Week; 3]) {
+  check_history(limit, [first, later[0], later[1], later[2]])
+}
+
+// This builds a larger stock than is usually generated, a little at a time.
+test "the rules hold over a long history" {
+  set_time_limit(120s)
+  limit = each(2, 3, 5, 8)
+  var rng = random.new(u64(limit))
+  weeks = List.filled_by(15, number => Week {
+    arrivals: List.filled_by(3, _ => Batch {
+      size: u8(rng.below(256)),
+      title: u8(rng.below(256)),
+      composer: u8(rng.below(256)),
+      instruments: (u8(rng.below(256)), u8(rng.below(256))),
+      period: u8(rng.below(256)),
+      difficulty: u8(rng.below(256)),
+    }),
+    sold_out: List.filled_by(3, _ => u8(rng.below(256))),
+    new_limit: if number == 7 { 9 } else if number == 12 { 4 } else { none },
+  })
+
+  check_history(limit, weeks)
+}
+
+test "raising the limit changes nothing" (batches: List<Batch>, limit: SmallLimit) {
+  rows = model.rows_of(batches)
+  first = plan_for(rows, Memory {}, limit)
+  expect plan_for(rows, first.memory, 1000).contents.entries() == first.contents.entries()
+}
