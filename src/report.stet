@@ -1,0 +1,69 @@
+// What the command prints.
+import printf
+import ./changes { Changes }
+import ./plan { Plan }
+import ./tree { Contents, Entry }
+
+// Draws the folders, each with the number of scores below it.
+pub fn drawing(shelf_name: Str, plan: Plan, shows_links: Bool) -> List<Text> {
+  ["{shelf_name} ({plan.score_count})"] + branches(plan.contents, "", shows_links)
+}
+
+fn branches(contents: Contents, indent: Str, shows_links: Bool) -> List<Text> {
+  var lines = List<Text>()
+  match contents {
+    :links(cards) => if shows_links {
+      for at, card in cards {
+        lines.push(
+          "{indent}{if at == cards.size - 1 { "└──" } else { "├──" }} {card.link.spelling}"
+        )
+      }
+    }
+    :folders(folders) => for at, folder in folders {
+      (twig, stem) = if at == folders.size - 1 { ("└──", "    ") } else { ("├──", "│   ") }
+      lines.push("{indent}{twig} {folder.label.folder_name()} ({folder.score_count})")
+      lines.append(branches(folder.contents, indent + stem, shows_links))
+    }
+  }
+
+  lines
+}
+
+pub fn change_list(plan: Plan, changes: Changes) -> List<Text> {
+  notices = plan.redivided.map(path => {
+    folder = if path == "" { "the top folder" } else { "{path}/" }
+    "! {folder} is divided anew, as it would have over {plan.memory.max_entries} entries"
+  })
+
+  notices
+    + changes.removals().sorted_by(entry => entry.path[..]).map(entry => "- {describe(entry)}")
+    + changes.additions.map(entry => "+ {describe(entry)}")
+}
+
+fn describe(entry: Entry) -> Text {
+  if entry.file is some(file) { "{entry.path} -> {file}" } else { "{entry.path}/" }
+}
+
+pub fn summary(changes: Changes, is_applied: Bool) -> Text {
+  removals = changes.removals()
+  if changes.additions.is_empty() and removals.is_empty() { return "No links need to change." }
+  if is_applied {
+    return "Added {count(changes.additions)}, and removed {count(removals)}."
+  }
+
+  "Would add {count(changes.additions)}, and remove {count(removals)}. To do that, add --apply."
+}
+
+fn count(entries: [Entry]) -> Text {
+  links = entries.count(entry => entry.file is not none)
+  "{links.with_noun("link", "links")} and {(entries.size - links).with_noun("folder", "folders")}"
+}
+
+// Puts a blank line between sections. The names of files can hold anything, so they're made safe
+// for a terminal.
+pub fn join(sections: [List<Text>]) -> Text {
+  sections
+    .filter(lines => not lines.is_empty())
+    .map(lines => lines.map(line => printf.replace_control_chars(line) + "\n").join(""))
+    .join("\n")
+}
