@@ -1,13 +1,14 @@
-// shelves CATALOG SCORES SHELF [--max-entries N] [--links]
+// shelves CATALOG SCORES SHELF [--max-entries N] [--links] [--apply]
 import cli
 import io
 import system
-import ./catalog { Refusal }
-import ./changes
+import ./catalog { Refusal, Score }
+import ./changes { Changes }
 import ./divisions { Limit }
-import ./plan { Memory }
+import ./plan { Memory, Plan }
 import ./report
 import ./score_files
+import ./shelf { Shelf }
 
 // Builds a tree of links for browsing a sheet music catalog. Without --apply, it only shows the
 // tree and the links that would change.
@@ -16,7 +17,8 @@ data Options {
   scores: cli.File,     // the folder that the catalog's files are in
   shelf: cli.File,      // the folder for the tree of links
   max_entries: Limit?,  // the most entries in a folder (default: as last time, or 20)
-  links: Bool,          // show the links in the tree, as well as the folders
+  links: Bool,          // show the links in the preview's tree, as well as the folders
+  apply: Bool,          // make the changes
 }
 
 Options is cli.Cli {
@@ -29,14 +31,33 @@ Options is cli.Cli {
 fn run(options: Options) {
   listed = catalog.parse(io.read_text(options.catalog.path()))
   scores = score_files.locate(listed, options.scores.path())
-  memory = Memory {}
-  planned = plan.make(scores, memory, options.max_entries else memory.max_entries)
-  needed = changes.between([], planned.contents.entries())
-  io.write_stdout(report.join([
+  output = if options.apply { apply(options, scores) } else { preview(options, scores) }
+  io.write_stdout(output)
+}
+
+fn preview(options: Options, scores: [Score]) -> Text {
+  existing = shelf.open_to_preview(options.shelf.path(), options.scores.path())
+  (planned, needed) = work_out(existing, scores, options.max_entries)
+  report.join([
     report.drawing(options.shelf.text(), planned, options.links),
     report.change_list(planned, needed),
     [report.summary(needed, is_applied: false)],
-  ]))
+  ])
+}
+
+fn apply(options: Options, scores: [Score]) -> Text {
+  existing = shelf.open_to_change(options.shelf.path(), options.scores.path())
+  (planned, needed) = work_out(some(existing), scores, options.max_entries)
+  existing.apply(planned.memory, needed)
+  report.join([report.change_list(planned, needed), [report.summary(needed, is_applied: true)]])
+}
+
+fn work_out(existing: read Shelf?, scores: [Score], max_entries: Limit?) -> (Plan, Changes) {
+  memory = existing?.memory else Memory {}
+  planned = plan.make(scores, memory, max_entries else memory.max_entries)
+  needed = changes.between(existing?.entries else [], planned.contents.entries())
+  if existing is some(found) { found.check(scores, needed) }
+  (planned, needed)
 }
 
 fn complain(message: Str) { Log.line("shelves: {system.unquoted_line(message)}") }

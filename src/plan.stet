@@ -1,4 +1,5 @@
 // Works out what a shelf should hold, from the catalog and what the shelf remembers.
+import json { Json }
 import ./cards
 import ./catalog { Score }
 import ./divisions { Limit }
@@ -12,6 +13,8 @@ pub data Memory {
   divisions: Divisions = Map(),
   links: Map<Text, LinkName> = Map(),  // by file
 }
+
+pub Memory is Json { is_saved = true }
 
 pub data Plan {
   contents: Contents,

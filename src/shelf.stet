@@ -1,0 +1,132 @@
+// The shelf on disk. This is the only module that writes, and it follows no link.
+import file_details
+import io
+import json
+import system
+import unix { FileControl }
+import ./catalog { Refusal, Score }
+import ./changes { Changes }
+import ./link_targets { Places }
+import ./plan { Memory }
+import ./tree { Entry }
+
+// This file also marks a folder as a shelf, whose links and folders the command may remove.
+const memory_file = ".shelves.json"
+
+pub type Shelf {
+  folder: io.Folder,
+  places: Places,
+  _lock: io.Lock,
+  hidden: List<Text>,  // the paths of what begins with a dot, which is left alone
+  pub readonly entries: List<Entry>,
+  pub readonly memory: Memory,
+}
+
+// Returns none if there's no such folder yet.
+pub fn open_to_preview(path: Path, scores: Path) -> Shelf? {
+  folder = io.Folder.open_to_read(path) catch io.Error { reason: :missing, .. } { return none }
+  lock = folder.lock(shared: true)
+  survey(folder, lock, places_of(path, scores))
+}
+
+pub fn open_to_change(path: Path, scores: Path) -> Shelf {
+  folder = io.Folder.open_or_create(path)
+  lock = folder.lock()
+  survey(folder, lock, places_of(path, scores))
+}
+
+fn places_of(shelf: Path, scores: Path) -> Places {
+  if io.is_within(scores, shelf) {
+    fail Refusal { reasons: ["the folder of scores can't be the shelf, or be inside it"] }
+  }
+
+  Places { scores: io.real_path(scores), shelf: io.real_path(shelf) }
+}
+
+fn survey(take folder: io.Folder, take lock: io.Lock, take places: Places) -> Shelf {
+  memory = read_memory(folder)
+  var entries = List<Entry>(), hidden = List<Text>(), reasons = List<Text>()
+  for found in folder.walk(enter: path => not is_hidden(path)) {
+    if is_hidden(found.name) {
+      hidden.push(found.name)
+    } else if found.stat.kind is :folder {
+      entries.push(Entry { path: found.name, file: none })
+    } else if found.stat.kind is :link {
+      target = system.decode_file_name(file_details.link_target_in(folder, found.name))
+      entries.push(Entry { path: found.name, file: places.file(found.name, target) })
+    } else {
+      reasons.push("{folder.name_of(found.name)} isn't a link. Move it off the shelf")
+    }
+  }
+
+  if not reasons.is_empty() { fail Refusal { reasons } }
+  Shelf { folder, places, _lock: lock, hidden, entries, memory }
+}
+
+fn is_hidden(path: Str) -> Bool { path.starts_with(".") or path.contains("/.") }
+
+fn read_memory(folder: io.Folder) -> Memory {
+  saved = folder.read(memory_file) catch io.Error { reason: :missing, .. } {
+    if folder.list_names().all(name => is_hidden(name)) { return Memory {} }
+    fail Refusal { reasons: ["{folder.name} isn't a shelf, and isn't empty. Choose a new folder"] }
+  }
+
+  json.decode<Memory>(saved) catch e {
+    fail Refusal { reasons: ["{folder.name_of(memory_file)} is damaged: {e}"] }
+  }
+}
+
+// Refuses changes that would harm a score, or that couldn't be finished.
+pub fn Shelf.check(self, scores: [Score], changes: Changes) {
+  var reasons = scores
+    .filter(score => @places.is_on_shelf(score.file))
+    .map(score => "line {score.line}: {score.file}: a score can't be kept on the shelf")
+  going = Set.of(changes.removals().map(entry => entry.path))
+  for path in @hidden {
+    if going.has(path.cut_last('/').0) {
+      reasons.push("{@folder.name_of(path)} is in a folder that has to go. Move it off the shelf")
+    }
+  }
+
+  if not reasons.is_empty() { fail Refusal { reasons } }
+}
+
+// The memory is saved first. So if this is cut short, the next run plans the same tree, and
+// finishes it.
+pub fn Shelf.apply(self, memory: Memory, changes: Changes) {
+  @folder.save(memory_file, json.encode(memory))
+  for entry in changes.obstacles { remove(@folder, entry.path) }
+  for entry in changes.additions {
+    if entry.file is some(file) {
+      make_link(@folder, entry.path, @places.target(entry.path, file))
+    } else {
+      @folder.make_folders(entry.path, durable: false)
+    }
+  }
+
+  // A score's new link has to survive a power cut before its old one goes.
+  @folder.sync_tree()
+  if changes.leftovers.is_empty() { return }
+  for entry in changes.leftovers { remove(@folder, entry.path) }
+  @folder.sync_tree()
+}
+
+// The usual calls only link to what the program may change, and it mustn't change the scores.
+fn make_link(folder: io.Folder, path: Str, target: Str) {
+  folder.with_parent(path, (parent, name) => {
+    made = FileControl.any_link_in(
+      system.raw_name_bytes(target),
+      parent.handle,
+      system.raw_name_bytes(name),
+    )
+    if made is :failed(reason) { fail reason }
+  })
+}
+
+// This looks again, since staff don't take the lock, and may have saved a file over a link. A
+// folder is only removed if it's empty.
+fn remove(folder: io.Folder, path: Str) {
+  stat = folder.stat(path) else return
+  if stat.kind is not :link | :folder { fail folder.error(path, :changed) }
+  folder.remove(path, durable: false)
+}
