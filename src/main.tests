@@ -1,6 +1,9 @@
 // These tests run the real main on a simulated machine.
+import file_details
 import io
-import server/scenarios { CommandResult, main_host, read_file, run_command, write_file }
+import server/scenarios {
+  CommandResult, check_concurrent, main_host, read_file, run_command, write_file,
+}
 import ./samples { header }
 
 const stock = """
@@ -118,5 +121,94 @@ test "a division that breaks the limit is named" with scenarios {
     stock_up("{stock}reel.pdf,Reel,Bach,Harp,Baroque,2\n")
     expect run_command(preview_command).stdout
       .contains("\n! the top folder is divided anew, as it would have over 2 entries\n")
+  })
+}
+
+test "a folder that isn't a shelf is left alone" with scenarios {
+  with_tool(() => {
+    main_host().run_function(() => io.make_folders("shelf/photos"))
+    expect run_command(apply_command)
+      == refused(["shelf isn't a shelf, and isn't empty. Choose a new folder"])
+    for folder in ["scores", "."] {
+      expect run_command("catalog.csv scores {folder} --apply")
+        == refused(["the folder of scores can't be the shelf, or be inside it"])
+    }
+  })
+}
+
+test "a file that staff left on the shelf stops the run, and is kept" with scenarios {
+  with_tool(() => {
+    expect run_command("{apply_command} -n 2").exit_code == 0
+    write_file("shelf/Instrument - Cello/notes.txt", "bowings")
+    stock_up("")
+    for command in [preview_command, apply_command] {
+      expect run_command(command)
+        == refused(["shelf/Instrument - Cello/notes.txt isn't a link. Move it off the shelf"])
+    }
+
+    expect read_file("shelf/Instrument - Cello/notes.txt") == "bowings"
+    expect open_link("shelf/Instrument - Violin/Air - Bach.pdf") == "music of air.pdf"
+  })
+}
+
+test "a hidden file is ignored until its folder has to go" with scenarios {
+  hidden = "shelf/Instrument - Cello/.DS_Store"
+  with_tool(() => {
+    expect run_command("{apply_command} -n 2").exit_code == 0
+    write_file(hidden, "icons")
+    expect run_command(apply_command) == CommandResult { stdout: "No links need to change.\n" }
+    stock_up("")
+    expect run_command(apply_command)
+      == refused(["{hidden} is in a folder that has to go. Move it off the shelf"])
+    expect read_file(hidden) == "icons"
+  })
+}
+
+test "the shelf may be among the scores, but no score may be on the shelf" with scenarios {
+  command = "catalog.csv scores scores/shelf --apply"
+  with_tool(() => {
+    expect run_command(command).exit_code == 0
+    expect open_link("scores/shelf/Air - Bach.pdf") == "music of air.pdf"
+    write_file("catalog.csv", "{header}shelf/Air - Bach.pdf,,,,,\n")
+    expect run_command(command)
+      == refused(["line 2: shelf/Air - Bach.pdf: a score can't be kept on the shelf"])
+  })
+}
+
+test "a link that was removed or replaced is mended, and none is followed" with scenarios {
+  with_tool(() => {
+    expect run_command("{apply_command} -n 2").exit_code == 0
+    main_host().run_function(() => {
+      io.remove_tree("shelf/Instrument - Cello")
+      file_details.make_symlink("../scores/duos", "shelf/Instrument - Cello")
+    })
+
+    expect run_command(apply_command).stdout.starts_with("- Instrument - Cello -> duos\n")
+    expect open_link("shelf/Instrument - Cello/Jig - Bach.pdf") == "music of jig.pdf"
+    expect main_host().run_function(() => io.list_names("scores/duos")) == ["duet.pdf"]
+  })
+}
+
+test "a damaged memory isn't taken for an empty one" with scenarios {
+  with_tool(() => {
+    write_file("shelf/.shelves.json", each("", `{"max_entries":1}`))
+    result = run_command(apply_command)
+    expect result.exit_code == 1
+    expect result.stderr.starts_with("shelves: shelf/.shelves.json is damaged: ")
+  })
+}
+
+// Two commands that lead to different trees, and one that reads.
+table Concurrent | arguments: Str {
+  preview        | "catalog.csv scores shelf"
+  apply_narrow   | "catalog.csv scores shelf --apply -n 2"
+  apply_other    | "other.csv scores shelf --apply"
+}
+
+test "two runs at once act as if one ran after the other" (first: Concurrent, second: Concurrent)
+    with scenarios {
+  with_tool(() => {
+    write_file("other.csv", header + stock.lines()[0])
+    check_concurrent(first.arguments, second.arguments, reads: ["{preview_command} --links"])
   })
 }
