@@ -6,18 +6,13 @@ import ./ranges
 
 const by_value: List<Attribute> = [:instrument, :composer, :period, :difficulty]
 
-// Nobody looks for a period or a difficulty by its initial.
-const by_range: List<Attribute> = [:composer, :instrument]
-
 // `trail` has the labels of the folder and those above it.
 pub fn choose(cards: [Card], trail: [Label], limit: Limit) -> Division {
-  best(by_value.map(attribute => divide_by_value(attribute, cards, limit)), cards, limit)
-    else best(
-      by_range.map(attribute => ranges.divide(attribute, cards, trail, limit)),
-      cards,
-      limit,
-    )
-    else ranges.divide(:title, cards, trail, limit)
+  candidates = by_value.map(attribute => divide_by_value(attribute, cards, limit))
+  if best(candidates, cards, limit) is some(division) { return division }
+  by_composer = ranges.divide(:composer, cards, trail, limit)
+  if is_useful(by_composer.split(cards), one_per_score(cards).size) { return by_composer }
+  ranges.divide(:title, cards, trail, limit)
 }
 
 // Of two divisions that take the same effort, the one with fewer and fuller folders is better.

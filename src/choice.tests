@@ -41,3 +41,8 @@ test "instruments that every score has don't divide anything" {
   expect chosen([(6, "Bach,Violin;Piano,,")], 5)
     == ["Titles A to Piece 3: 3", "Titles Piece 4 to Z: 3"]
 }
+
+test "instruments aren't put in ranges, which would hide a common one behind its initial" {
+  groups = [(3, "Bach,Piano,,"), (1, "Bach,Harp,,"), (1, "Bach,Lute,,"), (1, "Bach,Tuba,,")]
+  expect chosen(groups, 5) == ["Titles A to Piece 3: 3", "Titles Piece 4 to Z: 3"]
+}
