@@ -1,6 +1,8 @@
 // What the command prints.
 import printf
+import ./alphabet
 import ./changes { Changes }
+import ./labels { Label }
 import ./plan { Plan }
 import ./tree { Contents, Entry }
 
@@ -19,7 +21,7 @@ fn branches(contents: Contents, indent: Str, shows_links: Bool) -> List<Text> {
         )
       }
     }
-    :folders(folders) => for at, folder in folders {
+    :folders(folders) => for at, folder in folders.sorted_by(each => display_order(each.label)) {
       (twig, stem) = if at == folders.size - 1 { ("└──", "    ") } else { ("├──", "│   ") }
       lines.push("{indent}{twig} {folder.label.folder_name()} ({folder.score_count})")
       lines.append(branches(folder.contents, indent + stem, shows_links))
@@ -27,6 +29,12 @@ fn branches(contents: Contents, indent: Str, shows_links: Bool) -> List<Text> {
   }
 
   lines
+}
+
+// Values are in alphabetical order, as ranges already are, and vague labels come last.
+fn display_order(label: Label) -> (Bool, Text) {
+  key = if label.condition is :equals(heading) { alphabet.sort_key(heading.spelling) } else { "" }
+  (label.is_vague(), key)
 }
 
 pub fn change_list(plan: Plan, changes: Changes) -> List<Text> {
@@ -37,7 +45,7 @@ pub fn change_list(plan: Plan, changes: Changes) -> List<Text> {
 
   notices
     + changes.removals().sorted_by(entry => entry.path[..]).map(entry => "- {describe(entry)}")
-    + changes.additions.map(entry => "+ {describe(entry)}")
+    + changes.additions.sorted_by(entry => entry.path[..]).map(entry => "+ {describe(entry)}")
 }
 
 fn describe(entry: Entry) -> Text {
