@@ -47,6 +47,12 @@ pub fn value_of(card: Card, attribute: Attribute) -> read Value? {
 
 // Keeps the first card of each score.
 pub fn one_per_score(cards: [Card]) -> List<Card> {
+  claim every card in cards {
+    any kept in result { kept.file == card.file }
+  }
+
+  claim every kept in result { cards.has(kept) }
+
   var kept = List<Card>()
   for card in cards {
     if kept.is_empty() or kept[kept.size - 1].file != card.file { kept.push(card) }

@@ -58,7 +58,8 @@ fn divide_by_value(attribute: Attribute, cards: [Card], limit: Limit) -> Divisio
   count = min(common, room - 1)
   named = if tallies.size == count + 1 { tallies.size } else { count }
   headings = tallies[..named].map(each => each.heading)
-  Division { attribute, scheme: :values(headings, tallies[named..].map(each => each.heading.id)) }
+  others = tallies[named..].map(each => each.heading.id)
+  Division { attribute, scheme: :values(headings), others }
 }
 
 pub data Tally { heading: Heading, scores: Int }

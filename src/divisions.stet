@@ -1,27 +1,34 @@
 // A division is how one folder is split into smaller ones. It has a label for any card that could
 // ever arrive, and only the labels that have cards become folders.
 import ./cards { Attribute, Card, one_per_score, value_of }
-import ./labels { Condition, Heading, Label }
+import ./labels { Condition, Heading, Label, is_before }
 
 // The most entries that a folder may have. With fewer than two, nothing could be divided.
 pub type Limit = Int where it >= 2, "must be at least 2"
 
 pub type Scheme =
-  // A folder for each heading, and one for all other values. `others` has the ids that have been
-  // seen in that one, which mustn't get a heading later, since their scores would move.
-  | values(headings: List<Heading>, others: List<Text>)
-  // A folder on each side of each cut. The cuts are in order.
-  | ranges(cuts: List<Text>)
+  | values(List<Heading>)  // a folder for each of these, and one for all other values
+  | ranges(List<Text>)     // a folder on each side of each of these cuts, which are in order
 
-pub data Division { attribute: Attribute, scheme: Scheme }
+pub data Division {
+  attribute: Attribute,
+  scheme: Scheme,
+  // The ids that have been in the folder for other values. Giving one of them a heading would move
+  // its scores.
+  others: List<Text> = [],
+}
 
 pub data Part { label: Label, cards: List<Card> }
 
 pub fn Part.score_count(self) -> Size { one_per_score(@cards).size }
 
 pub fn Division.labels(self) -> List<Label> {
+  claim every card: Card {
+    any label in result { label.admits(card) }
+  }
+
   conditions = match @scheme {
-    :values(headings, _) => value_conditions(headings)
+    :values(headings) => value_conditions(headings)
     :ranges(cuts) => range_conditions(cuts)
   }
 
@@ -34,9 +41,21 @@ fn value_conditions(headings: [Heading]) -> List<Condition> {
   conditions
 }
 
+spec fn spans(condition: Condition, key: Str) -> Bool {
+  condition is :between(from, until) and from <= key and is_before(key, until)
+}
+
 fn range_conditions(cuts: [Text]) -> List<Condition> {
+  claim every key: Text {
+    any condition in result { spans(condition, key) }
+  }
+
   var conditions = List<Condition>(), from = ""
   for cut in cuts {
+    invariant every key: Text {
+      from <= key or any condition in conditions { spans(condition, key) }
+    }
+
     conditions.push(:between(from, cut))
     from = cut
   }
@@ -46,8 +65,23 @@ fn range_conditions(cuts: [Text]) -> List<Condition> {
 }
 
 pub fn Division.split(self, cards: [Card]) -> List<Part> {
+  claim every card in cards {
+    any part in result { part.cards.has(card) }
+  }
+
+  claim every part in result {
+    every card in part.cards { cards.has(card) and part.label.admits(card) }
+  }
+
   var parts = List<Part>()
-  for label in @labels() {
+  labels = @labels()
+  for at, label in labels {
+    invariant every card in cards {
+      if labels[..at].any(done => done.admits(card)) {
+        any part in parts { part.cards.has(card) }
+      }
+    }
+
     admitted = cards.filter(card => label.admits(card))
     if not admitted.is_empty() { parts.push(Part { label, cards: admitted }) }
   }

@@ -1,13 +1,13 @@
 import ./samples { cards_of, folders, headings }
 
 test "a duet is under both of its instruments" {
-  division = Division { attribute: :instrument, scheme: :values(headings(["Cello", "Violin"]), []) }
+  division = Division { attribute: :instrument, scheme: :values(headings(["Cello", "Violin"])) }
   expect folders(division, cards_of([(1, ",violin;cello,,"), (2, ",Violin,,")]))
     == ["Instrument - Cello: 1", "Instrument - Violin: 3"]
 }
 
 test "other values and missing ones have folders, but a value with no stock doesn't" {
-  division = Division { attribute: :instrument, scheme: :values(headings(["Cello", "Violin"]), []) }
+  division = Division { attribute: :instrument, scheme: :values(headings(["Cello", "Violin"])) }
   expect folders(division, cards_of([(1, ",Violin,,"), (2, ",Oboe;Harp,,"), (3, ",,,")]))
     == ["Instrument - Violin: 1", "Other instruments: 2", "Unknown instrument: 3"]
 }

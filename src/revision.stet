@@ -7,17 +7,20 @@ import ./labels { Label, is_before }
 // True if `now` has every label of `was`, and moves no value that `was` had seen. It may have more
 // headings, for values that are new.
 pub fn preserves(was: Division, now: Division) -> Bool {
-  :values(headings, others) = was.scheme else return now == was
-  :values(new_headings, _) = now.scheme else return false
+  :values(headings) = was.scheme else return now == was
+  :values(new_headings) = now.scheme else return false
   now.attribute == was.attribute
     and new_headings.size >= headings.size
     and new_headings[..headings.size] == headings
-    and new_headings[headings.size..].all(heading => not others.has(heading.id))
+    and new_headings[headings.size..].all(heading => not was.others.has(heading.id))
 }
 
 // Returns the division for a folder, given the one that it had, if any. `trail` has the labels of
 // the folder and those above it.
 pub fn settle(familiar: read Division?, cards: [Card], trail: [Label], limit: Limit) -> Division {
+  claim result.fits(cards, limit)
+  claim if familiar is some(was) and was.fits(cards, limit) { preserves(was, result) }
+
   if familiar is some(division) {
     if division.fits(cards, limit) { return welcome(division, cards, limit) }
     narrowed = narrow(division, cards, limit)
@@ -31,23 +34,27 @@ pub fn settle(familiar: read Division?, cards: [Card], trail: [Label], limit: Li
 
 // Gives headings to values that the division hasn't seen, while there's room for their folders.
 fn welcome(division: Division, cards: [Card], limit: Limit) -> Division {
-  :values(headings, others) = division.scheme else return division
-  seen = Set.of(headings.map(heading => heading.id) + others)
+  proved require division.fits(cards, limit)
+  claim result.fits(cards, limit) and preserves(division, result)
+
+  :values(headings) = division.scheme else return division
+  seen = Set.of(headings.map(heading => heading.id) + division.others)
   newcomers = choice.tally(division.attribute, cards).filter(each => not seen.has(each.heading.id))
   if newcomers.is_empty() { return division }
 
   // The folder for other values may no longer be needed, which makes room for one more.
   parts = division.split(cards)
   var count = min(deserving_count(newcomers, parts, limit), limit - parts.size + 1)
+  prove every each in newcomers { not division.others.has(each.heading.id) }
   loop {
     widened = Division {
       attribute: division.attribute,
-      scheme: :values(
-        headings + newcomers[..count].map(each => each.heading),
-        others + newcomers[count..].map(each => each.heading.id),
-      ),
+      scheme: :values(headings + newcomers[..count].map(each => each.heading)),
+      others: division.others + newcomers[count..].map(each => each.heading.id),
     }
 
+    prove preserves(division, widened)
+    prove if count == 0 { widened.scheme == division.scheme }
     if count == 0 or widened.fits(cards, limit) { return widened }
     count -= 1
   }
@@ -70,16 +77,19 @@ fn deserving_count(newcomers: [Tally], parts: [Part], limit: Limit) -> Size {
 
 // Merges the smallest folders until the division fits.
 fn narrow(take division: Division, cards: [Card], limit: Limit) -> Division {
+  claim result.fits(cards, limit)
+
   var narrowed = division
   while not narrowed.fits(cards, limit) {
     parts = narrowed.split(cards)
     room = room_for_values(narrowed.attribute, cards, limit)
-    narrowed.scheme = match narrowed.scheme {
-      :values(headings, others) => {
+    match narrowed.scheme {
+      :values(headings) => {
         rare = rarest_ids(parts, room - 1)
-        :values(headings.filter(heading => not rare.has(heading.id)), others + rare)
+        narrowed.scheme = :values(headings.filter(heading => not rare.has(heading.id)))
+        narrowed.others.append(rare)
       }
-      :ranges(cuts) => :ranges(merge_ranges(cuts, parts, room))
+      :ranges(cuts) => narrowed.scheme = :ranges(merge_ranges(cuts, parts, room))
     }
   }
 

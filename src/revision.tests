@@ -1,7 +1,7 @@
 import ./samples { cards_of, folders, headings }
 
 fn by_composer(named: [Str], others: List<Text> = []) -> Division {
-  Division { attribute: :composer, scheme: :values(headings(named), others) }
+  Division { attribute: :composer, scheme: :values(headings(named)), others }
 }
 
 fn settled(division: Division, groups: [(Int, Str)], limit: Limit) -> List<Text> {

@@ -11,12 +11,54 @@ pub data Folder { label: Label, score_count: Size, contents: Contents }
 // of stock keeps its division, for when the stock comes back.
 pub type Divisions = Map<Text, Division>
 
+// Following labels that fit the card leads to a link to its score.
+spec fn leads_to(contents: Contents, card: Card) -> Bool {
+  match contents {
+    :links(links) => any link in links { link.file == card.file }
+    :folders(folders) => any folder in folders {
+      folder.label.admits(card) and leads_to(folder.contents, card)
+    }
+  }
+}
+
+// Every link fits every label on the way to it.
+spec fn is_truthful(contents: Contents, trail: [Label]) -> Bool {
+  match contents {
+    :links(links) => every link in links {
+      every label in trail { label.admits(link) }
+    }
+    :folders(folders) => every folder in folders {
+      is_truthful(folder.contents, trail + [folder.label])
+    }
+  }
+}
+
+spec fn is_within(contents: Contents, limit: Int) -> Bool {
+  match contents {
+    :links(links) => links.size <= limit
+    :folders(folders) => folders.size <= limit
+      and every folder in folders { is_within(folder.contents, limit) }
+  }
+}
+
 pub fn arrange(cards: [Card], limit: Limit, edit divisions: Divisions) -> Contents {
+  claim every card in cards { leads_to(result, card) }
+  claim is_truthful(result, [])
+  claim is_within(result, limit)
+
   fill(cards, [], limit, edit divisions)
 }
 
 // `trail` has the labels of the folder and those above it.
 fn fill(cards: [Card], trail: [Label], limit: Limit, edit divisions: Divisions) -> Contents {
+  proved require every card in cards {
+    every label in trail { label.admits(card) }
+  }
+
+  claim every card in cards { leads_to(result, card) }
+  claim is_truthful(result, trail)
+  claim is_within(result, limit)
+
   path = trail.map(label => label.folder_name()).join("/")
   scores = one_per_score(cards)
   if scores.size <= limit and not divisions.has(path) { return :links(scores) }
@@ -24,7 +66,14 @@ fn fill(cards: [Card], trail: [Label], limit: Limit, edit divisions: Divisions) 
   division = revision.settle(divisions.get(path), cards, trail, limit)
   divisions[path] = division
   var folders = List<Folder>()
-  for part in division.split(cards) {
+  parts = division.split(cards)
+  for at, part in parts {
+    invariant folders.size == at
+    invariant every done in 0..at {
+      folders[done].label == parts[done].label
+        and every card in parts[done].cards { leads_to(folders[done].contents, card) }
+    }
+
     contents = fill(part.cards, trail + [part.label], limit, edit divisions)
     folders.push(Folder { label: part.label, score_count: part.score_count(), contents })
   }
