@@ -64,9 +64,16 @@ pub fn one_per_score(cards: [Card]) -> List<Card> {
 // Returns the cards in the order of their links' names.
 pub fn write_cards(scores: [Score], links: [LinkName]) -> List<Card> {
   require scores.size == links.size
+  claim every score in scores {
+    any card in result { card.file == score.file }
+  }
 
   var cards = List<Card>()
   for at, score in scores {
+    invariant every done in scores[..at] {
+      any card in cards { card.file == done.file }
+    }
+
     link = links[at]
     details = Details {
       file: score.file,

@@ -29,6 +29,10 @@ Options is cli.Cli {
 }
 
 fn run(options: Options) {
+  // A preview changes nothing.
+  claim if not options.apply { apply never called }
+  claim never uses files except [files.read, io.Folder.lock, apply]
+
   listed = catalog.parse(io.read_text(options.catalog.path()))
   scores = score_files.locate(listed, options.scores.path())
   output = if options.apply { apply(options, scores) } else { preview(options, scores) }
@@ -46,6 +50,8 @@ fn preview(options: Options, scores: [Score]) -> Text {
 }
 
 fn apply(options: Options, scores: [Score]) -> Text {
+  claim never uses files except [files.read, io.Folder.open_or_create, io.Folder.lock, Shelf.apply]
+
   existing = shelf.open_to_change(options.shelf.path(), options.scores.path())
   (planned, needed) = work_out(some(existing), scores, options.max_entries)
   existing.apply(planned.memory, needed)

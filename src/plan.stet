@@ -1,6 +1,6 @@
 // Works out what a shelf should hold, from the catalog and what the shelf remembers.
 import json { Json }
-import ./cards
+import ./cards { Card }
 import ./catalog { Score }
 import ./divisions { Limit }
 import ./link_names { LinkName }
@@ -24,6 +24,15 @@ pub data Plan {
 }
 
 pub fn make(scores: [Score], was: Memory, max_entries: Limit) -> Plan {
+  claim every score in scores {
+    any card: Card {
+      card.file == score.file and tree.leads_to(result.contents, card)
+    }
+  }
+
+  claim tree.is_truthful(result.contents, [])
+  claim tree.is_within(result.contents, max_entries)
+
   names = link_names.name_links(scores, was.links)
   var memory = Memory { max_entries, divisions: was.divisions }
   for at, score in scores { memory.links[score.file] = names[at] }

@@ -94,6 +94,23 @@ pub fn Shelf.check(self, scores: [Score], changes: Changes) {
 // The memory is saved first. So if this is cut short, the next run plans the same tree, and
 // finishes it.
 pub fn Shelf.apply(self, memory: Memory, changes: Changes) {
+  // No file is moved, and none is written or removed but the shelf's own memory.
+  claim before io.Folder.save(_, path, _, _, _) { path == memory_file }
+  claim before io.Folder.remove(_, path, _) {
+    last io.Folder.stat(_, looked_at) returned some(stat)
+      and looked_at == path
+      and stat.kind is :link | :folder
+  }
+
+  claim never uses files except [
+    files.read,
+    io.Folder.save,
+    io.Folder.remove,
+    io.Folder.make_folders,
+    io.Folder.sync_tree,
+    FileControl.any_link_in,
+  ]
+
   @folder.save(memory_file, json.encode(memory))
   for entry in changes.obstacles { remove(@folder, entry.path) }
   for entry in changes.additions {

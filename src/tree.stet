@@ -12,7 +12,7 @@ pub data Folder { label: Label, score_count: Size, contents: Contents }
 pub type Divisions = Map<Text, Division>
 
 // Following labels that fit the card leads to a link to its score.
-spec fn leads_to(contents: Contents, card: Card) -> Bool {
+pub spec fn leads_to(contents: Contents, card: Card) -> Bool {
   match contents {
     :links(links) => any link in links { link.file == card.file }
     :folders(folders) => any folder in folders {
@@ -22,7 +22,7 @@ spec fn leads_to(contents: Contents, card: Card) -> Bool {
 }
 
 // Every link fits every label on the way to it.
-spec fn is_truthful(contents: Contents, trail: [Label]) -> Bool {
+pub spec fn is_truthful(contents: Contents, trail: [Label]) -> Bool {
   match contents {
     :links(links) => every link in links {
       every label in trail { label.admits(link) }
@@ -33,7 +33,7 @@ spec fn is_truthful(contents: Contents, trail: [Label]) -> Bool {
   }
 }
 
-spec fn is_within(contents: Contents, limit: Int) -> Bool {
+pub spec fn is_within(contents: Contents, limit: Int) -> Bool {
   match contents {
     :links(links) => links.size <= limit
     :folders(folders) => folders.size <= limit
