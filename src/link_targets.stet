@@ -31,10 +31,6 @@ pub fn Places.file(self, link_path: Str, target: Str) -> Text {
   if is_below(path, scores) { path[scores.size..].join("/") } else { "/{path.join("/")}" }
 }
 
-pub fn Places.is_on_shelf(self, file: Str) -> Bool {
-  is_below(steps("{@scores}/{file}"), steps(@shelf))
-}
-
 fn is_below(path: [Text], folder: [Text]) -> Bool {
   path.size > folder.size and path[..folder.size] == folder
 }

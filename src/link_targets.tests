@@ -11,8 +11,3 @@ test "a link leads back to its file, wherever the two folders are" {
   file = each("x", "a/b/x")
   expect places.file(link_path, places.target(link_path, file)) == file
 }
-
-test "a file is on the shelf only if it's below that very folder" {
-  places = Places { scores: "/shop", shelf: "/shop/shelf" }
-  expect places.is_on_shelf("shelf/Air.pdf") and not places.is_on_shelf("shelf2/Air.pdf")
-}

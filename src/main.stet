@@ -34,7 +34,7 @@ fn run(options: Options) {
   claim never uses files except [files.read, io.Folder.lock, apply]
 
   listed = catalog.parse(io.read_text(options.catalog.path()))
-  scores = score_files.locate(listed, options.scores.path())
+  scores = score_files.locate(listed, options.scores.path(), options.shelf.path())
   output = if options.apply { apply(options, scores) } else { preview(options, scores) }
   io.write_stdout(output)
 }
@@ -62,7 +62,7 @@ fn work_out(existing: read Shelf?, scores: [Score], max_entries: Limit?) -> (Pla
   memory = existing?.memory else Memory {}
   planned = plan.make(scores, memory, max_entries else memory.max_entries)
   needed = changes.between(existing?.entries else [], planned.contents.entries())
-  if existing is some(found) { found.check(scores, needed) }
+  if existing is some(found) { found.check(needed) }
   (planned, needed)
 }
 

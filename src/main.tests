@@ -80,6 +80,7 @@ test "a wrong command line or catalog is refused" with scenarios {
   with_tool(() => {
     expect run_command("{preview_command} -n 1").exit_code == 2
     expect run_command("x scores shelf") == refused(["\"x\": no such file or folder"])
+    expect run_command("catalog.csv x shelf") == refused(["\"x\": no such file or folder"])
     write_file("catalog.csv", "{header},Air,,,,\n")
     expect run_command(preview_command) == refused(["line 2: no file is named"])
   })
@@ -169,9 +170,24 @@ test "the shelf may be among the scores, but no score may be on the shelf" with 
   with_tool(() => {
     expect run_command(command).exit_code == 0
     expect open_link("scores/shelf/Air - Bach.pdf") == "music of air.pdf"
-    write_file("catalog.csv", "{header}shelf/Air - Bach.pdf,,,,,\n")
-    expect run_command(command)
-      == refused(["line 2: shelf/Air - Bach.pdf: a score can't be kept on the shelf"])
+    main_host().run_function(() => {
+      file_details.make_symlink("shelf/Air - Bach.pdf", "scores/alias.pdf")
+    })
+
+    for file in ["shelf/Air - Bach.pdf", "alias.pdf"] {
+      write_file("catalog.csv", "{header}{file},,,,,\n")
+      expect run_command(command)
+        == refused(["line 2: {file}: it's behind a link. Name the file itself"])
+    }
+  })
+}
+
+test "a score may be a link to another, if the shelf is elsewhere" with scenarios {
+  with_tool(() => {
+    main_host().run_function(() => file_details.make_symlink("air.pdf", "scores/alias.pdf"))
+    write_file("catalog.csv", "{header}alias.pdf,,,,,\n")
+    expect run_command(apply_command).exit_code == 0
+    expect open_link("shelf/alias.pdf") == "music of air.pdf"
   })
 }
 

@@ -4,7 +4,7 @@ import io
 import json
 import system
 import unix { FileControl }
-import ./catalog { Refusal, Score }
+import ./catalog { Refusal }
 import ./changes { Changes }
 import ./link_targets { Places }
 import ./plan { Memory }
@@ -36,10 +36,6 @@ pub fn open_to_change(path: Path, scores: Path) -> Shelf {
 }
 
 fn places_of(shelf: Path, scores: Path) -> Places {
-  if io.is_within(scores, shelf) {
-    fail Refusal { reasons: ["the folder of scores can't be the shelf, or be inside it"] }
-  }
-
   Places { scores: io.real_path(scores), shelf: io.real_path(shelf) }
 }
 
@@ -76,11 +72,9 @@ fn read_memory(folder: io.Folder) -> Memory {
   }
 }
 
-// Refuses changes that would harm a score, or that couldn't be finished.
-pub fn Shelf.check(self, scores: [Score], changes: Changes) {
-  var reasons = scores
-    .filter(score => @places.is_on_shelf(score.file))
-    .map(score => "line {score.line}: {score.file}: a score can't be kept on the shelf")
+// Refuses changes that couldn't be finished.
+pub fn Shelf.check(self, changes: Changes) {
+  var reasons = List<Text>()
   going = Set.of(changes.removals().map(entry => entry.path))
   for path in @hidden {
     if going.has(path.cut_last('/').0) {
