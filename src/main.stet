@@ -36,7 +36,7 @@ fn run(options: Options) {
   listed = catalog.parse(io.read_text(options.catalog.path()))
   scores = score_files.locate(listed, options.scores.path(), options.shelf.path())
   output = if options.apply { apply(options, scores) } else { preview(options, scores) }
-  io.write_stdout(output)
+  io.with_stdout(print => print(output))
 }
 
 fn preview(options: Options, scores: [Score]) -> Text {

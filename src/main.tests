@@ -2,7 +2,7 @@
 import file_details
 import io
 import server/scenarios {
-  CommandResult, check_concurrent, main_host, read_file, run_command, write_file,
+  CommandResult, check_concurrent, main_host, read_file, run_command, start_command, write_file,
 }
 import ./samples { header }
 
@@ -226,5 +226,14 @@ test "two runs at once act as if one ran after the other" (first: Concurrent, se
   with_tool(() => {
     write_file("other.csv", header + stock.lines()[0])
     check_concurrent(first.arguments, second.arguments, reads: ["{preview_command} --links"])
+  })
+}
+
+test "a reader that goes away ends the run quietly, once the changes are made" with scenarios {
+  with_tool(() => {
+    process = start_command(apply_command)
+    process.close_output()
+    expect process.wait_for_exit(1m) == 141 and process.stderr() == ""
+    expect run_command(apply_command) == CommandResult { stdout: "No links need to change.\n" }
   })
 }
