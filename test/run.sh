@@ -18,8 +18,38 @@ expect_text() {
   grep -qF -- "$2" "$1" || { echo "expected '$2' in $1, but got: $(cat "$1")"; exit 1; }
 }
 
-expect_exit 1 "$PROGRAM" missing scores shelf
+mkdir -p shop/scores/duos
+cat > shop/catalog.csv <<END
+file,title,composer,instruments,period,difficulty
+air.pdf,Air,Bach,Violin,Baroque,2
+duos/duet.pdf,Duet,Bach,Violin;Cello,Baroque,2
+jig.pdf,Jig,Bach,Cello,Baroque,2
+END
+for file in air.pdf duos/duet.pdf jig.pdf; do echo "music of $file" > "shop/scores/$file"; done
+
+expect_exit 0 "$PROGRAM" shop/catalog.csv shop/scores shop/shelf -n 2
+expect_text out 'Would add 4 links and 2 folders'
+test ! -e shop/shelf
+
+expect_exit 0 "$PROGRAM" shop/catalog.csv shop/scores shop/shelf -n 2 --apply
+
+# The links still work when the whole shop is somewhere else.
+mv shop moved
+expect_text 'moved/shelf/Instrument - Cello/Duet - Bach.pdf' 'music of duos/duet.pdf'
+expect_text 'moved/shelf/Instrument - Violin/Duet - Bach.pdf' 'music of duos/duet.pdf'
+expect_exit 0 "$PROGRAM" moved/catalog.csv moved/scores moved/shelf
+expect_text out 'No links need to change'
+
+# They're mended when only the shelf has moved.
+mv moved/shelf shelf
+expect_exit 0 "$PROGRAM" moved/catalog.csv moved/scores shelf --apply
+expect_text 'shelf/Instrument - Cello/Jig - Bach.pdf' 'music of jig.pdf'
+
+expect_exit 1 "$PROGRAM" missing moved/scores shelf
 expect_text err 'no such file or folder'
+
+expect_exit 2 "$PROGRAM" moved/catalog.csv moved/scores shelf -n 1
+expect_text err 'must be at least 2'
 
 expect_exit 0 "$PROGRAM" --help
 expect_text out usage

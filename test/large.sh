@@ -1,0 +1,53 @@
+#!/bin/sh
+# Shelves 20,000 scores on a real disk, adds 2,000 more, and then lowers the limit.
+set -eu
+export LC_ALL=C
+
+# Writes a catalog of this many scores. A few composers and instruments have most of them, and a
+# longer catalog begins with a shorter one.
+write_catalog() {
+  awk -v count="$1" 'function skewed(n) { return int(exp(rand() * log(n))) }
+  BEGIN {
+    srand(1)
+    forms = split("Sonata Prelude Minuet Waltz Nocturne Concerto Air Fugue", form)
+    print "file,title,composer,instruments,period,difficulty"
+    for (i = 1; i <= count; i++) {
+      composer = skewed(500)
+      printf "%d.pdf,%s No. %d,%c%d,Horn %d;Horn %d,Age %d,%d\n", i, form[1 + i % forms],
+        skewed(60), 65 + composer % 26, composer, skewed(40), skewed(40), composer % 6, skewed(9)
+    }
+  }' > catalog.csv
+}
+
+list_links() { find shelf -type l -printf '%p\t%l\n' | sort; }
+list_scores() { find scores -type f -printf '%p %i %T@\n' | sort; }
+
+check_shelf() {
+  fullest=$(find shelf -mindepth 1 ! -name '.*' -printf '%h\n' | sort | uniq -c | sort -rn | awk 'NR == 1 { print $1 }')
+  [ "$fullest" -le "$1" ] || { echo "a folder has $fullest entries"; exit 1; }
+  [ -z "$(find shelf -xtype l)" ] || { echo "a link leads nowhere"; exit 1; }
+  sed '1d; s/,.*//' catalog.csv | sort > listed
+  list_links | sed 's|.*/||' | sort -u | cmp - listed
+  list_scores | cmp - scores-at-first
+  "$PROGRAM" catalog.csv scores shelf | tail -n 1 | grep -q 'No links need to change'
+}
+
+mkdir scores
+seq -f 'scores/%g.pdf' 22000 | xargs touch
+list_scores > scores-at-first
+
+write_catalog 20000
+"$PROGRAM" catalog.csv scores shelf --apply > out
+check_shelf 20
+
+# A tenth more stock leaves at least nine links in ten exactly where they were.
+list_links > before
+write_catalog 22000
+"$PROGRAM" catalog.csv scores shelf --apply > out
+check_shelf 20
+moved=$(list_links | comm -23 before - | wc -l)
+echo "$moved of $(wc -l < before) links moved"
+[ "$((moved * 10))" -le "$(wc -l < before)" ]
+
+"$PROGRAM" catalog.csv scores shelf --apply -n 7 > out
+check_shelf 7
