@@ -18,3 +18,32 @@
 4. A division that I know stays as it is, unless it would have too many entries.
 5. My score files are never moved, changed or removed, and nor is a file that I left on the shelf.
 6. A preview changes nothing, and shows the changes that applying it would make.
+
+## Other rules
+- A folder is divided once it has more scores than the limit. It then holds only folders, and stays
+  divided if its stock dwindles or the limit is raised. Its division is remembered while it's empty.
+- A division is useful if no folder keeps over four fifths of the scores, and at most a third are
+  under "Other" or "Unknown". The useful one that leaves the least to search is chosen. If there's
+  none, ranges of composers are tried, and then ranges of titles.
+- A value with fewer scores than a fifth of the limit, or with just one if the limit is over 2, goes
+  under "Other composers" or the like, unless it would be alone there. A blank goes under "Unknown".
+- A value that has been under "Other" stays there, however much it grows.
+- A division with too many entries merges its smallest folders, and is only replaced if that leaves
+  it useless. The report marks it with `!`. What was inside a merged folder is divided afresh.
+- A score has at most one link for each of its instruments. The folder that one leads to isn't
+  divided again by the score's other instruments.
+- Values that differ only in case or spacing are the same. Accents and punctuation make them differ.
+- Ranges ignore case, accents and punctuation, and put No. 2 before No. 10. "A to Sc" takes in all
+  that begins with Sc, and # stands for what comes before A. Ranges of titles go by the link's name.
+- A link is called "Title - Composer.pdf", and a blank title is taken from the file's name. Namesakes
+  get (2), (3) and so on, and keep their numbers.
+- In a name, a slash becomes a look-alike, and the middle of a very long text is left out.
+- Links are relative. If the shelf or the scores move on their own, the next run mends the links.
+- A run changes nothing if any row's file is missing, is listed twice, has `..` in its path or leads
+  out of SCORES. Nor may it be behind a link, if the shelf is inside SCORES. Files that the catalog
+  doesn't list are ignored.
+- The shelf's links and folders belong to the command, so any that staff add are removed. Any other
+  file there stops the run until it's moved. A hidden one only does if its folder has to go.
+- New links are made before old ones go, unless they need the same name. So while a run is under
+  way, or after one was cut short, a folder may be over the limit.
+- Runs on the same shelf take turns.
