@@ -80,7 +80,8 @@ Only tested:
 
 - Reading the catalog, that a link carries its own score's attributes, and that a duet is under
   both of its instruments.
-- That a folder's name says what its label means, and that no two names clash.
+- That a label's test, which the proofs share with the code, agrees with the folder's name as staff
+  would read it, and that no two names clash.
 - Saving each folder's division and finding it again, so that links stay put from run to run.
 - That planning always finishes, and that its choices are good ones.
 - That the preview and the disk match the plan, also with two runs at once, and that the next run

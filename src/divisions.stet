@@ -52,6 +52,7 @@ fn range_conditions(cuts: [Text]) -> List<Condition> {
 
   var conditions = List<Condition>(), from = ""
   for cut in cuts {
+    // The ranges so far cover every key before `from`.
     invariant every key: Text {
       from <= key or any condition in conditions { spans(condition, key) }
     }

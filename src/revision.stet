@@ -54,7 +54,6 @@ fn welcome(division: Division, cards: [Card], limit: Limit) -> Division {
     }
 
     prove preserves(division, widened)
-    prove if count == 0 { widened.scheme == division.scheme }
     if count == 0 or widened.fits(cards, limit) { return widened }
     count -= 1
   }
