@@ -8,6 +8,8 @@ const by_value: List<Attribute> = [:instrument, :composer, :period, :difficulty]
 
 // `trail` has the labels of the folder and those above it.
 pub fn choose(cards: [Card], trail: [Label], limit: Limit) -> Division {
+  claim every card in cards { result.knows(card) }
+
   candidates = by_value.map(attribute => divide_by_value(attribute, cards, limit))
   if best(candidates, cards, limit) is some(division) { return division }
   by_composer = ranges.divide(:composer, cards, trail, limit)
@@ -17,6 +19,8 @@ pub fn choose(cards: [Card], trail: [Label], limit: Limit) -> Division {
 
 // Of two divisions that take the same effort, the one with fewer and fuller folders is better.
 fn best(candidates: [Division], cards: [Card], limit: Limit) -> Division? {
+  claim if result is some(division) { candidates.has(division) }
+
   total = one_per_score(cards).size
   ranked = candidates.filter_map(division => {
     parts = division.split(cards)
@@ -50,6 +54,8 @@ fn effort(parts: [Part], total: Size, limit: Limit) -> Int {
 
 // The commonest values get folders of their own, and the rest share one.
 fn divide_by_value(attribute: Attribute, cards: [Card], limit: Limit) -> Division {
+  claim every card in cards { result.knows(card) }
+
   tallies = tally(attribute, cards)
   room = room_for_values(attribute, cards, limit)
   common = tallies.count(each => each.scores >= enough_scores(limit))
@@ -66,8 +72,20 @@ pub data Tally { heading: Heading, scores: Int }
 
 // Counts the scores that have each value, and puts the commonest first.
 pub fn tally(attribute: Attribute, cards: [Card]) -> List<Tally> {
+  claim every card in cards {
+    if value_of(card, attribute) is some(value) {
+      any each in result { each.heading.id == value.id }
+    }
+  }
+
   var tallies = Map<Text, Tally>(), counted = Set<(Text, Text)>()
-  for card in cards {
+  for at, card in cards {
+    invariant every id, each in tallies { each.heading.id == id }
+    invariant every pair in counted { tallies.has(pair.0) }
+    invariant every done in cards[..at] {
+      if value_of(done, attribute) is some(seen) { tallies.has(seen.id) }
+    }
+
     value = value_of(card, attribute) else continue
     if not counted.add((value.id, card.file)) { continue }
     edit found = tallies.get_or_insert_by(value.id, () => {

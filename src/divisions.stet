@@ -18,6 +18,14 @@ pub data Division {
   others: List<Text> = [],
 }
 
+// The card's value has a heading or is on record among the others, so it's never taken for a new
+// one.
+pub spec fn Division.knows(self, card: Card) -> Bool {
+  :values(headings) = @scheme else return true
+  value = value_of(card, @attribute) else return true
+  @others.has(value.id) or any heading in headings { heading.id == value.id }
+}
+
 pub data Part { label: Label, cards: List<Card> }
 
 pub fn Part.score_count(self) -> Size { one_per_score(@cards).size }

@@ -6,6 +6,8 @@ import ./labels { Label }
 
 // `trail` has the labels of the folder and those above it.
 pub fn divide(attribute: Attribute, cards: [Card], trail: [Label], limit: Limit) -> Division {
+  claim result.scheme is :ranges(_)
+
   keys = sorted_keys(attribute, cards)
   count = min(range_count(keys.size, limit), room_for_values(attribute, cards, limit))
   (from, until) = outer_cuts(attribute, keys, trail)

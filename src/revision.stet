@@ -4,14 +4,27 @@ import ./choice { Tally }
 import ./divisions { Division, Limit, Part, enough_scores, room_for_values }
 import ./labels { Label, is_before }
 
-// True if `now` has every label of `was`, and moves no value that `was` had seen. It may have more
-// headings, for values that are new.
-pub fn preserves(was: Division, now: Division) -> Bool {
-  :values(headings) = was.scheme else return now == was
+// What it means for a division to stay. It has the same ranges, or all the same headings. A value
+// that has been under "Other" gets no heading, and stays on record so that it never will.
+pub spec fn stays(was: Division, now: Division) -> Bool {
+  if now.attribute != was.attribute { return false }
+  :values(headings) = was.scheme else return now.scheme == was.scheme
   :values(new_headings) = now.scheme else return false
-  now.attribute == was.attribute
-    and new_headings.size >= headings.size
-    and new_headings[..headings.size] == headings
+  headings.is_prefix_of(new_headings)
+    and (every id in was.others { now.others.has(id) })
+    and every heading in new_headings[headings.size..] { not was.others.has(heading.id) }
+}
+
+// Decides which folders are reported as divided anew.
+pub fn preserves(was: Division, now: Division) -> Bool {
+  claim result == stays(was, now)
+
+  if now.attribute != was.attribute { return false }
+  :values(headings) = was.scheme else return now.scheme == was.scheme
+  :values(new_headings) = now.scheme else return false
+  on_record = Set.of(now.others)
+  new_headings.starts_with(headings)
+    and was.others.all(id => on_record.has(id))
     and new_headings[headings.size..].all(heading => not was.others.has(heading.id))
 }
 
@@ -19,7 +32,8 @@ pub fn preserves(was: Division, now: Division) -> Bool {
 // the folder and those above it.
 pub fn settle(familiar: read Division?, cards: [Card], trail: [Label], limit: Limit) -> Division {
   claim result.fits(cards, limit)
-  claim if familiar is some(was) and was.fits(cards, limit) { preserves(was, result) }
+  claim if familiar is some(was) and was.fits(cards, limit) { stays(was, result) }
+  claim every card in cards { result.knows(card) }
 
   if familiar is some(division) {
     if division.fits(cards, limit) { return welcome(division, cards, limit) }
@@ -35,7 +49,8 @@ pub fn settle(familiar: read Division?, cards: [Card], trail: [Label], limit: Li
 // Gives headings to values that the division hasn't seen, while there's room for their folders.
 fn welcome(division: Division, cards: [Card], limit: Limit) -> Division {
   proved require division.fits(cards, limit)
-  claim result.fits(cards, limit) and preserves(division, result)
+  claim result.fits(cards, limit) and stays(division, result)
+  claim every card in cards { result.knows(card) }
 
   :values(headings) = division.scheme else return division
   seen = Set.of(headings.map(heading => heading.id) + division.others)
@@ -53,7 +68,7 @@ fn welcome(division: Division, cards: [Card], limit: Limit) -> Division {
       others: division.others + newcomers[count..].map(each => each.heading.id),
     }
 
-    prove preserves(division, widened)
+    prove stays(division, widened)
     if count == 0 or widened.fits(cards, limit) { return widened }
     count -= 1
   }
@@ -77,6 +92,9 @@ fn deserving_count(newcomers: [Tally], parts: [Part], limit: Limit) -> Size {
 // Merges the smallest folders until the division fits.
 fn narrow(take division: Division, cards: [Card], limit: Limit) -> Division {
   claim result.fits(cards, limit)
+  claim every card in cards {
+    if (old division).knows(card) { result.knows(card) }
+  }
 
   var narrowed = division
   while not narrowed.fits(cards, limit) {

@@ -50,3 +50,16 @@ test "a division is chosen afresh if merging would leave it useless" {
   expect settled(by_composer(["A", "B", "C", "D"]), groups, 2)
     == ["Period - New: 4", "Period - Old: 4"]
 }
+
+test "a division that forgets a value under Other isn't preserved" {
+  was = by_composer(["A"], ["b", "c"])
+  expect preserves(was, by_composer(["A", "D"], ["b", "c", "e"]))
+  expect not preserves(was, by_composer(["A"], ["b"]))
+  expect not preserves(was, by_composer(["A", "B"], ["b", "c"]))
+}
+
+test "a value stays among the others after it has been out of stock" {
+  division = settle(some(by_composer(["A"], ["b"])), cards_of([(3, "A,,,"), (3, "C,,,")]), [], 5)
+  expect settled(division, [(3, "A,,,"), (50, "B,,,"), (3, "C,,,")], 5)
+    == ["Composer - A: 3", "Composer - C: 3", "Other composers: 50"]
+}
