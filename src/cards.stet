@@ -19,6 +19,8 @@ pub table Attribute | singular: Str | plural: Str {
 pub data Value { spelling: Text, id: Text, sort_key: Text }
 
 pub fn Value.of(spelling: Str) -> Value? {
+  claim stands_for(result, spelling)
+
   if spelling.is_empty() { return none }
   Value { spelling, id: unicode.name_key(spelling), sort_key: alphabet.sort_key(spelling) }
 }
@@ -45,6 +47,39 @@ pub fn value_of(card: Card, attribute: Attribute) -> read Value? {
   }
 }
 
+// The value is what a cell of the catalog says. A blank cell has none.
+pub spec fn stands_for(value: Value?, cell: Str) -> Bool {
+  given = value else return cell == ""
+  cell != ""
+    and given.spelling == cell
+    and given.id == unicode.name_key(cell)
+    and given.sort_key == alphabet.sort_key(cell)
+}
+
+// The instruments that staff may look for a score under. One that has none is under a blank.
+pub spec fn ways_to(score: Score) -> [Text] {
+  if score.instruments.size == 0 { [""] } else { score.instruments }
+}
+
+// The card says what the score's row does, for one of its instruments.
+pub spec fn is_card_of(card: Card, score: Score, instrument: Str) -> Bool {
+  opaque
+  card.file == score.file
+    and stands_for(value_of(card, :instrument), instrument)
+    and stands_for(value_of(card, :composer), score.composer)
+    and stands_for(value_of(card, :period), score.period)
+    and stands_for(value_of(card, :difficulty), score.difficulty)
+    and value_of(card, :title) is some(title)
+    and title.spelling == card.link.spelling
+    and title.sort_key == link_names.sort_key(title.spelling)
+}
+
+pub spec fn is_from(card: Card, scores: [Score]) -> Bool {
+  any score in scores {
+    any instrument in ways_to(score) { is_card_of(card, score, instrument) }
+  }
+}
+
 // Keeps the first card of each score.
 pub fn one_per_score(cards: [Card]) -> List<Card> {
   claim every card in cards {
@@ -65,30 +100,44 @@ pub fn one_per_score(cards: [Card]) -> List<Card> {
 pub fn write_cards(scores: [Score], links: [LinkName]) -> List<Card> {
   require scores.size == links.size
   claim every score in scores {
-    any card in result { card.file == score.file }
+    every instrument in ways_to(score) {
+      any card in result { is_card_of(card, score, instrument) }
+    }
   }
+
+  claim every card in result { is_from(card, scores) }
 
   var cards = List<Card>()
   for at, score in scores {
     invariant every done in scores[..at] {
-      any card in cards { card.file == done.file }
+      every instrument in ways_to(done) {
+        any card in cards { is_card_of(card, done, instrument) }
+      }
     }
 
-    link = links[at]
-    details = Details {
-      file: score.file,
-      link: Value { spelling: link.text, id: link.text, sort_key: link.sort_key() },
-      instrument: none,
-      composer: Value.of(score.composer),
-      period: Value.of(score.period),
-      difficulty: Value.of(score.difficulty),
-    }
+    invariant every card in cards { is_from(card, scores) }
 
-    if score.instruments.is_empty() { cards.push(Frozen.of(details)) }
-    for instrument in score.instruments {
-      cards.push(Frozen.of(Details { ..details, instrument: Value.of(instrument) }))
-    }
+    cards.append(cards_for(score, links[at]))
   }
 
   cards.sorted_by(card => card.link.sort_key[..])
+}
+
+fn cards_for(score: Score, link: LinkName) -> List<Card> {
+  claim result.size == ways_to(score).size
+  claim every at, instrument in ways_to(score) { is_card_of(result[at], score, instrument) }
+
+  details = Details {
+    file: score.file,
+    link: Value { spelling: link.text, id: link.text, sort_key: link.sort_key() },
+    instrument: none,
+    composer: Value.of(score.composer),
+    period: Value.of(score.period),
+    difficulty: Value.of(score.difficulty),
+  }
+
+  if score.instruments.is_empty() { return [Frozen.of(details)] }
+  score.instruments.map(instrument => {
+    Frozen.of(Details { ..details, instrument: Value.of(instrument) })
+  })
 }

@@ -2,7 +2,7 @@
 import codec
 import sha256
 import ./alphabet
-import ./cards { Attribute, Card, value_of }
+import ./cards { Attribute, Card, Value, value_of }
 import ./names
 
 // A value that has a folder of its own.
@@ -16,7 +16,22 @@ pub type Condition =
 
 pub data Label { attribute: Attribute, condition: Condition }
 
+// What a label says of a score that has this value for the label's attribute.
+spec fn is_true_of(condition: Condition, value: Value?) -> Bool {
+  match condition {
+    :equals(heading) => value is some(given) and given.id == heading.id
+    :none_of(headings) => value is some(given)
+      and not any heading in headings { given.id == heading.id }
+    :between(from, until) => value is some(given)
+      and not given.sort_key < from
+      and not (until is some(end) and end <= given.sort_key)
+    :unknown => value is none
+  }
+}
+
 pub fn Label.admits(self, card: Card) -> Bool {
+  claim result == is_true_of(@condition, value_of(card, @attribute))
+
   value = value_of(card, @attribute) else return @condition is :unknown
   match @condition {
     :equals(heading) => value.id == heading.id

@@ -7,10 +7,12 @@ import ./names
 pub data LinkName { text: Text, number: Int }
 
 // The extension only breaks ties, so that "Air.pdf" comes before "Air on G.pdf".
-pub fn LinkName.sort_key(self) -> Text {
-  (stem, extension) = names.stem_and_extension(@text)
+pub fn sort_key(name: Str) -> Text {
+  (stem, extension) = names.stem_and_extension(name)
   alphabet.sort_key("{stem} - {extension}")
 }
+
+pub fn LinkName.sort_key(self) -> Text { sort_key(@text) }
 
 // With a number and an extension, these keep a name within the 255 bytes that disks allow.
 const max_title_bytes = 130

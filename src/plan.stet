@@ -24,10 +24,18 @@ pub data Plan {
 }
 
 pub fn make(scores: [Score], was: Memory, max_entries: Limit) -> Plan {
+  // A score is found by what its row says, under each of its instruments.
   claim every score in scores {
-    any card: Card {
-      card.file == score.file and tree.leads_to(result.contents, card)
+    every instrument in cards.ways_to(score) {
+      any card: Card {
+        cards.is_card_of(card, score, instrument) and tree.leads_to(result.contents, card)
+      }
     }
+  }
+
+  // Every link is to a score in the catalog, and it's that score's row that fits the labels.
+  claim every link: Card {
+    if tree.has_link(result.contents, link) { cards.is_from(link, scores) }
   }
 
   claim tree.is_truthful(result.contents, [])

@@ -21,6 +21,13 @@ pub spec fn leads_to(contents: Contents, card: Card) -> Bool {
   }
 }
 
+pub spec fn has_link(contents: Contents, card: Card) -> Bool {
+  match contents {
+    :links(links) => links.has(card)
+    :folders(folders) => any folder in folders { has_link(folder.contents, card) }
+  }
+}
+
 // Every link fits every label on the way to it.
 pub spec fn is_truthful(contents: Contents, trail: [Label]) -> Bool {
   match contents {
@@ -43,6 +50,10 @@ pub spec fn is_within(contents: Contents, limit: Int) -> Bool {
 
 pub fn arrange(cards: [Card], limit: Limit, edit divisions: Divisions) -> Contents {
   claim every card in cards { leads_to(result, card) }
+  claim every card: Card {
+    if has_link(result, card) { cards.has(card) }
+  }
+
   claim is_truthful(result, [])
   claim is_within(result, limit)
 
@@ -56,6 +67,10 @@ fn fill(cards: [Card], trail: [Label], limit: Limit, edit divisions: Divisions) 
   }
 
   claim every card in cards { leads_to(result, card) }
+  claim every card: Card {
+    if has_link(result, card) { cards.has(card) }
+  }
+
   claim is_truthful(result, trail)
   claim is_within(result, limit)
 
