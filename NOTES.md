@@ -46,4 +46,6 @@
   file there stops the run until it's moved. A hidden one only does if its folder has to go.
 - New links are made before old ones go, unless they need the same name. So while a run is under
   way, or after one was cut short, a folder may be over the limit.
+- A `.shelves.json` that can't be read stops the run. So does one that was edited so that a folder's
+  name would be false, or the same as another's.
 - Runs on the same shelf take turns.

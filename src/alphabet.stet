@@ -79,6 +79,11 @@ pub fn cut_between(low: Str, high: Str) -> Text {
   high[..end] + high[end..].first_chars(1)
 }
 
+// Anything else, such as a capital letter, wouldn't part the keys where its description says.
+pub fn is_cut(text: Str) -> Bool {
+  text == after_z or (text != "" and sort_key(text.replace(dash, " - ")) == text)
+}
+
 // Describes the keys from one cut up to the next, as in "A to C". An end of the range takes in
 // everything that begins with it. As in an index, # stands for numbers and all else before A.
 pub fn describe_range(from: Str, until: Str?) -> Text {

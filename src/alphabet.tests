@@ -25,8 +25,17 @@ test "a cut parts any two keys, and its ranges can be described" (first: Text, s
   high = max(sort_key(first), sort_key(second))
   if low == high { return }
   cut = cut_between(low, high)
-  expect low < cut <= high
+  expect low < cut <= high and is_cut(cut)
   expect describe_range("", cut) != describe_range(cut, none)
+}
+
+// Otherwise a shelf could save a cut that it then refused to read.
+test "every character's key is a cut" {
+  set_time_limit(120s)
+  for code in 0..0x20000 {
+    key = sort_key("{Char.of(u32(code)) else continue}")
+    expect key == "" or is_cut(key)
+  }
 }
 
 test "a range is described with no gap before the next" {

@@ -1,5 +1,6 @@
 // A division is how one folder is split into smaller ones. It has a label for any card that could
 // ever arrive, and only the labels that have cards become folders.
+import ./alphabet
 import ./cards { Attribute, Card, one_per_score, value_of }
 import ./labels { Condition, Heading, Label, is_before }
 
@@ -24,6 +25,17 @@ pub spec fn Division.knows(self, card: Card) -> Bool {
   :values(headings) = @scheme else return true
   value = value_of(card, @attribute) else return true
   @others.has(value.id) or any heading in headings { heading.id == value.id }
+}
+
+// True of every division that the command makes. One that was edited by hand could give two folders
+// the same name, or give a folder a name that its scores don't fit.
+pub fn Division.is_sound(self) -> Bool {
+  match @scheme {
+    :values(headings) => headings.all(heading => heading.is_sound())
+      and Set.of(headings.map(heading => heading.id)).size == headings.size
+    :ranges(cuts) =>
+      cuts.all(cut => alphabet.is_cut(cut)) and cuts.is_sorted() and Set.of(cuts).size == cuts.size
+  }
 }
 
 pub data Part { label: Label, cards: List<Card> }

@@ -8,6 +8,10 @@ import ./names
 // A value that has a folder of its own.
 pub data Heading { id: Text, spelling: Text }
 
+pub fn Heading.is_sound(self) -> Bool {
+  Value.of(@spelling)?.id == @id and @spelling == names.tidy(@spelling)
+}
+
 pub type Condition =
   | equals(Heading)
   | none_of(List<Heading>)             // the headings of the folders beside this one

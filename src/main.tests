@@ -214,6 +214,25 @@ test "a damaged memory isn't taken for an empty one" with scenarios {
   })
 }
 
+test "a memory that would give false or clashing names is refused" with scenarios {
+  scheme = each(
+    `"values":[{"id":"bach","spelling":"Elgar"}]`,
+    `"values":[{"id":"bach","spelling":"Bach"},{"id":"bach","spelling":"Bach"}]`,
+    `"values":[{"id":"a/b","spelling":"a/b"}]`,
+    `"ranges":["m","a","m"]`,
+    `"ranges":["a","a"]`,
+    `"ranges":["M"]`,
+  )
+  with_tool(() => {
+    write_file(
+      "shelf/.shelves.json",
+      `{"divisions":{"":{"attribute":"composer","scheme":{` + scheme + "}}}}",
+    )
+    expect run_command(each(preview_command, apply_command))
+      == refused(["shelf/.shelves.json is damaged: a division's names or ranges have been altered"])
+  })
+}
+
 // Two commands that lead to different trees, and one that reads.
 table Concurrent | arguments: Str {
   preview        | "catalog.csv scores shelf"

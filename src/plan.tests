@@ -1,6 +1,7 @@
 import random
 import ./catalog
 import ./model { Batch, Row, SmallLimit }
+import ./names
 import ./tree { Entry }
 
 // What happens between two runs.
@@ -26,6 +27,7 @@ fn check_history(first_limit: Limit, weeks: [Week]) {
     after = plan.contents.entries()
     model.check_rules(rows, after, limit)
     check_nothing_moved(before, after, plan.redivided)
+    expect plan.memory.divisions.all((_, division) => division.is_sound())
 
     // A division that was changed had to be: with it put back, its folder is over the limit.
     for path in plan.redivided {
@@ -91,6 +93,27 @@ test "the rules hold over a long history" {
   })
 
   check_history(limit, weeks)
+}
+
+// The model's stock has only a few names. These can be anything.
+test "any names give a memory that can be read back" (
+  rows: List<(Text, Text, Text)>,
+  limit: SmallLimit,
+) {
+  var scores = List<Score>()
+  for (title, composer, period) in rows + rows {
+    scores.push(Score {
+      line: 2,
+      file: "{scores.size}.pdf",
+      title: names.tidy(title),
+      composer: names.tidy(composer),
+      period: names.tidy(period),
+    })
+  }
+
+  memory = make(scores, Memory {}, limit).memory
+  expect json.decode<Memory>(json.encode(memory)) == memory
+  expect memory.divisions.all((_, division) => division.is_sound())
 }
 
 test "raising the limit changes nothing" (batches: List<Batch>, limit: SmallLimit) {

@@ -67,9 +67,13 @@ fn read_memory(folder: io.Folder) -> Memory {
     fail Refusal { reasons: ["{folder.name} isn't a shelf, and isn't empty. Choose a new folder"] }
   }
 
-  json.decode<Memory>(saved) catch e {
-    fail Refusal { reasons: ["{folder.name_of(memory_file)} is damaged: {e}"] }
+  damaged = "{folder.name_of(memory_file)} is damaged"
+  memory = json.decode<Memory>(saved) catch e { fail Refusal { reasons: ["{damaged}: {e}"] } }
+  if not memory.divisions.all((_, division) => division.is_sound()) {
+    fail Refusal { reasons: ["{damaged}: a division's names or ranges have been altered"] }
   }
+
+  memory
 }
 
 // Refuses changes that couldn't be finished.
