@@ -28,7 +28,10 @@ pub fn Places.file(self, link_path: Str, target: Str) -> Text {
 
   path = start + steps(rest)
   scores = steps(@scores)
-  if is_below(path, scores) { path[scores.size..].join("/") } else { "/{path.join("/")}" }
+  if not is_below(path, scores) { return "/{path.join("/")}" }
+
+  // A slash at the end is kept, since such a link can't open the file.
+  path[scores.size..].join("/") + if target.ends_with("/") { "/" } else { "" }
 }
 
 fn is_below(path: [Text], folder: [Text]) -> Bool {

@@ -4,6 +4,7 @@ expect shop.target("Air.pdf", "bach/1.pdf") == "../scores/bach/1.pdf"
 expect shop.target("A/B/Air.pdf", "1.pdf") == "../../../scores/1.pdf"
 expect shop.file("A/Air.pdf", "/shop/scores/1.pdf") == "1.pdf"
 expect shop.file("A/Air.pdf", "../../scores2/1.pdf") == "/shop/scores2/1.pdf"
+expect shop.file("Air.pdf", "../scores/1.pdf/") == "1.pdf/"
 
 test "a link leads back to its file, wherever the two folders are" {
   places = Places { scores: each("/", "/a", "/a/b", "/c/d"), shelf: each("/a/shelf", "/a/b/shelf") }

@@ -205,6 +205,20 @@ test "a link that was removed or replaced is mended, and none is followed" with 
   })
 }
 
+test "a link that names its score but can't open it is mended" with scenarios {
+  link: Path = "shelf/Air - Bach.pdf"
+  with_tool(() => {
+    expect run_command(apply_command).exit_code == 0
+    main_host().run_function(() => {
+      io.remove(link)
+      file_details.make_symlink("../scores/air.pdf/", link)
+    })
+
+    expect run_command(apply_command).stdout.contains("+ Air - Bach.pdf -> air.pdf\n")
+    expect open_link(link) == "music of air.pdf"
+  })
+}
+
 test "a damaged memory isn't taken for an empty one" with scenarios {
   with_tool(() => {
     write_file("shelf/.shelves.json", each("", `{"max_entries":1}`))
