@@ -40,6 +40,7 @@ pub fn make(scores: [Score], was: Memory, max_entries: Limit) -> Plan {
 
   claim tree.is_truthful(result.contents, [])
   claim tree.is_within(result.contents, max_entries)
+  claim tree.is_well_named(result.contents)
 
   names = link_names.name_links(scores, was.links)
   var memory = Memory { max_entries, divisions: was.divisions }

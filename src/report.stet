@@ -23,7 +23,7 @@ fn branches(contents: Contents, indent: Str, shows_links: Bool) -> List<Text> {
     }
     :folders(folders) => for at, folder in folders.sorted_by(each => display_order(each.label)) {
       (twig, stem) = if at == folders.size - 1 { ("└──", "    ") } else { ("├──", "│   ") }
-      lines.push("{indent}{twig} {folder.label.folder_name()} ({folder.score_count})")
+      lines.push("{indent}{twig} {folder.name} ({folder.score_count})")
       lines.append(branches(folder.contents, indent + stem, shows_links))
     }
   }

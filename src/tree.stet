@@ -3,9 +3,10 @@ import ./cards { Card, one_per_score }
 import ./divisions { Division, Limit }
 import ./labels { Label }
 import ./revision
+import ./shelf_paths { check_names, is_name }
 
 pub type Contents = links(List<Card>) | folders(List<Folder>)
-pub data Folder { label: Label, score_count: Size, contents: Contents }
+pub data Folder { label: Label, name: Text, score_count: Size, contents: Contents }
 
 // Each divided folder's division, by the folder's path. The top folder's is "". A folder that's out
 // of stock keeps its division, for when the stock comes back.
@@ -48,6 +49,19 @@ pub spec fn is_within(contents: Contents, limit: Int) -> Bool {
   }
 }
 
+// Each folder is named for its label, and no two entries of a folder have the same name.
+pub spec fn is_well_named(contents: Contents) -> Bool {
+  match contents {
+    :links(links) => links.all_distinct(link => link.link.spelling)
+      and every link in links { is_name(link.link.spelling) }
+    :folders(folders) => folders.all_distinct(folder => folder.name) and every folder in folders {
+      folder.name == folder.label.folder_name()
+        and is_name(folder.name)
+        and is_well_named(folder.contents)
+    }
+  }
+}
+
 pub fn arrange(cards: [Card], limit: Limit, edit divisions: Divisions) -> Contents {
   claim every card in cards { leads_to(result, card) }
   claim every card: Card {
@@ -56,6 +70,7 @@ pub fn arrange(cards: [Card], limit: Limit, edit divisions: Divisions) -> Conten
 
   claim is_truthful(result, [])
   claim is_within(result, limit)
+  claim is_well_named(result)
 
   fill(cards, [], limit, edit divisions)
 }
@@ -73,10 +88,16 @@ fn fill(cards: [Card], trail: [Label], limit: Limit, edit divisions: Divisions) 
 
   claim is_truthful(result, trail)
   claim is_within(result, limit)
+  claim is_well_named(result)
 
   path = trail.map(label => label.folder_name()).join("/")
   scores = one_per_score(cards)
-  if scores.size <= limit and not divisions.has(path) { return :links(scores) }
+  if scores.size <= limit and not divisions.has(path) {
+    check_names(scores.map(card => card.link.spelling))
+    prove scores.all_distinct(link => link.link.spelling)
+    prove every link in scores { is_name(link.link.spelling) }
+    return :links(scores)
+  }
 
   division = revision.settle(divisions.get(path), cards, trail, limit)
   divisions[path] = division
@@ -89,10 +110,18 @@ fn fill(cards: [Card], trail: [Label], limit: Limit, edit divisions: Divisions) 
         and every card in parts[done].cards { leads_to(folders[done].contents, card) }
     }
 
+    invariant every folder in folders {
+      folder.name == folder.label.folder_name() and is_well_named(folder.contents)
+    }
+
     contents = fill(part.cards, trail + [part.label], limit, edit divisions)
-    folders.push(Folder { label: part.label, score_count: part.score_count(), contents })
+    name = part.label.folder_name()
+    folders.push(Folder { label: part.label, name, score_count: part.score_count(), contents })
   }
 
+  check_names(folders.map(folder => folder.name))
+  prove folders.all_distinct(folder => folder.name)
+  prove every folder in folders { is_name(folder.name) }
   :folders(folders)
 }
 
@@ -104,7 +133,7 @@ pub fn Contents.entries(self, prefix: Str = "") -> List<Entry> {
   match self {
     :links(cards) => cards.map(card => Entry { path: prefix + card.link.spelling, file: card.file })
     :folders(folders) => folders.flat_map(folder => {
-      path = prefix + folder.label.folder_name()
+      path = prefix + folder.name
       [Entry { path, file: none }] + folder.contents.entries("{path}/")
     })
   }
