@@ -1,6 +1,6 @@
 // The difference between what a shelf holds and what it should hold.
 import unicode
-import ./tree { Entry }
+import ./shelf_paths { Entry }
 
 // The three lists are carried out in order. New links are made before old ones go, so that a score
 // that's moving can be found throughout. Only what has a new entry's name has to go first.

@@ -61,7 +61,7 @@ fn apply(options: Options, scores: [Score]) -> Text {
 fn work_out(existing: read Shelf?, scores: [Score], max_entries: Limit?) -> (Plan, Changes) {
   memory = existing?.memory else Memory {}
   planned = plan.make(scores, memory, max_entries else memory.max_entries)
-  needed = changes.between(existing?.entries else [], planned.contents.entries())
+  needed = changes.between(existing?.entries else [], planned.entries)
   if existing is some(found) { found.check(needed) }
   (planned, needed)
 }

@@ -2,7 +2,7 @@
 import unicode
 import ./alphabet { sort_key }
 import ./samples
-import ./tree { Entry }
+import ./shelf_paths { Entry }
 
 // There are few values, so that scores often share one. Some differ only slightly.
 const titles: List<Text> = [

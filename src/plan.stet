@@ -5,6 +5,7 @@ import ./catalog { Score }
 import ./divisions { Limit }
 import ./link_names { LinkName }
 import ./revision
+import ./shelf_paths { Entry, has_folders_first, is_directly_in, is_prefix }
 import ./tree { Contents, Divisions }
 
 // What a shelf remembers from one run to the next.
@@ -18,6 +19,7 @@ pub Memory is Json { is_saved = true }
 
 pub data Plan {
   contents: Contents,
+  entries: List<Entry>,
   score_count: Size,
   memory: Memory,
   redivided: List<Text>,  // the paths of the folders whose divisions had too many entries
@@ -42,6 +44,22 @@ pub fn make(scores: [Score], was: Memory, max_entries: Limit) -> Plan {
   claim tree.is_within(result.contents, max_entries)
   claim tree.is_well_named(result.contents)
 
+  // The entries are that tree, and the rules hold of their paths too.
+  claim every entry: Entry {
+    result.entries.has(entry) == tree.lists(result.contents, "", entry)
+  }
+
+  claim result.entries.all_distinct(entry => entry.path) and has_folders_first(result.entries, "")
+  claim every file: Text {
+    result.entries.any(entry => entry.file == file) == scores.any(score => score.file == file)
+  }
+
+  claim every prefix: Text {
+    if is_prefix(prefix) {
+      result.entries.count(entry => is_directly_in(entry.path, prefix)) <= max_entries
+    }
+  }
+
   names = link_names.name_links(scores, was.links)
   var memory = Memory { max_entries, divisions: was.divisions }
   for at, score in scores { memory.links[score.file] = names[at] }
@@ -50,5 +68,28 @@ pub fn make(scores: [Score], was: Memory, max_entries: Limit) -> Plan {
     if revision.preserves(try was.divisions.get(path), now) { none } else { copy path }
   })
 
-  Plan { contents, score_count: scores.size, memory, redivided }
+  entries = contents.entries()
+  prove every entry in entries {
+    if entry.file is some(file) {
+      any score in scores { score.file == file }
+    }
+  } by {
+    tree.links_are_listed(contents, "", entry)
+  }
+
+  prove every prefix: Text {
+    if is_prefix(prefix) {
+      entries.count(entry => is_directly_in(entry.path, prefix)) <= max_entries
+    }
+  } by {
+    tree.few_are_together(
+      contents,
+      "",
+      max_entries,
+      entries.filter(entry => is_directly_in(entry.path, prefix)),
+      prefix,
+    )
+  }
+
+  Plan { contents, entries, score_count: scores.size, memory, redivided }
 }

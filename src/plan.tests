@@ -2,7 +2,7 @@ import random
 import ./catalog
 import ./model { Batch, Row, SmallLimit }
 import ./names
-import ./tree { Entry }
+import ./shelf_paths { Entry }
 
 // What happens between two runs.
 data Week { arrivals: Delivery, sold_out: List<u8>, new_limit: SmallLimit? }
@@ -24,7 +24,7 @@ fn check_history(first_limit: Limit, weeks: [Week]) {
     rows = model.rows_of(week.arrivals, "week{number}-") + rows
     limit = week.new_limit else memory.max_entries
     plan = plan_for(rows, memory, limit)
-    after = plan.contents.entries()
+    after = plan.entries
     model.check_rules(rows, after, limit)
     check_nothing_moved(before, after, plan.redivided)
     expect plan.memory.divisions.all((_, division) => division.is_sound())
@@ -37,7 +37,7 @@ fn check_history(first_limit: Limit, weeks: [Week]) {
 
     // A run that's repeated, as after a crash, reaches the same shelf, whatever the rows' order.
     again = plan_for(rows.reversed(), plan.memory, limit)
-    expect again.contents.entries() == after and again.memory == plan.memory
+    expect again.entries == after and again.memory == plan.memory
     memory = plan.memory
     before = after
   }
@@ -119,5 +119,5 @@ test "any names give a memory that can be read back" (
 test "raising the limit changes nothing" (batches: List<Batch>, limit: SmallLimit) {
   rows = model.rows_of(batches)
   first = plan_for(rows, Memory {}, limit)
-  expect plan_for(rows, first.memory, 1000).contents.entries() == first.contents.entries()
+  expect plan_for(rows, first.memory, 1000).entries == first.entries
 }

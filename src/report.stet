@@ -4,7 +4,8 @@ import ./alphabet
 import ./changes { Changes }
 import ./labels { Label }
 import ./plan { Plan }
-import ./tree { Contents, Entry }
+import ./shelf_paths { Entry }
+import ./tree { Contents }
 
 // Draws the folders, each with the number of scores below it.
 pub fn drawing(shelf_name: Str, plan: Plan, shows_links: Bool) -> List<Text> {

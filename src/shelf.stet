@@ -8,7 +8,7 @@ import ./catalog { Refusal }
 import ./changes { Changes }
 import ./link_targets { Places }
 import ./plan { Memory }
-import ./tree { Entry }
+import ./shelf_paths { Entry }
 
 // This file also marks a folder as a shelf, whose links and folders the command may remove.
 const memory_file = ".shelves.json"

@@ -19,7 +19,7 @@ with Fs, Disk, FileInfo, FileControl = disk_with_scores()
 fn shelve(limit: Int) -> Changes {
   opened = open_to_change("shelf", "scores")
   planned = plan.make(catalog.parse(stock), opened.memory, limit)
-  needed = changes.between(opened.entries, planned.contents.entries())
+  needed = changes.between(opened.entries, planned.entries)
   opened.apply(planned.memory, needed)
   needed
 }

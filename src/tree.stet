@@ -1,9 +1,14 @@
 // Arranges the cards in a tree of folders.
+part listing, proofs/listing
+
 import ./cards { Card, one_per_score }
 import ./divisions { Division, Limit }
 import ./labels { Label }
 import ./revision
-import ./shelf_paths { check_names, is_name }
+import ./shelf_paths {
+  Entry, check_names, has_folders_first, is_directly_in, is_from, is_name, is_prefix,
+  names_part_paths,
+}
 
 pub type Contents = links(List<Card>) | folders(List<Folder>)
 pub data Folder { label: Label, name: Text, score_count: Size, contents: Contents }
@@ -123,18 +128,4 @@ fn fill(cards: [Card], trail: [Label], limit: Limit, edit divisions: Divisions) 
   prove folders.all_distinct(folder => folder.name)
   prove every folder in folders { is_name(folder.name) }
   :folders(folders)
-}
-
-// A path is relative to the shelf, and a link's file is as the catalog names it.
-pub data Entry { path: Text, file: Text? }
-
-// Lists every folder and link, with a folder before what it holds.
-pub fn Contents.entries(self, prefix: Str = "") -> List<Entry> {
-  match self {
-    :links(cards) => cards.map(card => Entry { path: prefix + card.link.spelling, file: card.file })
-    :folders(folders) => folders.flat_map(folder => {
-      path = prefix + folder.name
-      [Entry { path, file: none }] + folder.contents.entries("{path}/")
-    })
-  }
 }
