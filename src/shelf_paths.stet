@@ -51,3 +51,20 @@ pub proof fn names_part_paths(prefix: [u8], first: [u8], second: [u8], path: [u8
   prove first.size == second.size
   prove every at in 0..first.size { first[at] == path[prefix.size + at] }
 }
+
+pub proof fn lists_its_folder(entries: [Entry], at: Int, folder: [u8]) {
+  require has_folders_first(entries, ""), 0 <= at < entries.size
+  claim if is_directly_in(entries[at].path, folder + "/") {
+    any earlier in entries[..at] { earlier.file is none and earlier.path == folder }
+  }
+
+  path = entries[at].path
+  if not is_directly_in(path, folder + "/") { return }
+  prove path[folder.size] == '/'
+  prove every earlier in entries[..at] {
+    if is_directly_in(path, earlier.path + "/") { earlier.path == folder }
+  } by {
+    prove path[earlier.path.size] == '/'
+    prove earlier.path.size == folder.size
+  }
+}
