@@ -42,7 +42,28 @@ pub data Part { label: Label, cards: List<Card> }
 
 pub fn Part.score_count(self) -> Size { one_per_score(@cards).size }
 
+// The range that ends at the cut in this position, or the last range.
+spec fn range_at(cuts: [Text], at: Int) -> Condition {
+  :between(cuts.get(at - 1) else "", cuts.get(at))
+}
+
+// The labels of all the folders that the division could have.
+pub spec fn Division.all_labels(self) -> [Label] {
+  conditions = match @scheme {
+    :values(headings) => headings.map(heading => Condition.equals(heading)) + [:none_of(headings)]
+    :ranges(cuts) => range_list(0, cuts.size + 1).map(at => range_at(cuts, at))
+  }
+
+  (conditions + [Condition.unknown]).map(condition => Label { attribute: @attribute, condition })
+}
+
+// The labels of the folders that it has with this stock.
+pub spec fn Division.labels_for(self, stock: [Card]) -> [Label] {
+  @all_labels().filter(label => stock.any(card => label.admits(card)))
+}
+
 pub fn Division.labels(self) -> List<Label> {
+  claim result == @all_labels()
   claim every card: Card {
     any label in result { label.admits(card) }
   }
@@ -70,8 +91,13 @@ fn range_conditions(cuts: [Text]) -> List<Condition> {
     any condition in result { spans(condition, key) }
   }
 
+  claim result == range_list(0, cuts.size + 1).map(at => range_at(cuts, at))
+
   var conditions = List<Condition>(), from = ""
-  for cut in cuts {
+  for at, cut in cuts {
+    invariant conditions.size == at and from == (cuts.get(at - 1) else "")
+    invariant every done in 0..at { conditions[done] == range_at(cuts, done) }
+
     // The ranges so far cover every key before `from`.
     invariant every key: Text {
       from <= key or any condition in conditions { spans(condition, key) }
@@ -94,6 +120,9 @@ pub fn Division.split(self, cards: [Card]) -> List<Part> {
     every card in part.cards { cards.has(card) and part.label.admits(card) }
   }
 
+  claim result.map(part => part.label) == @labels_for(cards)
+  claim every part in result { part.cards == cards.filter(card => part.label.admits(card)) }
+
   var parts = List<Part>()
   labels = @labels()
   for at, label in labels {
@@ -103,6 +132,10 @@ pub fn Division.split(self, cards: [Card]) -> List<Part> {
       }
     }
 
+    invariant parts.map(part => part.label)
+      == labels[..at].filter(done => cards.any(card => done.admits(card)))
+    invariant every part in parts { part.cards == cards.filter(card => part.label.admits(card)) }
+
     admitted = cards.filter(card => label.admits(card))
     if not admitted.is_empty() { parts.push(Part { label, cards: admitted }) }
   }
@@ -110,7 +143,11 @@ pub fn Division.split(self, cards: [Card]) -> List<Part> {
   parts
 }
 
-pub fn Division.fits(self, cards: [Card], limit: Limit) -> Bool { @split(cards).size <= limit }
+pub fn Division.fits(self, cards: [Card], limit: Limit) -> Bool {
+  claim result == (@labels_for(cards).size <= limit)
+
+  @split(cards).size <= limit
+}
 
 // A folder with fewer scores than this is nearly empty. New divisions avoid those where they can.
 pub fn enough_scores(limit: Limit) -> Int { max(min(2, limit - 1), limit.ceil_div(5)) }

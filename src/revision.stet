@@ -32,7 +32,7 @@ pub fn preserves(was: Division, now: Division) -> Bool {
 // the folder and those above it.
 pub fn settle(familiar: read Division?, cards: [Card], trail: [Label], limit: Limit) -> Division {
   claim result.fits(cards, limit)
-  claim if familiar is some(was) and was.fits(cards, limit) { stays(was, result) }
+  claim if familiar is some(was) and was.labels_for(cards).size <= limit { stays(was, result) }
   claim every card in cards { result.knows(card) }
 
   if familiar is some(division) {
