@@ -60,6 +60,19 @@ pub fn make(scores: [Score], was: Memory, max_entries: Limit) -> Plan {
     }
   }
 
+  // The divisions that the tree uses are remembered. An old one stays, unless it would have too
+  // many entries, and the report marks just those that don't stay.
+  spec stock = cards.write_cards(scores, link_names.name_links(scores, was.links))
+  claim result.memory.max_entries == max_entries
+  claim tree.is_remembered(result.contents, stock, "", result.memory.divisions)
+  claim every path in result.redivided { was.divisions.has(path) }
+  claim every path, familiar in was.divisions {
+    result.memory.divisions.get(path) is some(now)
+      and result.redivided.has(path) == not revision.stays(familiar, now)
+      and (revision.stays(familiar, now)
+        or tree.outgrows(result.contents, stock, "", path, familiar, max_entries))
+  }
+
   names = link_names.name_links(scores, was.links)
   var memory = Memory { max_entries, divisions: was.divisions }
   for at, score in scores { memory.links[score.file] = names[at] }

@@ -68,3 +68,23 @@ pub proof fn lists_its_folder(entries: [Entry], at: Int, folder: [u8]) {
     prove earlier.path.size == folder.size
   }
 }
+
+// The top folder's path is "".
+pub spec fn path_in(folder: [u8], name: [u8]) -> [u8] {
+  if folder.size == 0 { name } else { folder + "/" + name }
+}
+
+pub spec fn is_within_folder(path: [u8], folder: [u8]) -> Bool {
+  folder.size == 0 or is_from(path, folder)
+}
+
+pub proof fn neighbors_are_apart(folder: [u8], first: [u8], second: [u8], path: [u8]) {
+  require is_name(first), is_name(second), first != second
+  claim not (is_within_folder(path, path_in(folder, first))
+    and is_within_folder(path, path_in(folder, second)))
+
+  if is_within_folder(path, path_in(folder, first))
+      and is_within_folder(path, path_in(folder, second)) {
+    names_part_paths(path_in(folder, ""), first, second, path)
+  }
+}

@@ -1,17 +1,24 @@
 // Arranges the cards in a tree of folders.
-part listing, proofs/listing
+part listing, proofs/listing, proofs/memory
 
 import ./cards { Card, one_per_score }
-import ./divisions { Division, Limit }
+import ./divisions { Division, Limit, Part }
 import ./labels { Label }
-import ./revision
+import ./revision { stays }
 import ./shelf_paths {
   Entry, check_names, has_folders_first, is_directly_in, is_from, is_name, is_prefix,
-  names_part_paths,
+  is_within_folder, names_part_paths, neighbors_are_apart, path_in,
 }
 
 pub type Contents = links(List<Card>) | folders(List<Folder>)
-pub data Folder { label: Label, name: Text, score_count: Size, contents: Contents }
+
+pub data Folder {
+  label: Label,
+  name: Text,
+  path: ProofOnly<Text>,  // its key among the divisions
+  score_count: Size,
+  contents: Contents,
+}
 
 // Each divided folder's division, by the folder's path. The top folder's is "". A folder that's out
 // of stock keeps its division, for when the stock comes back.
@@ -67,6 +74,44 @@ pub spec fn is_well_named(contents: Contents) -> Bool {
   }
 }
 
+// The divisions are those of the tree's folders, each under its folder's path and with all of its
+// stock on record. `stock` and `path` are those of the folder that has these contents.
+pub spec fn is_remembered(
+  contents: Contents,
+  stock: [Card],
+  path: Str,
+  divisions: Divisions,
+) -> Bool {
+  :folders(folders) = contents else return not divisions.has(path)
+  division = divisions.get(path) else return false
+  folders.map(folder => folder.label) == division.labels_for(stock)
+    and (every card in stock { division.knows(card) })
+    and every folder in folders {
+      folder.path == path_in(path, folder.name)
+        and is_remembered(folder.contents, stock_in(folder, stock), folder.path, divisions)
+    }
+}
+
+pub spec fn stock_in(folder: Folder, stock: [Card]) -> [Card] {
+  stock.filter(card => folder.label.admits(card))
+}
+
+// The tree has a folder at `place`, whose stock the division would put in too many folders.
+pub spec fn outgrows(
+  contents: Contents,
+  stock: [Card],
+  path: Str,
+  place: Str,
+  division: Division,
+  limit: Int,
+) -> Bool {
+  if place == path { return division.labels_for(stock).size > limit }
+  :folders(folders) = contents else return false
+  any folder in folders {
+    outgrows(folder.contents, stock_in(folder, stock), folder.path, place, division, limit)
+  }
+}
+
 pub fn arrange(cards: [Card], limit: Limit, edit divisions: Divisions) -> Contents {
   claim every card in cards { leads_to(result, card) }
   claim every card: Card {
@@ -76,12 +121,23 @@ pub fn arrange(cards: [Card], limit: Limit, edit divisions: Divisions) -> Conten
   claim is_truthful(result, [])
   claim is_within(result, limit)
   claim is_well_named(result)
+  claim is_remembered(result, cards, "", divisions)
+  claim every place, familiar in old divisions {
+    divisions.get(place) is some(now)
+      and (stays(familiar, now) or outgrows(result, cards, "", place, familiar, limit))
+  }
 
-  fill(cards, [], limit, edit divisions)
+  fill(cards, [], "", limit, edit divisions)
 }
 
 // `trail` has the labels of the folder and those above it.
-fn fill(cards: [Card], trail: [Label], limit: Limit, edit divisions: Divisions) -> Contents {
+fn fill(
+  cards: [Card],
+  trail: [Label],
+  path: Str,
+  limit: Limit,
+  edit divisions: Divisions,
+) -> Contents {
   proved require every card in cards {
     every label in trail { label.admits(card) }
   }
@@ -94,8 +150,14 @@ fn fill(cards: [Card], trail: [Label], limit: Limit, edit divisions: Divisions) 
   claim is_truthful(result, trail)
   claim is_within(result, limit)
   claim is_well_named(result)
+  claim is_remembered(result, cards, path, divisions)
+  claim every place, familiar in old divisions {
+    divisions.get(place) is some(now)
+      and (stays(familiar, now) or outgrows(result, cards, path, place, familiar, limit))
+  }
 
-  path = trail.map(label => label.folder_name()).join("/")
+  claim agree_outside(old divisions, divisions, path)
+
   scores = one_per_score(cards)
   if scores.size <= limit and not divisions.has(path) {
     check_names(scores.map(card => card.link.spelling))
@@ -106,26 +168,111 @@ fn fill(cards: [Card], trail: [Label], limit: Limit, edit divisions: Divisions) 
 
   division = revision.settle(divisions.get(path), cards, trail, limit)
   divisions[path] = division
-  var folders = List<Folder>()
-  parts = division.split(cards)
-  for at, part in parts {
-    invariant folders.size == at
-    invariant every done in 0..at {
-      folders[done].label == parts[done].label
-        and every card in parts[done].cards { leads_to(folders[done].contents, card) }
-    }
+  :folders(fill_parts(division.split(cards), trail, path, limit, edit divisions))
+}
 
-    invariant every folder in folders {
-      folder.name == folder.label.folder_name() and is_well_named(folder.contents)
+fn fill_parts(
+  parts: [Part],
+  trail: [Label],
+  path: Str,
+  limit: Limit,
+  edit divisions: Divisions,
+) -> List<Folder> {
+  proved require every part in parts {
+    every card in part.cards {
+      every label in trail + [part.label] { label.admits(card) }
     }
-
-    contents = fill(part.cards, trail + [part.label], limit, edit divisions)
-    name = part.label.folder_name()
-    folders.push(Folder { label: part.label, name, score_count: part.score_count(), contents })
   }
 
-  check_names(folders.map(folder => folder.name))
-  prove folders.all_distinct(folder => folder.name)
-  prove every folder in folders { is_name(folder.name) }
-  :folders(folders)
+  claim result.size == parts.size and result.all_distinct(folder => folder.name)
+  claim every at, folder in result { is_filled(folder, parts[at], trail, path, limit) }
+  claim every at, folder in result {
+    is_remembered(folder.contents, parts[at].cards, folder.path, divisions)
+  }
+
+  claim every place, familiar in old divisions {
+    divisions.get(place) is some(now)
+      and (stays(familiar, now) or any at, folder in result {
+        outgrows(folder.contents, parts[at].cards, folder.path, place, familiar, limit)
+      })
+  }
+
+  claim agree_outside(old divisions, divisions, path)
+    and divisions.get(path) == (old divisions).get(path)
+
+  names = parts.map(part => part.label.folder_name())
+  check_names(names)
+  var folders = List<Folder>()
+  for at, part in parts {
+    invariant folders.size == at
+    invariant every done, folder in folders {
+      folder.name == names[done] and is_filled(folder, parts[done], trail, path, limit)
+    }
+
+    invariant every done, folder in folders {
+      is_remembered(folder.contents, parts[done].cards, folder.path, divisions)
+    }
+
+    invariant every place, familiar in old divisions {
+      divisions.get(place) is some(now)
+        and (stays(familiar, now) or any done, folder in folders {
+          outgrows(folder.contents, parts[done].cards, folder.path, place, familiar, limit)
+        })
+    }
+
+    invariant every place: Text {
+      divisions.get(place) == (old divisions).get(place)
+        or any name in names[..at] { is_within_folder(place, path_in(path, name)) }
+    }
+
+    name = names[at]
+    spec before = divisions
+    inner_path = if path == "" { name } else { "{path}/{name}" }
+    contents = fill(part.cards, trail + [part.label], inner_path, limit, edit divisions)
+    prove every other in names[..at] {
+      every place: Text {
+        not (is_within_folder(place, path_in(path, other)) and is_within_folder(place, inner_path))
+      }
+    } by {
+      neighbors_are_apart(path, other, name, place)
+    }
+
+    prove every done, folder in folders {
+      is_remembered(folder.contents, parts[done].cards, folder.path, divisions)
+    } by {
+      stays_remembered(folder.contents, parts[done].cards, folder.path, before, divisions)
+    }
+
+    folders.push(Folder {
+      label: part.label,
+      name,
+      path: proof_only(inner_path),
+      score_count: part.score_count(),
+      contents,
+    })
+  }
+
+  folders
+}
+
+// What `fill` claims, of the folder that was made for this part.
+spec fn is_filled(folder: Folder, part: Part, trail: [Label], path: Str, limit: Int) -> Bool {
+  folder.label == part.label
+    and folder.name == part.label.folder_name()
+    and is_name(folder.name)
+    and folder.path == path_in(path, folder.name)
+    and is_well_named(folder.contents)
+    and is_truthful(folder.contents, trail + [part.label])
+    and is_within(folder.contents, limit)
+    and (every card in part.cards { leads_to(folder.contents, card) })
+    and every card: Card {
+      if has_link(folder.contents, card) { part.cards.has(card) }
+    }
+}
+
+// No division has changed, other than at this path and below it.
+spec fn agree_outside(was: Divisions, now: Divisions, path: Str) -> Bool {
+  every place: Text {
+    is_within_folder(place, path) or now.get(place) == was.get(place)
+  }
 }
