@@ -61,6 +61,14 @@ pub fn Label.folder_name(self) -> Text {
   }
 }
 
+// The name of the folder for other values doesn't depend on the headings beside it.
+pub spec fn Label.is_named_like(self, other: Label) -> Bool {
+  self == other
+    or (@attribute == other.attribute
+      and @condition is :none_of(_)
+      and other.condition is :none_of(_))
+}
+
 const max_name_bytes = 255
 
 // A name that has to be shortened gets a checksum, to keep it apart from its neighbors.

@@ -5,7 +5,7 @@ import ./catalog { Score }
 import ./divisions { Limit }
 import ./link_names { LinkName }
 import ./revision
-import ./shelf_paths { Entry, has_folders_first, is_directly_in, is_prefix }
+import ./shelf_paths { Entry, has_folders_first, is_directly_in, is_prefix, is_within_folder }
 import ./tree { Contents, Divisions }
 
 // What a shelf remembers from one run to the next.
@@ -18,6 +18,7 @@ pub data Memory {
 pub Memory is Json { is_saved = true }
 
 pub data Plan {
+  stock: ProofOnly<List<Card>>,
   contents: Contents,
   entries: List<Entry>,
   score_count: Size,
@@ -29,15 +30,16 @@ pub fn make(scores: [Score], was: Memory, max_entries: Limit) -> Plan {
   // A score is found by what its row says, under each of its instruments.
   claim every score in scores {
     every instrument in cards.ways_to(score) {
-      any card: Card {
+      any card in result.stock {
         cards.is_card_of(card, score, instrument) and tree.leads_to(result.contents, card)
       }
     }
   }
 
   // Every link is to a score in the catalog, and it's that score's row that fits the labels.
+  claim every card in result.stock { cards.is_from(card, scores) }
   claim every link: Card {
-    if tree.has_link(result.contents, link) { cards.is_from(link, scores) }
+    if tree.has_link(result.contents, link) { result.stock.has(link) }
   }
 
   claim tree.is_truthful(result.contents, [])
@@ -62,21 +64,21 @@ pub fn make(scores: [Score], was: Memory, max_entries: Limit) -> Plan {
 
   // The divisions that the tree uses are remembered. An old one stays, unless it would have too
   // many entries, and the report marks just those that don't stay.
-  spec stock = cards.write_cards(scores, link_names.name_links(scores, was.links))
   claim result.memory.max_entries == max_entries
-  claim tree.is_remembered(result.contents, stock, "", result.memory.divisions)
+  claim tree.is_filed_by(result.contents, result.stock, "", result.memory.divisions)
   claim every path in result.redivided { was.divisions.has(path) }
   claim every path, familiar in was.divisions {
     result.memory.divisions.get(path) is some(now)
       and result.redivided.has(path) == not revision.stays(familiar, now)
       and (revision.stays(familiar, now)
-        or tree.outgrows(result.contents, stock, "", path, familiar, max_entries))
+        or tree.outgrows(result.contents, result.stock, "", path, familiar, max_entries))
   }
 
   names = link_names.name_links(scores, was.links)
   var memory = Memory { max_entries, divisions: was.divisions }
   for at, score in scores { memory.links[score.file] = names[at] }
-  contents = tree.arrange(cards.write_cards(scores, names), max_entries, edit memory.divisions)
+  stock = cards.write_cards(scores, names)
+  contents = tree.arrange(stock, max_entries, edit memory.divisions)
   redivided = memory.divisions.filter_map((path, now) => {
     if revision.preserves(try was.divisions.get(path), now) { none } else { copy path }
   })
@@ -104,5 +106,40 @@ pub fn make(scores: [Score], was: Memory, max_entries: Limit) -> Plan {
     )
   }
 
-  Plan { contents, entries, score_count: scores.size, memory, redivided }
+  Plan { stock: proof_only(stock), contents, entries, score_count: scores.size, memory, redivided }
+}
+
+// Staff find a score in the folder where they found it before, whatever else has come or gone,
+// unless the report marks a folder above that one. Its card has to be the same in both runs.
+pub proof fn scores_stay_put(
+  before: [Score],
+  after: [Score],
+  memory: Memory,
+  limits: (Limit, Limit),
+  card: Card,
+  folder: Str,
+) {
+  claim if make(before, memory, limits.0) returns first
+      and make(after, first.memory, limits.1) returns second {
+    if should_stay(first, second, card, folder) {
+      tree.is_found_in(second.contents, "", card, folder)
+    }
+  }
+
+  if make(before, memory, limits.0) returns first
+      and make(after, first.memory, limits.1) returns second
+      and should_stay(first, second, card, folder) {
+    tree.card_stays_put(first.filing(), second.filing(), "", card, folder)
+  }
+}
+
+spec fn should_stay(first: Plan, second: Plan, card: Card, folder: Str) -> Bool {
+  first.stock.has(card)
+    and second.stock.has(card)
+    and tree.is_found_in(first.contents, "", card, folder)
+    and not any marked in second.redivided { marked != folder and is_within_folder(folder, marked) }
+}
+
+spec fn Plan.filing(self) -> tree.Filing {
+  tree.Filing { contents: @contents, stock: @stock, divisions: @memory.divisions }
 }

@@ -146,3 +146,18 @@ fn merge_ranges(cuts: [Text], parts: [Part], keep: Int) -> List<Text> {
 
   cuts.filter(cut => not spans.any(span => span.from < cut and is_before(cut, span.until)))
 }
+
+// A division that stays puts a card that it knew in a folder of the same name.
+pub proof fn card_keeps_its_folder(was: Division, now: Division, card: Card, label: Label) {
+  require stays(was, now), was.knows(card), was.all_labels().has(label), label.admits(card)
+  claim any successor in now.all_labels() {
+    successor.admits(card) and successor.is_named_like(label)
+  }
+
+  if label.condition is :none_of(_) and now.scheme is :values(headings) {
+    successor = now.all_labels()[headings.size]
+    prove successor.admits(card) and successor.is_named_like(label)
+  } else {
+    prove now.all_labels().has(label)
+  }
+}

@@ -74,21 +74,23 @@ pub spec fn is_well_named(contents: Contents) -> Bool {
   }
 }
 
-// The divisions are those of the tree's folders, each under its folder's path and with all of its
-// stock on record. `stock` and `path` are those of the folder that has these contents.
-pub spec fn is_remembered(
+// Every folder leads to all of its stock, and is divided by the division that's kept under its
+// path, which has that stock on record. `stock` and `path` are those of the folder with these
+// contents.
+pub spec fn is_filed_by(
   contents: Contents,
   stock: [Card],
   path: Str,
   divisions: Divisions,
 ) -> Bool {
+  if any card in stock { not leads_to(contents, card) } { return false }
   :folders(folders) = contents else return not divisions.has(path)
   division = divisions.get(path) else return false
   folders.map(folder => folder.label) == division.labels_for(stock)
     and (every card in stock { division.knows(card) })
     and every folder in folders {
       folder.path == path_in(path, folder.name)
-        and is_remembered(folder.contents, stock_in(folder, stock), folder.path, divisions)
+        and is_filed_by(folder.contents, stock_in(folder, stock), folder.path, divisions)
     }
 }
 
@@ -112,6 +114,15 @@ pub spec fn outgrows(
   }
 }
 
+// Labels that fit the card lead to the folder at `place`, and on to a link to its score.
+pub spec fn is_found_in(contents: Contents, path: Str, card: Card, place: Str) -> Bool {
+  if place == path { return leads_to(contents, card) }
+  :folders(folders) = contents else return false
+  any folder in folders {
+    folder.label.admits(card) and is_found_in(folder.contents, folder.path, card, place)
+  }
+}
+
 pub fn arrange(cards: [Card], limit: Limit, edit divisions: Divisions) -> Contents {
   claim every card in cards { leads_to(result, card) }
   claim every card: Card {
@@ -121,7 +132,7 @@ pub fn arrange(cards: [Card], limit: Limit, edit divisions: Divisions) -> Conten
   claim is_truthful(result, [])
   claim is_within(result, limit)
   claim is_well_named(result)
-  claim is_remembered(result, cards, "", divisions)
+  claim is_filed_by(result, cards, "", divisions)
   claim every place, familiar in old divisions {
     divisions.get(place) is some(now)
       and (stays(familiar, now) or outgrows(result, cards, "", place, familiar, limit))
@@ -150,7 +161,7 @@ fn fill(
   claim is_truthful(result, trail)
   claim is_within(result, limit)
   claim is_well_named(result)
-  claim is_remembered(result, cards, path, divisions)
+  claim is_filed_by(result, cards, path, divisions)
   claim every place, familiar in old divisions {
     divisions.get(place) is some(now)
       and (stays(familiar, now) or outgrows(result, cards, path, place, familiar, limit))
@@ -187,7 +198,7 @@ fn fill_parts(
   claim result.size == parts.size and result.all_distinct(folder => folder.name)
   claim every at, folder in result { is_filled(folder, parts[at], trail, path, limit) }
   claim every at, folder in result {
-    is_remembered(folder.contents, parts[at].cards, folder.path, divisions)
+    is_filed_by(folder.contents, parts[at].cards, folder.path, divisions)
   }
 
   claim every place, familiar in old divisions {
@@ -210,7 +221,7 @@ fn fill_parts(
     }
 
     invariant every done, folder in folders {
-      is_remembered(folder.contents, parts[done].cards, folder.path, divisions)
+      is_filed_by(folder.contents, parts[done].cards, folder.path, divisions)
     }
 
     invariant every place, familiar in old divisions {
@@ -238,7 +249,7 @@ fn fill_parts(
     }
 
     prove every done, folder in folders {
-      is_remembered(folder.contents, parts[done].cards, folder.path, divisions)
+      is_filed_by(folder.contents, parts[done].cards, folder.path, divisions)
     } by {
       stays_remembered(folder.contents, parts[done].cards, folder.path, before, divisions)
     }
