@@ -52,6 +52,17 @@ fn preview(options: Options, scores: [Score]) -> Text {
 fn apply(options: Options, scores: [Score]) -> Text {
   claim never uses files except [files.read, io.Folder.open_or_create, io.Folder.lock, Shelf.apply]
 
+  // What's saved and changed is what was worked out for this shelf and these scores.
+  claim before Shelf.apply(target, memory, applied) {
+    last plan.make(listed, was, _) returned made
+      and listed == scores
+      and identical(was, target.memory)
+      and identical(memory, made.memory)
+      and applied == changes.between(target.entries, made.entries)
+  }
+
+  claim if succeeds { Shelf.apply returned _ }
+
   existing = shelf.open_to_change(options.shelf.path(), options.scores.path())
   (planned, needed) = work_out(some(existing), scores, options.max_entries)
   existing.apply(planned.memory, needed)
@@ -59,6 +70,8 @@ fn apply(options: Options, scores: [Score]) -> Text {
 }
 
 fn work_out(existing: read Shelf?, scores: [Score], max_entries: Limit?) -> (Plan, Changes) {
+  claim if succeeds and max_entries is some(chosen) { result.0.memory.max_entries == chosen }
+
   memory = existing?.memory else Memory {}
   planned = plan.make(scores, memory, max_entries else memory.max_entries)
   needed = changes.between(existing?.entries else [], planned.entries)

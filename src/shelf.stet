@@ -93,7 +93,10 @@ pub fn Shelf.check(self, changes: Changes) {
 // finishes it.
 pub fn Shelf.apply(self, memory: Memory, changes: Changes) {
   // No file is moved, and none is written or removed but the shelf's own memory.
-  claim before io.Folder.save(_, path, _, _, _) { path == memory_file }
+  claim before io.Folder.save(_, path, saved, _, _) {
+    path == memory_file and saved == json.encode(memory)
+  }
+
   claim before io.Folder.remove(_, path, _) {
     last io.Folder.stat(_, looked_at) returned some(stat)
       and looked_at == path
@@ -108,6 +111,38 @@ pub fn Shelf.apply(self, memory: Memory, changes: Changes) {
     io.Folder.sync_tree,
     FileControl.any_link_in,
   ]
+
+  // It makes only the changes that it's given, and only once the memory is safe.
+  claim before make_link(_, path, target) {
+    io.Folder.save returned _ and any entry in changes.additions {
+      entry.path == path and entry.file is some(file) and target == @places.target(path, file)
+    }
+  }
+
+  claim before remove(_, path) {
+    io.Folder.save returned _
+      and any entry in changes.obstacles + changes.leftovers { entry.path == path }
+  }
+
+  claim before io.Folder.make_folders(_, path, _, _) {
+    any entry in changes.additions { entry.path == path and entry.file is none }
+  }
+
+  // If it succeeds, it has made them all.
+  claim if succeeds { io.Folder.save returned _ }
+  claim if succeeds {
+    every entry in changes.obstacles + changes.leftovers { remove(_, entry.path) returned _ }
+  }
+
+  claim if succeeds {
+    every entry in changes.additions {
+      if entry.file is none {
+        io.Folder.make_folders(_, entry.path, _, _) returned _
+      } else {
+        make_link(_, entry.path, _) returned _
+      }
+    }
+  }
 
   @folder.save(memory_file, json.encode(memory))
   for entry in changes.obstacles { remove(@folder, entry.path) }
