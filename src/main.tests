@@ -125,6 +125,18 @@ test "a division that breaks the limit is named" with scenarios {
   })
 }
 
+test "a division further down is named by its path" with scenarios {
+  with_tool(() => {
+    rows = "{stock}reel.pdf,Reel,Elgar,Cello,Baroque,2\n"
+    expect run_command("{apply_command} -n 2").exit_code == 0
+    stock_up(rows)
+    expect run_command(apply_command).stdout.contains("+ Instrument - Cello/Composer - Elgar/\n")
+    stock_up("{rows}waltz.pdf,Waltz,Liszt,Cello,Baroque,2\n")
+    expect run_command(preview_command).stdout.lines().filter(line => line.starts_with("!"))
+      == ["! Instrument - Cello/ is divided anew, as it would have over 2 entries"]
+  })
+}
+
 test "a folder that isn't a shelf is left alone" with scenarios {
   with_tool(() => {
     main_host().run_function(() => io.make_folders("shelf/photos"))

@@ -98,8 +98,26 @@ pub fn check_rules(rows: [Row], entries: [Entry], limit: Int) {
     paths = entries.filter(entry => entry.file == row.file).map(entry => entry.path)
     ways: List<Text> = if row.instruments.is_empty() { [""] } else { row.instruments }
     expect paths.size <= ways.size
+    title = if row.composer == "" { row.title } else { "{row.title} - {row.composer}" }
+    for path in paths {
+      expect path[parent_of(path).size..].trim_prefix("/").starts_with(title)
+    }
+
     for way in ways { expect paths.any(path => fits_path(row, way, path, listing)) }
     for path in paths { expect ways.any(way => fits_path(row, way, path, listing)) }
+  }
+}
+
+// A link that's still in stock is where it was, or deeper if its folder filled up, unless a folder
+// above it was reported as divided anew.
+pub fn check_nothing_moved(before: [Entry], after: [Entry], redivided: [Text]) {
+  for link in before {
+    successors = after.filter(entry => link.file is not none and entry.file == link.file)
+    if successors.is_empty() { continue }
+    if redivided.any(path => path == "" or link.path.starts_with("{path}/")) { continue }
+    folder = parent_of(link.path)
+    name = link.path[folder.size..]
+    expect successors.any(entry => entry.path.starts_with(folder) and entry.path.ends_with(name))
   }
 }
 

@@ -26,7 +26,7 @@ fn check_history(first_limit: Limit, weeks: [Week]) {
     plan = plan_for(rows, memory, limit)
     after = plan.entries
     model.check_rules(rows, after, limit)
-    check_nothing_moved(before, after, plan.redivided)
+    model.check_nothing_moved(before, after, plan.redivided)
     expect plan.memory.divisions.all((_, division) => division.is_sound())
 
     // A division that was changed had to be: with it put back, its folder is over the limit.
@@ -40,19 +40,6 @@ fn check_history(first_limit: Limit, weeks: [Week]) {
     expect again.entries == after and again.memory == plan.memory
     memory = plan.memory
     before = after
-  }
-}
-
-// A link that's still in stock is where it was, or deeper if its folder filled up, unless a folder
-// above it was reported as divided anew.
-fn check_nothing_moved(before: [Entry], after: [Entry], redivided: [Text]) {
-  for link in before {
-    successors = after.filter(entry => link.file is not none and entry.file == link.file)
-    if successors.is_empty() { continue }
-    if redivided.any(path => path == "" or link.path.starts_with("{path}/")) { continue }
-    folder = model.parent_of(link.path)
-    name = link.path[folder.size..]
-    expect successors.any(entry => entry.path.starts_with(folder) and entry.path.ends_with(name))
   }
 }
 

@@ -1,0 +1,125 @@
+// Runs the real main week after week, and judges it only by what it prints and what's on the disk.
+import io
+import server/scenarios { main_host, run_command, write_file }
+import ./main
+import ./model { Batch, Row, SmallLimit }
+import ./shelf_paths { Entry }
+
+data Week { arrivals: Delivery, edits: Edits, new_limit: SmallLimit? }
+
+type Delivery = List<Batch> where it.size <= 4
+type Edits = List<Edit> where it.size <= 4
+
+// Each number picks a row.
+type Edit = sell_out(u8) | restock | correct(u8, like: u8)
+
+data Shop { listed: List<Row> = [], sold_out: List<Row> = [] }
+
+fn Shop.edit_catalog(edit self, change: Edit) {
+  match change {
+    :restock => if @sold_out.pop() is some(row) { @listed.push(row) }
+    _ if @listed.is_empty() => {}
+    :sell_out(pick) => @sold_out.push(@listed.remove(Int(pick) % @listed.size))
+    :correct(pick, like) => {
+      at = Int(pick) % @listed.size
+      @listed[at] = Row { ..@listed[Int(like) % @listed.size], file: @listed[at].file }
+    }
+  }
+}
+
+// Each score file holds its own name, so opening a link shows where it really leads.
+fn browse() -> List<Entry> {
+  main_host().run_function(() => {
+    if not io.exists("shelf") { return [] }
+    shelf: Path = "shelf"
+    io.walk(shelf, _ => true).filter(found => found.name != ".shelves.json").map(found => {
+      path = shelf.inside(found.name) else panic("it was found there")
+      file: Text? = if found.stat.kind is :folder { none } else { io.read_text(path.any_links()) }
+      Entry { path: found.name, file }
+    })
+  })
+}
+
+fn change_lines(sign: Str, entries: [Entry], others: [Entry]) -> List<Text> {
+  entries.filter(entry => not others.has(entry)).sorted_by(entry => entry.path[..]).map(entry => {
+    if entry.file is some(file) { "{sign} {entry.path} -> {file}" } else { "{sign} {entry.path}/" }
+  })
+}
+
+fn printed_changes(output: Str) -> List<Text> {
+  output.lines()
+    .filter(line => line.starts_with("- ") or line.starts_with("+ "))
+    .map(line => copy line)
+}
+
+// The folders that the report says are divided anew.
+fn marked_folders(output: Str) -> List<Text> {
+  output.lines().filter_map(line => {
+    folder = (try line.strip_prefix("! ")).cut_text(" is divided anew").0
+    if folder == "the top folder" { "" } else { copy folder.trim_suffix("/") }
+  })
+}
+
+// Reads the paths back from a drawing that shows links.
+fn drawn_paths(output: Str) -> List<Text> {
+  var paths = List<Text>(), trail = List<Text>()
+  for line in output.lines() {
+    (indent, some(shown)) = line.cut_text("── ") else continue
+    trail.truncate(indent.char_count() / 4)
+    trail.push(if shown.ends_with(".pdf") { shown } else { shown.cut_last(' ').0 })
+    paths.push(trail.join("/"))
+  }
+
+  paths
+}
+
+fn run_week(rows: [Row], limit: Int, options: Str, edited: [Text]) {
+  write_file("catalog.csv", model.catalog_of(rows))
+  before = browse()
+  preview = run_command("catalog.csv scores shelf --links{options}")
+  expect preview.exit_code == 0 and browse() == before
+
+  applied = run_command("catalog.csv scores shelf --apply{options}")
+  after = browse()
+  expect applied.exit_code == 0
+  model.check_rules(rows, after, limit)
+
+  changes = change_lines("-", before, after) + change_lines("+", after, before)
+  expect printed_changes(preview.stdout) == changes and printed_changes(applied.stdout) == changes
+  expect drawn_paths(preview.stdout).sorted() == after.map(entry => entry.path).sorted()
+
+  marked = marked_folders(preview.stdout)
+  expect marked_folders(applied.stdout) == marked
+  unedited = before.filter(entry => not edited.any(file => entry.file == file))
+  model.check_nothing_moved(unedited, after, marked)
+}
+
+fn check_weeks(first_limit: SmallLimit, weeks: [Week]) {
+  scenarios.run(main.main, autostart: false, () => {
+    main_host().run_function(() => io.make_folders("scores"))
+    var shop = Shop {}, limit: Int = first_limit
+    for number, week in weeks {
+      last_week = shop.listed
+      for row in model.rows_of(week.arrivals, "week{number}-") {
+        write_file("scores/{row.file}", row.file)
+        shop.listed.push(row)
+      }
+
+      for change in week.edits { shop.edit_catalog(change) }
+      edited = shop.listed.filter(row => not last_week.has(row)).map(row => row.file)
+      limit = week.new_limit else limit
+      is_given = number == 0 or week.new_limit is not none
+      run_week(shop.listed, limit, if is_given { " -n {limit}" } else { "" }, edited)
+    }
+
+    for row in shop.listed + shop.sold_out {
+      expect scenarios.read_file("scores/{row.file}") == row.file
+    }
+  })
+}
+
+test "the disk keeps the rules and matches the preview" (limit: SmallLimit, weeks: [Week; 3])
+    with scenarios {
+  set_time_limit(120s)
+  check_weeks(limit, weeks)
+}
