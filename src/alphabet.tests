@@ -12,6 +12,14 @@ test "case, accents and punctuation don't count, but sharps and flats do" {
   expect sort_key("Prelude in B♭") != sort_key("Prelude in B")
 }
 
+// Cuts are saved with a shelf, so a change here would move scores on the shelves that exist.
+test sort_key {
+  "Dvořák - Op. 46"   => "dvorak\top 000000000046"
+  "Æ Đ Ð ı Ł Ø Œ Þ ß" => "ae d d i l o oe th ss"
+  "C#, F♯ and B♭"     => "c# f♯ and b♭"
+  "No. 1234567890123" => "no 1234567890123"
+}
+
 test "a cut is as short as it can be" {
   expect cut_between("bach", "chopin") == "c"
   expect cut_between("bach", "beethoven") == "be"

@@ -26,6 +26,23 @@ test "a spreadsheet's export is read, whatever its separator, headings and extra
     == [Score { line: 2, file: "old/air.pdf", title: "air", instruments: ["Oboe"] }]
 }
 
+test "no cell can put a slash or a control character in a name" {
+  cell = "\" 1/2 \n \u{1b}size\""
+  tidied = "1\u{2215}2 size"
+  expect parse("{header}a.pdf,{cell},{cell},{cell},{cell},{cell}\n") == [
+    Score {
+      line: 2,
+      file: "a.pdf",
+      title: tidied,
+      composer: tidied,
+      instruments: [tidied],
+      period: tidied,
+      difficulty: tidied,
+    },
+  ]
+  expect parse("{header}an\u{1b}air.pdf,,,,,\n")[0].title == "an air"
+}
+
 test "a catalog may have no scores" { expect parse(header).is_empty() }
 
 test "every mistake is reported" {

@@ -60,17 +60,25 @@ fn marked_folders(output: Str) -> List<Text> {
   })
 }
 
-// Reads the paths back from a drawing that shows links.
+// Reads a drawing that shows links back as paths. A folder's ends in its number of scores.
 fn drawn_paths(output: Str) -> List<Text> {
   var paths = List<Text>(), trail = List<Text>()
   for line in output.lines() {
     (indent, some(shown)) = line.cut_text("── ") else continue
     trail.truncate(indent.char_count() / 4)
-    trail.push(if shown.ends_with(".pdf") { shown } else { shown.cut_last(' ').0 })
-    paths.push(trail.join("/"))
+    paths.push(trail.join("") + shown)
+    trail.push("{shown.cut_last(' ').0}/")
   }
 
   paths
+}
+
+fn counted_paths(entries: [Entry]) -> List<Text> {
+  entries.map(entry => {
+    if entry.file is not none { return entry.path }
+    below = entries.filter(each => each.path.starts_with("{entry.path}/"))
+    "{entry.path} ({Set.of(below.filter_map(each => each.file)).size})"
+  })
 }
 
 fn run_week(rows: [Row], limit: Int, options: Str, edited: [Text]) {
@@ -86,7 +94,7 @@ fn run_week(rows: [Row], limit: Int, options: Str, edited: [Text]) {
 
   changes = change_lines("-", before, after) + change_lines("+", after, before)
   expect printed_changes(preview.stdout) == changes and printed_changes(applied.stdout) == changes
-  expect drawn_paths(preview.stdout).sorted() == after.map(entry => entry.path).sorted()
+  expect drawn_paths(preview.stdout).sorted() == counted_paths(after).sorted()
 
   marked = marked_folders(preview.stdout)
   expect marked_folders(applied.stdout) == marked

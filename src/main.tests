@@ -76,6 +76,14 @@ test "every row whose link would lead nowhere is reported" with scenarios {
   })
 }
 
+test "a file's links stay as they are, however its path is spelled" with scenarios {
+  with_tool(() => {
+    expect run_command(apply_command).exit_code == 0
+    write_file("catalog.csv", header + stock.replace("duos/", each("./duos/", "duos//", "duos/./")))
+    expect run_command(apply_command) == CommandResult { stdout: "No links need to change.\n" }
+  })
+}
+
 test "a wrong command line or catalog is refused" with scenarios {
   with_tool(() => {
     expect run_command("{preview_command} -n 1").exit_code == 2
