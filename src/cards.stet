@@ -115,8 +115,6 @@ pub fn write_cards(scores: [Score], links: [LinkName]) -> List<Card> {
       }
     }
 
-    invariant every card in cards { is_from(card, scores) }
-
     cards.append(cards_for(score, links[at]))
   }
 

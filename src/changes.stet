@@ -2,7 +2,7 @@
 part proofs/order
 
 import unicode
-import ./shelf_paths { Entry, has_folders_first, is_directly_in, is_from, lists_its_folder }
+import ./shelf_paths { Entry, has_folders_first, is_directly_in, is_at_or_below, lists_its_folder }
 
 // The three lists are carried out in order. New links are made before old ones go, so that a score
 // that's moving can be found throughout. Only what has a new entry's name has to go first.
@@ -11,7 +11,7 @@ pub data Changes { obstacles: List<Entry>, additions: List<Entry>, leftovers: Li
 // The path, or a folder that it's in, has the name of one of the additions.
 spec fn blocks(path: Str, additions: [Entry]) -> Bool {
   any top: Text {
-    is_from(path, top)
+    is_at_or_below(path, top)
       and any addition in additions { unicode.name_key(addition.path) == unicode.name_key(top) }
   }
 }
@@ -46,7 +46,7 @@ pub fn between(present: [Entry], wanted: [Entry]) -> Changes {
   prove every removal in removals {
     every entry in wanted {
       if present.all_distinct(each => each.path) and entry.path == removal.path {
-        additions.has(entry) and is_from(removal.path, entry.path)
+        additions.has(entry) and is_at_or_below(removal.path, entry.path)
       }
     }
   }
@@ -67,7 +67,9 @@ fn missing_from(known: [Entry], entries: [Entry]) -> List<Entry> {
 
 // This ignores case, as some disks do.
 fn is_in_the_way(path: Str, needed: Set<Text>) -> Bool {
-  claim result == any top: Text { is_from(path, top) and needed.has(unicode.name_key(top)) }
+  claim result == any top: Text {
+    is_at_or_below(path, top) and needed.has(unicode.name_key(top))
+  }
 
   if needed.has(unicode.name_key(path)) { return true }
   (folder, name) = path.cut_last('/')

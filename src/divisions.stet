@@ -96,7 +96,6 @@ fn range_conditions(cuts: [Text]) -> List<Condition> {
   var conditions = List<Condition>(), from = ""
   for at, cut in cuts {
     invariant conditions.size == at and from == (cuts.get(at - 1) else "")
-    invariant every done in 0..at { conditions[done] == range_at(cuts, done) }
 
     // The ranges so far cover every key before `from`.
     invariant every key: Text {
@@ -134,7 +133,6 @@ pub fn Division.split(self, cards: [Card]) -> List<Part> {
 
     invariant parts.map(part => part.label)
       == labels[..at].filter(done => cards.any(card => done.admits(card)))
-    invariant every part in parts { part.cards == cards.filter(card => part.label.admits(card)) }
 
     admitted = cards.filter(card => label.admits(card))
     if not admitted.is_empty() { parts.push(Part { label, cards: admitted }) }

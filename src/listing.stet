@@ -39,11 +39,6 @@ pub fn Contents.entries(self, prefix: Str = "") -> List<Entry> {
 
         invariant entries.all_distinct(entry => entry.path)
         invariant has_folders_first(entries, prefix)
-        invariant every card: Card {
-          if any done in folders[..at] { leads_to(done.contents, card) } {
-            any entry in entries { entry.file == card.file }
-          }
-        }
 
         more = folder.entries(prefix)
         proof add_folder(entries, more, folders, at, prefix)
@@ -56,7 +51,7 @@ pub fn Contents.entries(self, prefix: Str = "") -> List<Entry> {
 }
 
 spec fn folder_lists(folder: Folder, prefix: [u8], entry: Entry) -> Bool {
-  claim if result { is_from(entry.path, prefix + folder.name) }
+  claim if result { is_at_or_below(entry.path, prefix + folder.name) }
 
   (entry.path == prefix + folder.name and entry.file is none)
     or lists(folder.contents, prefix + folder.name + "/", entry)

@@ -153,11 +153,4 @@ pub proof fn card_keeps_its_folder(was: Division, now: Division, card: Card, lab
   claim any successor in now.all_labels() {
     successor.admits(card) and successor.is_named_like(label)
   }
-
-  if label.condition is :none_of(_) and now.scheme is :values(headings) {
-    successor = now.all_labels()[headings.size]
-    prove successor.admits(card) and successor.is_named_like(label)
-  } else {
-    prove now.all_labels().has(label)
-  }
 }

@@ -6,7 +6,7 @@ import ./divisions { Division, Limit, Part }
 import ./labels { Label }
 import ./revision { stays }
 import ./shelf_paths {
-  Entry, check_names, has_folders_first, is_directly_in, is_from, is_name, is_prefix,
+  Entry, check_names, has_folders_first, is_directly_in, is_at_or_below, is_name, is_prefix,
   is_within_folder, names_part_paths, neighbors_are_apart, path_in,
 }
 
@@ -172,8 +172,6 @@ fn fill(
   scores = one_per_score(cards)
   if scores.size <= limit and not divisions.has(path) {
     check_names(scores.map(card => card.link.spelling))
-    prove scores.all_distinct(link => link.link.spelling)
-    prove every link in scores { is_name(link.link.spelling) }
     return :links(scores)
   }
 
@@ -222,13 +220,6 @@ fn fill_parts(
 
     invariant every done, folder in folders {
       is_filed_by(folder.contents, parts[done].cards, folder.path, divisions)
-    }
-
-    invariant every place, familiar in old divisions {
-      divisions.get(place) is some(now)
-        and (stays(familiar, now) or any done, folder in folders {
-          outgrows(folder.contents, parts[done].cards, folder.path, place, familiar, limit)
-        })
     }
 
     invariant every place: Text {

@@ -6,24 +6,14 @@ proof fn add_folder(before: [Entry], more: [Entry], folders: [Folder], at: Int, 
   require 0 <= at < folders.size, folders.all_distinct(folder => folder.name)
   require every folder in folders { is_name(folder.name) }
   require every entry in before {
-    any done in folders[..at] { is_from(entry.path, prefix + done.name) }
+    any done in folders[..at] { is_at_or_below(entry.path, prefix + done.name) }
   }
 
-  require every entry in more { is_from(entry.path, prefix + folders[at].name) }
+  require every entry in more { is_at_or_below(entry.path, prefix + folders[at].name) }
   require before.all_distinct(entry => entry.path), more.all_distinct(entry => entry.path)
   require has_folders_first(before, prefix), has_folders_first(more, prefix)
   claim (before + more).all_distinct(entry => entry.path)
   claim has_folders_first(before + more, prefix)
-
-  prove every entry in more {
-    every done in folders[..at] {
-      if is_from(entry.path, prefix + done.name) { done.name == folders[at].name }
-    }
-  } by {
-    if is_from(entry.path, prefix + done.name) {
-      names_part_paths(prefix, done.name, folders[at].name, entry.path)
-    }
-  }
 }
 
 // The links that are listed are the tree's links.

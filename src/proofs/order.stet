@@ -75,8 +75,4 @@ proof fn blocks_with_its_folder(path: Str, folder: Str, additions: [Entry]) {
   claim if is_directly_in(path, folder + "/") and blocks(folder, additions) {
     blocks(path, additions)
   }
-
-  prove every top: Text {
-    if is_directly_in(path, folder + "/") and is_from(folder, top) { is_from(path, top) }
-  }
 }
