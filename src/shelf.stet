@@ -113,19 +113,21 @@ pub fn Shelf.apply(self, memory: Memory, changes: Changes) {
   ]
 
   // It makes only the changes that it's given, and only once the memory is safe.
+  claim never uses FileControl.any_link_in except [make_link]
   claim before make_link(_, path, target) {
     io.Folder.save returned _ and any entry in changes.additions {
       entry.path == path and entry.file is some(file) and target == @places.target(path, file)
     }
   }
 
-  claim before remove(_, path) {
+  claim before io.Folder.remove(_, path, _) {
     io.Folder.save returned _
       and any entry in changes.obstacles + changes.leftovers { entry.path == path }
   }
 
   claim before io.Folder.make_folders(_, path, _, _) {
-    any entry in changes.additions { entry.path == path and entry.file is none }
+    io.Folder.save returned _
+      and any entry in changes.additions { entry.path == path and entry.file is none }
   }
 
   // If it succeeds, it has made them all.
