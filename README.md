@@ -60,32 +60,57 @@ The second run prints:
 
 ## What's proved, and what's only tested
 
-Proved of the tree that's planned, for any scores and any earlier divisions:
+Proved of the plan, for any scores and any earlier divisions, provided that planning finishes:
 
-- Every score has a link, which is reached through labels that fit it.
-- Every link fits each label on its path.
+- Every score is reached through labels that fit its row's composer, period and difficulty, and by
+  each of its instruments.
+- Every link is to a score in the catalog, whose row fits each label on the link's path. For a duet,
+  one of its instruments fits them all.
 - No folder has more entries than the limit.
-- Given a folder's old division, if that still fits the limit, the new one has the same attribute and
-  the same ranges or named values. It only adds names for values that weren't on record as "other".
+- Each folder's old division stays, unless the folder's stock would give it too many entries. It
+  keeps its attribute and its ranges or named values, and a value that has been under "Other" is
+  neither named nor forgotten. The divisions to be marked with `!` are just those that don't stay.
+- The division that each folder uses is remembered under that folder's path, and a folder that's out
+  of stock keeps the one that it had.
+- The next run leaves a score in each folder that it was in, unless a division above that folder is
+  marked. That's for a score whose row and link name haven't changed.
+- The paths that are listed are exactly that tree's, and none comes twice.
+
+Proved of the changes:
+
+- They add just the paths that are missing, and remove just those that aren't wanted.
+- A folder is made before what goes in it, and emptied before it goes. Only what's in the way of a
+  new name is listed to go first, and no new link is removed afterward. These take it that the disk
+  is listed with each path once, and a folder before what it holds.
 
 Proved of the command:
 
 - A preview writes nothing.
 - Applying saves no file but the shelf's `.shelves.json`, and renames nothing. It only removes what
   it has just seen to be a link or a folder.
+- Applying saves the plan's memory first, and then asks the disk for the changes that were worked
+  out, and no others. If it succeeds, it has been through them all.
 
-Checked as it runs: it can't write outside SHELF.
+Checked as it runs:
+
+- It can't write outside SHELF.
+- The names in a folder differ, and none is hidden or has a slash. If one did, the run would stop
+  before it changed anything on the shelf. The proofs about paths and remembered divisions rest on
+  this.
+- The divisions in `.shelves.json` have ranges that are in order, and names that match their values.
 
 Only tested:
 
-- Reading the catalog, that a link carries its own score's attributes, and that a duet is under
-  both of its instruments.
-- That a label's test, which the proofs share with the code, agrees with the folder's name as staff
-  would read it, and that no two names clash.
-- Saving each folder's division and finding it again, so that links stay put from run to run.
+- Reading the catalog, and finding its files.
+- Which spellings count as the same value, and the alphabetical order. The proofs share these with
+  the code.
+- That a folder's name, as staff would read it, says what its label does, and that no two names
+  differ only in case.
+- That a link has its score's title, and keeps its name from run to run.
+- Reading the shelf and its memory back, and that a link's target leads to its score's file.
 - That planning always finishes, and that its choices are good ones.
-- That the preview and the disk match the plan, also with two runs at once, and that the next run
-  finishes the job after a power cut or a failing disk.
+- That the printed tree, changes and marks match the plan and the disk, also with two runs at once,
+  and that the next run finishes the job after a power cut or a failing disk.
 
 A catalog of 100,000 scores took about 2 seconds to preview and 4 to apply, in 350 MB of memory.
 NOTES.md has the finer rules.
