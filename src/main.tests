@@ -282,6 +282,22 @@ test "two runs at once act as if one ran after the other" (first: Concurrent, se
   })
 }
 
+const new_row = "waltz.pdf,Waltz,Elgar,Violin,Romantic,4\n"
+
+test "a run that has to wait for its turn shelves the stock that came meanwhile" with scenarios {
+  with_tool(() => {
+    expect run_command(apply_command).exit_code == 0
+    lock = main_host().run_function(() => io.lock("shelf/"))
+    waiting = start_command(apply_command)
+    expect waiting.wait_for_exit(1s) is none
+
+    stock_up(stock + new_row)
+    _ = take lock
+    expect waiting.wait_for_exit(1m) == 0
+    expect run_command(apply_command) == CommandResult { stdout: "No links need to change.\n" }
+  })
+}
+
 test "a reader that goes away ends the run quietly, once the changes are made" with scenarios {
   with_tool(() => {
     process = start_command(apply_command)
