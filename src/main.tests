@@ -1,6 +1,7 @@
 // These tests run the real main on a simulated machine.
 import file_details
 import io
+import sim
 import server/scenarios {
   CommandResult, check_concurrent, main_host, read_file, run_command, start_command, write_file,
 }
@@ -295,6 +296,42 @@ test "a run that has to wait for its turn shelves the stock that came meanwhile"
     _ = take lock
     expect waiting.wait_for_exit(1m) == 0
     expect run_command(apply_command) == CommandResult { stdout: "No links need to change.\n" }
+  })
+}
+
+// Pauses a command before one of its file operations. Meanwhile a score arrives, and a second run
+// shelves it, or waits to.
+fn run_as_stock_arrives(command: Str, operation: Int) -> (CommandResult, Bool) {
+  (result, second) = sim.pause_at_file_operation(
+    operation,
+    1m,
+    () => run_command(command),
+    _ => {
+      stock_up(stock + new_row)
+      process = start_command(apply_command)
+      _ = process.wait_for_exit(1s)
+      process
+    },
+  )
+
+  if second is some(process) { expect process.wait_for_exit(1m) == 0 }
+  (result, second is not none)
+}
+
+const more_than_any_run_makes = 100
+
+test "no run undoes the work of one that had a newer catalog, or offers to" with scenarios {
+  with_tool(() => {
+    is_first_run = each(true, false)
+    if not is_first_run { expect run_command(apply_command).exit_code == 0 }
+    operation = each(1..=more_than_any_run_makes)
+    (result, was_paused) = run_as_stock_arrives(each(preview_command, apply_command), operation)
+    if operation == more_than_any_run_makes { expect not was_paused }
+
+    expect result.exit_code == 0 and not result.stdout.contains("- Waltz")
+    if was_paused {
+      expect open_link("shelf/Waltz - Elgar.pdf") == "music of waltz.pdf"
+    }
   })
 }
 
