@@ -48,4 +48,5 @@
   way, or after one was cut short, a folder may be over the limit.
 - A `.shelves.json` that can't be read stops the run. So does one that was edited so that a folder's
   name would be false, or the same as another's.
-- Runs on the same shelf take turns.
+- Runs on the same shelf take turns, and one that has to wait uses the catalog as it is when its turn
+  comes. On a network disk, runs from different machines may not take turns.

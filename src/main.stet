@@ -33,15 +33,20 @@ fn run(options: Options) {
   claim if not options.apply { apply never called }
   claim never uses files except [files.read, io.Folder.lock, apply]
 
-  listed = catalog.parse(io.read_text(options.catalog.path()))
-  scores = score_files.locate(listed, options.scores.path(), options.shelf.path())
-  output = if options.apply { apply(options, scores) } else { preview(options, scores) }
+  score_files.check_folder(options.scores.path(), options.shelf.path())
+  output = if options.apply { apply(options) } else { preview(options) }
   io.with_stdout(print => print(output))
 }
 
-fn preview(options: Options, scores: [Score]) -> Text {
+// Call this once the shelf is locked. While a run waits for that, another may shelve newer stock.
+fn read_scores(options: Options) -> List<Score> {
+  listed = catalog.parse(io.read_text(options.catalog.path()))
+  score_files.locate(listed, options.scores.path(), options.shelf.path())
+}
+
+fn preview(options: Options) -> Text {
   existing = shelf.open_to_preview(options.shelf.path(), options.scores.path())
-  (planned, needed) = work_out(existing, scores, options.max_entries)
+  (planned, needed) = work_out(existing, read_scores(options), options.max_entries)
   report.join([
     report.drawing(options.shelf.text(), planned, options.links),
     report.change_list(planned, needed),
@@ -49,13 +54,14 @@ fn preview(options: Options, scores: [Score]) -> Text {
   ])
 }
 
-fn apply(options: Options, scores: [Score]) -> Text {
+fn apply(options: Options) -> Text {
   claim never uses files except [files.read, io.Folder.open_or_create, io.Folder.lock, Shelf.apply]
 
-  // What's saved and changed is what was worked out for this shelf and these scores.
+  // What's saved and changed is what was worked out for this shelf and the catalog's scores.
   claim before Shelf.apply(target, memory, applied) {
     last plan.make(listed, was, _) returned made
-      and listed == scores
+      and last read_scores(_) returned latest
+      and listed == latest
       and identical(was, target.memory)
       and identical(memory, made.memory)
       and applied == changes.between(target.entries, made.entries)
@@ -63,7 +69,11 @@ fn apply(options: Options, scores: [Score]) -> Text {
 
   claim if succeeds { Shelf.apply returned _ }
 
+  // A missing shelf can't be locked, and isn't made for a catalog that's refused. So the catalog
+  // is read early then, which will do if no other run gets to the shelf first.
+  early = if io.exists(options.shelf.path()) { none } else { some(read_scores(options)) }
   existing = shelf.open_to_change(options.shelf.path(), options.scores.path())
+  scores = if early is some(first) and existing.is_new { first } else { read_scores(options) }
   (planned, needed) = work_out(some(existing), scores, options.max_entries)
   existing.apply(planned.memory, needed)
   report.join([report.change_list(planned, needed), [report.summary(needed, is_applied: true)]])

@@ -95,6 +95,14 @@ test "a wrong command line or catalog is refused" with scenarios {
   })
 }
 
+test "no shelf is made for a catalog that's refused" with scenarios {
+  with_tool(() => {
+    write_file("catalog.csv", "{header}lost.pdf,,,,,\n")
+    expect run_command(apply_command) == refused(["line 2: lost.pdf: no such file"])
+    expect not main_host().run_function(() => io.exists("shelf"))
+  })
+}
+
 test "applying makes the links that were previewed, and they lead to the scores" with scenarios {
   with_tool(() => {
     previewed = run_command("{preview_command} -n 2").stdout.split_text("\n\n")[1]

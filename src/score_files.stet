@@ -2,14 +2,16 @@
 import io
 import ./catalog { Refusal, Score }
 
-// Returns the scores with each file's path in its plain form, relative to the folder. Fails with
-// every row whose link would lead nowhere, now or after the shelf has changed.
-pub fn locate(scores: [Score], folder: Path, shelf: Path) -> List<Score> {
+pub fn check_folder(folder: Path, shelf: Path) {
   _ = io.Folder.open_to_read(folder)  // If it's missing, say that once and not for each row.
   if io.is_within(folder, shelf) {
     fail Refusal { reasons: ["the folder of scores can't be the shelf, or be inside it"] }
   }
+}
 
+// Returns the scores with each file's path in its plain form, relative to the folder. Fails with
+// every row whose link would lead nowhere, now or after the shelf has changed.
+pub fn locate(scores: [Score], folder: Path, shelf: Path) -> List<Score> {
   holds_shelf = io.is_within(shelf, folder)
   var located = List<Score>(), reasons = List<Text>(), lines = Map<Text, Int>()
   for score in scores {

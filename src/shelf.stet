@@ -20,6 +20,7 @@ pub type Shelf {
   hidden: List<Text>,  // the paths of what begins with a dot, which is left alone
   pub readonly entries: List<Entry>,
   pub readonly memory: Memory,
+  pub readonly is_new: Bool,  // no run has been applied to it yet
 }
 
 // Returns none if there's no such folder yet.
@@ -40,7 +41,7 @@ fn places_of(shelf: Path, scores: Path) -> Places {
 }
 
 fn survey(take folder: io.Folder, take lock: io.Lock, take places: Places) -> Shelf {
-  memory = read_memory(folder)
+  saved = read_memory(folder)
   var entries = List<Entry>(), hidden = List<Text>(), reasons = List<Text>()
   for found in folder.walk(enter: path => not is_hidden(path)) {
     if is_hidden(found.name) {
@@ -56,14 +57,22 @@ fn survey(take folder: io.Folder, take lock: io.Lock, take places: Places) -> Sh
   }
 
   if not reasons.is_empty() { fail Refusal { reasons } }
-  Shelf { folder, places, _lock: lock, hidden, entries, memory }
+  Shelf {
+    folder,
+    places,
+    _lock: lock,
+    hidden,
+    entries,
+    memory: saved else Memory {},
+    is_new: saved is none,
+  }
 }
 
 fn is_hidden(path: Str) -> Bool { path.starts_with(".") or path.contains("/.") }
 
-fn read_memory(folder: io.Folder) -> Memory {
+fn read_memory(folder: io.Folder) -> Memory? {
   saved = folder.read(memory_file) catch io.Error { reason: :missing, .. } {
-    if folder.list_names().all(name => is_hidden(name)) { return Memory {} }
+    if folder.list_names().all(name => is_hidden(name)) { return none }
     fail Refusal { reasons: ["{folder.name} isn't a shelf, and isn't empty. Choose a new folder"] }
   }
 

@@ -45,6 +45,12 @@ mv moved/shelf shelf
 expect_exit 0 "$PROGRAM" moved/catalog.csv moved/scores shelf --apply
 expect_text 'shelf/Instrument - Cello/Jig - Bach.pdf' 'music of jig.pdf'
 
+# A catalog in a pipe can only be read once, whether the shelf is new or not.
+for expected in 'Added 3 links' 'No links need to change'; do
+  cat moved/catalog.csv | expect_exit 0 "$PROGRAM" /dev/stdin moved/scores piped --apply
+  expect_text out "$expected"
+done
+
 expect_exit 1 "$PROGRAM" missing moved/scores shelf
 expect_text err 'no such file or folder'
 
