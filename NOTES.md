@@ -37,7 +37,8 @@
   that begins with Sc, and # stands for what comes before A. Ranges of titles go by the link's name.
 - A link is called "Title - Composer.pdf", and a blank title is taken from the file's name. Namesakes
   get (2), (3) and so on, and keep their numbers.
-- In a name, a slash becomes a look-alike, and the middle of a very long text is left out.
+- In a name, a slash becomes a look-alike, and the middle of a very long text is left out. A range
+  always shows both of its ends.
 - Links are relative. If the shelf or the scores move on their own, the next run mends the links.
 - A run changes nothing if any row's file is missing, is listed twice, has `..` in its path or leads
   out of SCORES. Nor may it be behind a link, if the shelf is inside SCORES. Files that the catalog

@@ -6,6 +6,7 @@
 //
 // Cuts are saved with a shelf, so a change to `sort_key` would move scores on existing shelves.
 import unicode
+import ./names
 
 // The cuts on either side of the letters A to Z.
 pub const before_a = "a"
@@ -86,16 +87,24 @@ pub fn is_cut(text: Str) -> Bool {
 
 // Describes the keys from one cut up to the next, as in "A to C". An end of the range takes in
 // everything that begins with it. As in an index, # stands for numbers and all else before A.
-pub fn describe_range(from: Str, until: Str?) -> Text {
-  first = if from == "" { "#" } else if from == after_z { "after Z" } else { shown(from) }
+// An end that's longer than `max_end_bytes` loses its middle.
+pub fn describe_range(from: Str, until: Str?, max_end_bytes: Size? = none) -> Text {
+  first = if from == "" {
+    "#"
+  } else if from == after_z {
+    "after Z"
+  } else {
+    shown(from, max_end_bytes)
+  }
+
   end = until else return if from == after_z { first } else { "{first} onward" }
   if from == "" and end == before_a { return first }
-  last = last_start_before(end) else return "{first} to before {shown(end)}"
+  last = last_start_before(end) else return "{first} to before {shown(end, max_end_bytes)}"
   if last == from { return first }
   if from.starts_with(last) {
-    "{first} to the end of {shown(last)}"
+    "{first} to the end of {shown(last, max_end_bytes)}"
   } else {
-    "{first} to {shown(last)}"
+    "{first} to {shown(last, max_end_bytes)}"
   }
 }
 
@@ -114,9 +123,10 @@ fn last_start_before(cut: Str) -> Text? {
   if is_natural { "{start}{previous}" } else { none }
 }
 
-fn shown(cut: Str) -> Text {
+fn shown(cut: Str, max_bytes: Size?) -> Text {
   phrases = rewrite_numbers(cut, number => unpadded(number)).split_text(dash)
-  phrases.map(phrase => capitalized(phrase)).join(" - ")
+  in_full = phrases.map(phrase => capitalized(phrase)).join(" - ")
+  if max_bytes is some(most) { names.shorten(in_full, most) } else { in_full }
 }
 
 fn capitalized(phrase: Str) -> Text {

@@ -54,9 +54,9 @@ pub fn Label.is_vague(self) -> Bool { @condition is :none_of(_) | :unknown }
 
 pub fn Label.folder_name(self) -> Text {
   match @condition {
-    :equals(heading) => fit("{@attribute.singular} - {heading.spelling}")
+    :equals(heading) => heading_name(@attribute, heading)
     :none_of(_) => "Other {@attribute.plural.lower_ascii()}"
-    :between(from, until) => fit("{@attribute.plural} {alphabet.describe_range(from, until)}")
+    :between(from, until) => range_name(@attribute, from, until)
     :unknown => "Unknown {@attribute.name}"
   }
 }
@@ -71,9 +71,22 @@ pub spec fn Label.is_named_like(self, other: Label) -> Bool {
 
 const max_name_bytes = 255
 
-// A name that has to be shortened gets a checksum, to keep it apart from its neighbors.
-fn fit(name: Str) -> Text {
+fn heading_name(attribute: Attribute, heading: Heading) -> Text {
+  name = "{attribute.singular} - {heading.spelling}"
   if name.size <= max_name_bytes { return name }
-  checksum = " {codec.hex(sha256.sha256(name)[..8])}"
-  names.shorten(name, max_name_bytes - checksum.size) + checksum
+  suffix = checksum(name)
+  names.shorten(name, max_name_bytes - suffix.size) + suffix
 }
+
+// Two ends of this size leave room in a name for the words around them, and a checksum.
+const max_end_bytes = 100
+
+// Each end is shortened by itself, since the middle of the whole name says where the range starts.
+fn range_name(attribute: Attribute, from: Str, until: Str?) -> Text {
+  name = "{attribute.plural} {alphabet.describe_range(from, until)}"
+  if name.size <= max_name_bytes { return name }
+  "{attribute.plural} {alphabet.describe_range(from, until, max_end_bytes)}{checksum(name)}"
+}
+
+// A name that has to be shortened ends in this, to keep it apart from its neighbors.
+fn checksum(name: Str) -> Text { " {codec.hex(sha256.sha256(name)[..8])}" }
