@@ -9,6 +9,7 @@ import ./plan { Memory, Plan }
 import ./report
 import ./score_files
 import ./shelf { Shelf }
+import ./shelf_paths { can_be_opened }
 
 // Builds a tree of links for browsing a sheet music catalog. Without --apply, it only shows the
 // tree and the links that would change.
@@ -65,6 +66,7 @@ fn apply(options: Options) -> Text {
       and identical(was, target.memory)
       and identical(memory, made.memory)
       and applied == changes.between(target.entries, made.entries)
+      and every entry in made.entries { can_be_opened(entry) }
   }
 
   claim if succeeds { Shelf.apply returned _ }
@@ -81,6 +83,9 @@ fn apply(options: Options) -> Text {
 
 fn work_out(existing: read Shelf?, scores: [Score], max_entries: Limit?) -> (Plan, Changes) {
   claim if succeeds and max_entries is some(chosen) { result.0.memory.max_entries == chosen }
+  claim if succeeds {
+    every entry in result.0.entries { can_be_opened(entry) }
+  }
 
   memory = existing?.memory else Memory {}
   planned = plan.make(scores, memory, max_entries else memory.max_entries)

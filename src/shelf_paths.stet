@@ -19,6 +19,9 @@ pub fn check_names(names: [Text]) {
   if Set.of(names).size != names.size { panic("two names in a folder are the same") }
 }
 
+// Linux opens paths of up to 4,095 bytes, and the shelf's own path may take 255 of them.
+pub spec fn can_be_opened(entry: Entry) -> Bool { 255 + "/".size + entry.path.size <= 4095 }
+
 // A folder's prefix is its path and a slash, or "" for the top folder.
 pub spec fn is_prefix(prefix: [u8]) -> Bool { prefix.size == 0 or prefix[prefix.size - 1] == '/' }
 
