@@ -43,6 +43,8 @@
 - A run changes nothing if any row's file is missing, is listed twice, has `..` in its path or leads
   out of SCORES. Nor may it be behind a link, if the shelf is inside SCORES. Files that the catalog
   doesn't list are ignored.
+- A run changes nothing if a path inside the shelf would be over 3,800 bytes, as Linux might not open
+  it. That allows 255 bytes for the shelf's own path. A Mac stops at 1,023 in all, which isn't checked.
 - The shelf's links and folders belong to the command, so any that staff add are removed. Any other
   file there stops the run until it's moved. A hidden one only does if its folder has to go.
 - New links are made before old ones go, unless they need the same name. So while a run is under

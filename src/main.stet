@@ -89,6 +89,7 @@ fn work_out(existing: read Shelf?, scores: [Score], max_entries: Limit?) -> (Pla
 
   memory = existing?.memory else Memory {}
   planned = plan.make(scores, memory, max_entries else memory.max_entries)
+  shelf.check_depth(planned.entries)
   needed = changes.between(existing?.entries else [], planned.entries)
   if existing is some(found) { found.check(needed) }
   (planned, needed)

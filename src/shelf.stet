@@ -8,7 +8,7 @@ import ./catalog { Refusal }
 import ./changes { Changes }
 import ./link_targets { Places }
 import ./plan { Memory }
-import ./shelf_paths { Entry }
+import ./shelf_paths { Entry, can_be_opened }
 
 // This file also marks a folder as a shelf, whose links and folders the command may remove.
 const memory_file = ".shelves.json"
@@ -83,6 +83,22 @@ fn read_memory(folder: io.Folder) -> Memory? {
   }
 
   memory
+}
+
+// This counts from the shelf, which may be moved or mounted elsewhere, and leaves room for its
+// path.
+const max_path_bytes = 3800
+
+// The command could make longer paths, a folder at a time, but other programs couldn't open them.
+pub fn check_depth(entries: [Entry]) {
+  claim if succeeds {
+    every entry in entries { can_be_opened(entry) }
+  }
+
+  if entries.any(entry => entry.path.size > max_path_bytes) {
+    problem = "a branch would be too deep for its scores to be opened"
+    fail Refusal { reasons: ["{problem}. Build a shelf in a new folder, or raise --max-entries"] }
+  }
 }
 
 // Refuses changes that couldn't be finished.

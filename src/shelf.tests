@@ -77,3 +77,10 @@ test "a file that's saved over a link during the run is kept" {
 
   expect io.read_text("shelf/Piece 1 - Bach.pdf") == "fingerings"
 }
+
+test "a path may have 3,800 bytes, and no more" {
+  check_depth([Entry { path: "é/".repeat(1266) + "ab", file: "1.pdf" }])
+  expect check_depth([Entry { path: "é/".repeat(1266) + "abc", file: "1.pdf" }]) fails Refusal {
+    ..,
+  }
+}
