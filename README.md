@@ -18,7 +18,8 @@ divisions stay as they are.
   links in that tree too.
 
 It exits with 0 on success, 1 if it refused or failed, and 2 for a wrong command line. If a run is
-cut short, run it again.
+cut short, run it again. A branch gets deeper if new stock keeps landing in it. If it gets too deep
+for its scores to be opened, the run is refused, and you can build a shelf in a new folder.
 
 ## Try it
 
@@ -73,7 +74,8 @@ Proved of the plan, for any scores and any earlier divisions, provided that plan
 - The division that each folder uses is remembered under that folder's path, and a folder that's out
   of stock keeps the one that it had.
 - The next run leaves a score in each folder that it was in, unless a division above that folder is
-  marked. That's for a score whose row and link name haven't changed.
+  marked. It may be further down inside that folder. That's for a score whose row and link name
+  haven't changed.
 - The paths that are listed are exactly that tree's, and none comes twice.
 
 Proved of the changes:
@@ -88,12 +90,13 @@ Proved of the command:
 - A preview writes nothing.
 - Applying saves no file but the shelf's `.shelves.json`, and renames nothing. It only removes what
   it has just seen to be a link or a folder.
+- Applying makes no path that's too long for Linux to open, if the shelf's own is at most 255 bytes.
 - Applying saves the plan's memory first, and then asks the disk for the changes that were worked
   out, and no others. If it succeeds, it has been through them all.
 
 Checked as it runs:
 
-- It can't write outside SHELF.
+- It can't write outside SHELF, except to make the folders above it if they're missing.
 - The names in a folder differ, and none is hidden or has a slash. If one did, the run would stop
   before it changed anything on the shelf. The proofs about paths and remembered divisions rest on
   this.
@@ -107,10 +110,14 @@ Only tested:
 - That a folder's name, as staff would read it, says what its label does, and that no two names
   differ only in case.
 - That a link has its score's title, and keeps its name from run to run.
-- Reading the shelf and its memory back, and that a link's target leads to its score's file.
-- That planning always finishes, and that its choices are good ones.
+- Reading the shelf and its memory back, and using the limit that it remembers.
+- That a link's target leads to its score's file, and that a link which can't be made stops the run.
+- That a score which moves can be found throughout.
+- That a run doesn't undo one that had a newer catalog.
+- That planning always finishes, and that its choices are good ones. The proofs would allow nearly
+  empty folders, and a tree that's far deeper than it needs to be.
 - That the printed tree, changes and marks match the plan and the disk, also with two runs at once,
   and that the next run finishes the job after a power cut or a failing disk.
 
-A catalog of 100,000 scores took about 2 seconds to preview and 4 to apply, in 350 MB of memory.
+A catalog of 100,000 scores took 2 to 5 seconds to preview and 4 to 8 to apply, in about 350 MB.
 NOTES.md has the finer rules.
