@@ -1,42 +1,34 @@
 # Notes
 
 ## Open questions about the spec
-- **Is there a lower size limit?** The spec gives only the most entries that a folder may have, so
-  that's the only limit that changes a division. Nearly empty folders are avoided when a division is
-  chosen, but one whose stock dwindles stays as it is. When 5,000 scores dwindle to 15, they still
-  take 45 folders. To start over, build a shelf in a new folder.
-- **Is a new folder a change to a division?** Taken as no, provided that no score moves. So a
-  composer who is new to a folder that's divided by composer may get a folder beside the others.
-  But one who went under "Other composers" with one score is still there with 300. Giving them a
-  folder would move their scores.
 - **Does a full folder break its parent's division?** Taken as no. It's divided inside itself, and
   its name and its neighbors stay. So stock that always lands in one range makes that branch deeper.
   A series of 500 that comes ten at a time ends up 24 folders deep, and in the end runs are refused.
   The alternative is to split a full range into two neighbors, which renames a familiar folder.
-- **Should a link's name be kept for a score that's out of stock?** Taken as no. So a new edition may
-  take over "Air - Bach.pdf", and namesakes that come back may swap numbers. A catalog that has only
-  its header counts as no stock, and empties the shelf. Keeping names would leave gaps in the numbers.
-- **Do hidden files count as entries?** Taken as no, since staff don't see them. The shelf's own
-  record is one, in the top folder. But a Mac's `.DS_Store` stops the run if its folder has to go,
-  and a `Thumbs.db` from Windows always does. The alternative is to remove such files.
+- **If the shelf is inside SCORES, are its browser files in the scores' folder?** Taken as no, so they
+  go with their folders. But one that the catalog lists is a score, and is never removed: it stops
+  the run if its folder has to go.
 
 ## Rules that must always hold
 1. I can reach every score in the catalog by opening folders.
 2. A score fits the label of every folder that I opened to reach it.
 3. No folder shows me more entries than the number that I chose.
 4. A division that I know stays as it is, unless it would have too many entries.
-5. My score files are never moved, changed or removed, and nor is a file that I left on the shelf.
+5. Nothing in my scores' folder is ever moved, changed or removed. Links aside, the only files that
+   are removed from the shelf are a file browser's, from a folder that has to go.
 6. A preview changes nothing, and shows the changes that applying it would make.
 
 ## Other rules
 - A folder is divided once it has more scores than the limit. It then holds only folders, and stays
   divided if its stock dwindles or the limit is raised. Its division is remembered while it's empty.
+  There's no lower limit on a folder's size.
 - A division is useful if no folder keeps over four fifths of the scores, and at most a third are
   under "Other" or "Unknown". The useful one that leaves the least to search is chosen. If there's
   none, ranges of composers are tried, and then ranges of titles.
 - A value with fewer scores than a fifth of the limit, or with just one if the limit is over 2, goes
   under "Other composers" or the like, unless it would be alone there. A blank goes under "Unknown".
-- A value that has been under "Other" stays there, however much it grows.
+- A new value may get a folder if no score moves. One that has been under "Other" stays there,
+  however much it grows.
 - A division with too many entries merges its smallest folders, and is only replaced if that leaves
   it useless. The report marks it with `!`. What was inside a merged folder is divided afresh.
 - A score has at most one link for each of its instruments. The folder that one leads to isn't
@@ -47,7 +39,8 @@
   D'Indy comes before Debussy. "A to Sc" takes in all that begins with Sc, and # stands for what
   comes before A. Ranges of titles go by the link's name.
 - A link is called "Title - Composer.pdf", and a blank title is taken from the file's name. Namesakes
-  get (2), (3) and so on, and keep their numbers while they're in the catalog.
+  get (2), (3) and so on, and keep their numbers while they're in the catalog. A name isn't kept for
+  a score that's out of stock, and a catalog with only its header empties the shelf.
 - In a name, a slash becomes a look-alike, and the middle of a very long text is left out. A range
   always shows both of its ends.
 - Links are relative. If the shelf or the scores move on their own, the next run mends the links.
@@ -57,7 +50,11 @@
 - A run changes nothing if a path inside the shelf would be over 3,800 bytes, as Linux might not open
   it. That allows 255 bytes for the shelf's own path. A Mac stops at 1,023 in all, which isn't checked.
 - The shelf's links and folders belong to the command, so any that staff add are removed. Any other
-  file there stops the run until it's moved. A hidden one only does if its folder has to go.
+  file there stops the run until it's moved. A hidden one isn't an entry, and only stops the run if
+  its folder has to go.
+- A browser file is a plain file named `.DS_Store`, `Thumbs.db` or `desktop.ini`, in any capitals. It
+  never stops a run, isn't an entry, isn't in the report, and doesn't keep a new shelf from counting
+  as empty. It's removed only with its folder. A new link that needs its name is numbered instead.
 - New links are made before old ones go, unless they need the same name. So while a run is under
   way, or after one was cut short, a folder may be over the limit. The run that finishes the job
   doesn't repeat its `!` marks.
