@@ -34,6 +34,11 @@ pub fn Places.file(self, link_path: Str, target: Str) -> Text {
   path[scores.size..].join("/") + if target.ends_with("/") { "/" } else { "" }
 }
 
+// Returns where a score file is on the shelf, as it can be if the shelf is among the scores.
+pub fn Places.path_on_shelf(self, file: Str) -> Text? {
+  copy try "{@scores.trim_suffix("/")}/{file}".strip_prefix("{@shelf}/")
+}
+
 fn is_below(path: [Text], folder: [Text]) -> Bool {
   path.size > folder.size and path[..folder.size] == folder
 }

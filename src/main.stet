@@ -91,7 +91,7 @@ fn work_out(existing: read Shelf?, scores: [Score], max_entries: Limit?) -> (Pla
   planned = plan.make(scores, memory, max_entries else memory.max_entries)
   shelf.check_depth(planned.entries)
   needed = changes.between(existing?.entries else [], planned.entries)
-  if existing is some(found) { found.check(needed) }
+  if existing is some(found) { found.check(needed, scores) }
   (planned, needed)
 }
 

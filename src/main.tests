@@ -182,7 +182,7 @@ test "a file that staff left on the shelf stops the run, and is kept" with scena
 }
 
 test "a hidden file is ignored until its folder has to go" with scenarios {
-  hidden = "shelf/Instrument - Cello/.DS_Store"
+  hidden = "shelf/Instrument - Cello/{each(".notes", "._.DS_Store")}"
   with_tool(() => {
     expect run_command("{apply_command} -n 2").exit_code == 0
     write_file(hidden, "icons")
@@ -191,6 +191,89 @@ test "a hidden file is ignored until its folder has to go" with scenarios {
     expect run_command(apply_command)
       == refused(["{hidden} is in a folder that has to go. Move it off the shelf"])
     expect read_file(hidden) == "icons"
+  })
+}
+
+fn any_browser_file() -> Str {
+  each(".DS_Store", "Thumbs.db", "desktop.ini", ".ds_store", "THUMBS.DB", "Desktop.ini")
+}
+
+test "a browser's file isn't an entry, and goes only with its folder" with scenarios {
+  name = any_browser_file()
+  expected = """
+    - Instrument - Cello/
+    - Instrument - Cello/Duet - Bach.pdf -> duos/duet.pdf
+    - Instrument - Cello/Jig - Bach.pdf -> jig.pdf
+    - Instrument - Violin/Duet - Bach.pdf -> duos/duet.pdf
+
+    Added 0 links and 0 folders, and removed 3 links and 1 folder.
+
+    """
+  staying = ["shelf", "shelf/Instrument - Violin", "scores", "scores/duos"]
+  with_tool(() => {
+    expect run_command("{apply_command} -n 2").exit_code == 0
+    for folder in staying { write_file("{folder}/{name}", "view") }
+    write_file("shelf/Instrument - Cello/{name}", "view")
+    expect run_command(apply_command) == CommandResult { stdout: "No links need to change.\n" }
+
+    stock_up(stock.lines()[0])
+    expect run_command(preview_command).exit_code == 0
+    expect read_file("shelf/Instrument - Cello/{name}") == "view"
+    expect run_command(apply_command) == CommandResult { stdout: expected }
+    expect not main_host().run_function(() => io.exists("shelf/Instrument - Cello"))
+    for folder in staying { expect read_file("{folder}/{name}") == "view" }
+  })
+}
+
+test "a run that's refused keeps a browser's file" with scenarios {
+  path = "shelf/Instrument - Cello/{any_browser_file()}"
+  with_tool(() => {
+    expect run_command("{apply_command} -n 2").exit_code == 0
+    write_file(path, "view")
+    write_file("shelf/Instrument - Violin/{each(".notes", "Thumbs.db.txt")}", "bowings")
+    stock_up("")
+    expect run_command(apply_command).exit_code == 1
+    expect read_file(path) == "view"
+  })
+}
+
+test "a folder with only a browser's file counts as empty" with scenarios {
+  path = "shelf/{any_browser_file()}"
+  with_tool(() => {
+    write_file(path, "view")
+    expect run_command(preview_command).exit_code == 0 and run_command(apply_command).exit_code == 0
+    expect read_file(path) == "view"
+  })
+}
+
+test "a link or a folder isn't a browser's file, whatever its name" with scenarios {
+  with_tool(() => {
+    expect run_command("{apply_command} -n 2").exit_code == 0
+    main_host().run_function(() => {
+      io.make_folders("other/Thumbs.db")
+      file_details.make_symlink("../scores/air.pdf", "shelf/desktop.ini")
+      file_details.make_symlink("../../scores/air.pdf", "shelf/Instrument - Cello/.DS_Store")
+    })
+
+    expect run_command("catalog.csv scores other --apply")
+      == refused(["other isn't a shelf, and isn't empty. Choose a new folder"])
+    expect run_command(apply_command).stdout.starts_with("- desktop.ini -> air.pdf\n")
+    stock_up("")
+    expect run_command(apply_command) == refused([
+      "shelf/Instrument - Cello/.DS_Store is in a folder that has to go. Move it off the shelf",
+    ])
+  })
+}
+
+test "a score on the shelf isn't taken for a browser's file" with scenarios {
+  command = "catalog.csv scores scores/shelf --apply -n 2"
+  file = "shelf/Instrument - Cello/{any_browser_file()}"
+  with_tool(() => {
+    expect run_command(command).exit_code == 0
+    stock_up("{file},Reel,Bach,Violin,Baroque,2\n")
+    expect run_command(command)
+      == refused(["scores/{file} is in a folder that has to go. Move it off the shelf"])
+    expect read_file("scores/{file}") == "music of {file}"
   })
 }
 

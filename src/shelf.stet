@@ -4,11 +4,12 @@ import io
 import json
 import system
 import unix { FileControl }
-import ./catalog { Refusal }
+import ./browser_files
+import ./catalog { Refusal, Score }
 import ./changes { Changes }
 import ./link_targets { Places }
 import ./plan { Memory }
-import ./shelf_paths { Entry, can_be_opened }
+import ./shelf_paths { Entry, can_be_opened, is_at_or_below }
 
 // This file also marks a folder as a shelf, whose links and folders the command may remove.
 const memory_file = ".shelves.json"
@@ -44,6 +45,7 @@ fn survey(take folder: io.Folder, take lock: io.Lock, take places: Places) -> Sh
   saved = read_memory(folder)
   var entries = List<Entry>(), hidden = List<Text>(), reasons = List<Text>()
   for found in folder.walk(enter: path => not is_hidden(path)) {
+    if browser_files.is_one(found.name, found.stat) { continue }
     if is_hidden(found.name) {
       hidden.push(found.name)
     } else if found.stat.kind is :folder {
@@ -70,9 +72,13 @@ fn survey(take folder: io.Folder, take lock: io.Lock, take places: Places) -> Sh
 
 fn is_hidden(path: Str) -> Bool { path.starts_with(".") or path.contains("/.") }
 
+fn is_overlooked(found: io.Entry) -> Bool {
+  is_hidden(found.name) or browser_files.is_one(found.name, found.stat)
+}
+
 fn read_memory(folder: io.Folder) -> Memory? {
   saved = folder.read(memory_file) catch io.Error { reason: :missing, .. } {
-    if folder.list_names().all(name => is_hidden(name)) { return none }
+    if folder.list().all(found => is_overlooked(found)) { return none }
     fail Refusal { reasons: ["{folder.name} isn't a shelf, and isn't empty. Choose a new folder"] }
   }
 
@@ -101,11 +107,12 @@ pub fn check_depth(entries: [Entry]) {
   }
 }
 
-// Refuses changes that couldn't be finished.
-pub fn Shelf.check(self, changes: Changes) {
+// Refuses changes that couldn't be finished, or that would take a score for a browser's file.
+pub fn Shelf.check(self, changes: Changes, scores: [Score]) {
   var reasons = List<Text>()
   going = Set.of(changes.removals().map(entry => entry.path))
-  for path in @hidden {
+  on_shelf = scores.filter_map(score => @places.path_on_shelf(score.file))
+  for path in Set.of(@hidden + on_shelf) {
     if going.has(path.cut_last('/').0) {
       reasons.push("{@folder.name_of(path)} is in a folder that has to go. Move it off the shelf")
     }
@@ -117,7 +124,8 @@ pub fn Shelf.check(self, changes: Changes) {
 // The memory is saved first. So if this is cut short, the next run plans the same tree, and
 // finishes it.
 pub fn Shelf.apply(self, memory: Memory, changes: Changes) {
-  // No file is moved, and none is written or removed but the shelf's own memory.
+  // No file is moved, none is written but the shelf's own memory, and none is removed but a
+  // browser's.
   claim before io.Folder.save(_, path, saved, _, _) {
     path == memory_file and saved == json.encode(memory)
   }
@@ -125,7 +133,7 @@ pub fn Shelf.apply(self, memory: Memory, changes: Changes) {
   claim before io.Folder.remove(_, path, _) {
     last io.Folder.stat(_, looked_at) returned some(stat)
       and looked_at == path
-      and stat.kind is :link | :folder
+      and (stat.kind is :link | :folder or browser_files.is_one(path, stat))
   }
 
   claim never uses files except [
@@ -147,7 +155,7 @@ pub fn Shelf.apply(self, memory: Memory, changes: Changes) {
 
   claim before io.Folder.remove(_, path, _) {
     io.Folder.save returned _
-      and any entry in changes.obstacles + changes.leftovers { entry.path == path }
+      and any entry in changes.obstacles + changes.leftovers { goes_with(path, entry) }
   }
 
   claim before io.Folder.make_folders(_, path, _, _) {
@@ -172,7 +180,7 @@ pub fn Shelf.apply(self, memory: Memory, changes: Changes) {
   }
 
   @folder.save(memory_file, json.encode(memory))
-  for entry in changes.obstacles { remove(@folder, entry.path) }
+  for entry in changes.obstacles { take_away(@folder, entry) }
   for entry in changes.additions {
     if entry.file is some(file) {
       make_link(@folder, entry.path, @places.target(entry.path, file))
@@ -184,8 +192,14 @@ pub fn Shelf.apply(self, memory: Memory, changes: Changes) {
   // A score's new link has to survive a power cut before its old one goes.
   @folder.sync_tree()
   if changes.leftovers.is_empty() { return }
-  for entry in changes.leftovers { remove(@folder, entry.path) }
+  for entry in changes.leftovers { take_away(@folder, entry) }
   @folder.sync_tree()
+}
+
+// The path is the entry's own, or that of a browser's file inside it.
+spec fn goes_with(path: Str, entry: Entry) -> Bool {
+  path == entry.path
+    or (entry.file is none and is_at_or_below(path, entry.path) and browser_files.is_named(path))
 }
 
 // The usual calls only link to what the program may change, and it mustn't change the scores.
@@ -200,10 +214,26 @@ fn make_link(folder: io.Folder, path: Str, target: Str) {
   })
 }
 
+fn take_away(folder: io.Folder, entry: Entry) {
+  if entry.file is none { remove_browser_files(folder, entry.path) }
+  remove(folder, entry.path)
+}
+
 // This looks again, since staff don't take the lock, and may have saved a file over a link. A
 // folder is only removed if it's empty.
 fn remove(folder: io.Folder, path: Str) {
   stat = folder.stat(path) else return
   if stat.kind is not :link | :folder { fail folder.error(path, :changed) }
   folder.remove(path, durable: false)
+}
+
+// These are looked for at the last moment, since staff may be browsing the folder during the run.
+fn remove_browser_files(folder: io.Folder, path: Str) {
+  if folder.stat(path)?.kind is not some(:folder) { return }
+  for name in folder.list_names(path) {
+    inner = "{path}/{name}"
+    if folder.stat(inner) is some(stat) and browser_files.is_one(inner, stat) {
+      folder.remove(inner, durable: false)
+    }
+  }
 }

@@ -78,6 +78,20 @@ test "a file that's saved over a link during the run is kept" {
   expect io.read_text("shelf/Piece 1 - Bach.pdf") == "fingerings"
 }
 
+test "a browser's file that's left during the run goes with its folder, and no other does" {
+  _ = shelve(2)
+  opened = open_to_change("shelf", "scores")
+  io.save("shelf/Instrument - Oboe/.DS_Store", "view")
+  io.save("shelf/Instrument - Harp/notes.txt", "pedals")
+  expect opened.apply(opened.memory, changes.between(opened.entries, [])) fails io.Error {
+    reason: :not_empty,
+    ..,
+  }
+
+  expect not io.exists("shelf/Instrument - Oboe")
+  expect io.read_text("shelf/Instrument - Harp/notes.txt") == "pedals"
+}
+
 test "a path may have 3,800 bytes, and no more" {
   check_depth([Entry { path: "é/".repeat(1266) + "ab", file: "1.pdf" }])
   expect check_depth([Entry { path: "é/".repeat(1266) + "abc", file: "1.pdf" }]) fails Refusal {
