@@ -1,14 +1,13 @@
 // The files that Windows and macOS leave in any folder that someone looks at.
 import io
 
+pub const names: List<Text> = [".DS_Store", "Thumbs.db", "desktop.ini"]
+
 pub fn is_one(path: Str, stat: io.Stat) -> Bool { stat.kind is :file and is_named(path) }
 
 pub fn is_named(path: Str) -> Bool {
   (before, after) = path.cut_last('/')
-  name = after else before
-  name.equals_no_case_ascii(".DS_Store")
-    or name.equals_no_case_ascii("Thumbs.db")
-    or name.equals_no_case_ascii("desktop.ini")
+  names.any(name => name.equals_no_case_ascii(after else before))
 }
 
 test is_named {

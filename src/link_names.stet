@@ -34,9 +34,13 @@ fn link_name(score: Score, number: Int) -> LinkName {
 
 // Gives each score a name with a sort key of its own, so that a range of titles can part any two.
 // `familiar` has the names from last time, by file. A score keeps its number, so that its link
-// doesn't come to mean another edition.
-pub fn name_links(scores: [Score], familiar: Map<Text, LinkName> = Map()) -> List<LinkName> {
-  var kept = Map<Text, LinkName>(), taken = Set<Text>()
+// doesn't come to mean another edition. No link gets one of the `reserved` names.
+pub fn name_links(
+  scores: [Score],
+  familiar: Map<Text, LinkName> = Map(),
+  reserved: [Text] = [],
+) -> List<LinkName> {
+  var kept = Map<Text, LinkName>(), taken = Set.of(reserved.map(name => sort_key(name)))
   for score in scores {
     link = familiar.get(score.file) else continue
     if link == link_name(score, link.number) and taken.add(link.sort_key()) {

@@ -2,6 +2,7 @@
 import cli
 import io
 import system
+import ./browser_files
 import ./catalog { Refusal, Score }
 import ./changes { Changes }
 import ./divisions { Limit }
@@ -60,7 +61,7 @@ fn apply(options: Options) -> Text {
 
   // What's saved and changed is what was worked out for this shelf and the catalog's scores.
   claim before Shelf.apply(target, memory, applied) {
-    last plan.make(listed, was, _) returned made
+    last plan.make(listed, was, _, _) returned made
       and last read_scores(_) returned latest
       and listed == latest
       and identical(was, target.memory)
@@ -88,7 +89,14 @@ fn work_out(existing: read Shelf?, scores: [Score], max_entries: Limit?) -> (Pla
   }
 
   memory = existing?.memory else Memory {}
-  planned = plan.make(scores, memory, max_entries else memory.max_entries)
+  limit = max_entries else memory.max_entries
+  var planned = plan.make(scores, memory, limit)
+
+  // A score can be called Thumbs.db too, and it's the link that gives way.
+  if existing is some(found) and found.has_browser_file_in_way(planned.entries) {
+    planned = plan.make(scores, memory, limit, reserved: browser_files.names)
+  }
+
   shelf.check_depth(planned.entries)
   needed = changes.between(existing?.entries else [], planned.entries)
   if existing is some(found) { found.check(needed, scores) }

@@ -265,6 +265,22 @@ test "a link or a folder isn't a browser's file, whatever its name" with scenari
   })
 }
 
+test "a link may have the name of a browser's file, unless one is in its way" with scenarios {
+  with_tool(() => {
+    stock_up("Thumbs.db,,,,,\n")
+    write_file("shelf/desktop.ini", "view")
+    expect run_command(apply_command).stdout.starts_with("+ Thumbs.db -> Thumbs.db\n")
+    expect run_command(apply_command) == CommandResult { stdout: "No links need to change.\n" }
+
+    path = "other/{each("Thumbs.db", "thumbs.DB")}"
+    command = "catalog.csv scores other --apply"
+    write_file(path, "view")
+    expect run_command(command).stdout.starts_with("+ Thumbs (2).db -> Thumbs.db\n")
+    expect run_command(command) == CommandResult { stdout: "No links need to change.\n" }
+    expect read_file(path) == "view" and open_link("other/Thumbs (2).db") == "music of Thumbs.db"
+  })
+}
+
 test "a score on the shelf isn't taken for a browser's file" with scenarios {
   command = "catalog.csv scores scores/shelf --apply -n 2"
   file = "shelf/Instrument - Cello/{any_browser_file()}"

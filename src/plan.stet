@@ -26,7 +26,8 @@ pub data Plan {
   redivided: List<Text>,  // the paths of the folders whose divisions had too many entries
 }
 
-pub fn make(scores: [Score], was: Memory, max_entries: Limit) -> Plan {
+// No link gets one of the `reserved` names.
+pub fn make(scores: [Score], was: Memory, max_entries: Limit, reserved: [Text] = []) -> Plan {
   // A score is found by what its row says, under each of its instruments.
   claim every score in scores {
     every instrument in cards.ways_to(score) {
@@ -74,7 +75,7 @@ pub fn make(scores: [Score], was: Memory, max_entries: Limit) -> Plan {
         or tree.outgrows(result.contents, result.stock, "", path, familiar, max_entries))
   }
 
-  names = link_names.name_links(scores, was.links)
+  names = link_names.name_links(scores, was.links, reserved)
   var memory = Memory { max_entries, divisions: was.divisions }
   for at, score in scores { memory.links[score.file] = names[at] }
   stock = cards.write_cards(scores, names)

@@ -18,7 +18,8 @@ pub type Shelf {
   folder: io.Folder,
   places: Places,
   _lock: io.Lock,
-  hidden: List<Text>,  // the paths of what begins with a dot, which is left alone
+  hidden: List<Text>,            // the paths of what begins with a dot, which is left alone
+  left_by_browsers: List<Text>,  // their paths
   pub readonly entries: List<Entry>,
   pub readonly memory: Memory,
   pub readonly is_new: Bool,  // no run has been applied to it yet
@@ -43,10 +44,12 @@ fn places_of(shelf: Path, scores: Path) -> Places {
 
 fn survey(take folder: io.Folder, take lock: io.Lock, take places: Places) -> Shelf {
   saved = read_memory(folder)
-  var entries = List<Entry>(), hidden = List<Text>(), reasons = List<Text>()
+  var entries = List<Entry>(), reasons = List<Text>()
+  var hidden = List<Text>(), left_by_browsers = List<Text>()
   for found in folder.walk(enter: path => not is_hidden(path)) {
-    if browser_files.is_one(found.name, found.stat) { continue }
-    if is_hidden(found.name) {
+    if browser_files.is_one(found.name, found.stat) {
+      left_by_browsers.push(found.name)
+    } else if is_hidden(found.name) {
       hidden.push(found.name)
     } else if found.stat.kind is :folder {
       entries.push(Entry { path: found.name, file: none })
@@ -64,6 +67,7 @@ fn survey(take folder: io.Folder, take lock: io.Lock, take places: Places) -> Sh
     places,
     _lock: lock,
     hidden,
+    left_by_browsers,
     entries,
     memory: saved else Memory {},
     is_new: saved is none,
@@ -105,6 +109,15 @@ pub fn check_depth(entries: [Entry]) {
     problem = "a branch would be too deep for its scores to be opened"
     fail Refusal { reasons: ["{problem}. Build a shelf in a new folder, or raise --max-entries"] }
   }
+}
+
+// This ignores case, as some disks do.
+pub fn Shelf.has_browser_file_in_way(self, wanted: [Entry]) -> Bool {
+  wanted.any(entry => {
+    browser_files.is_named(entry.path)
+      and not @entries.has(entry)
+      and @left_by_browsers.any(path => path.equals_no_case_ascii(entry.path))
+  })
 }
 
 // Refuses changes that couldn't be finished, or that would take a score for a browser's file.
