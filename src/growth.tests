@@ -1,0 +1,73 @@
+// Delivers a series a little at a time, and compares its depth with that of a shelf built at once.
+import ./catalog
+import ./model { Row }
+import ./plan { Memory }
+import ./shelf_paths { Entry }
+
+type Order = rising | falling | outward | inward | scattered
+
+// What else is in stock from the start.
+type Company = nothing | other_titles | other_instruments
+
+// What differs from one score of the series to the next.
+type Varying = title | composer
+
+type Limit = Int where 2 <= it <= 7
+type Delivery = Int where 3 <= it <= 40
+
+data Series { order: Order, company: Company, varying: Varying, limit: Limit, delivery: Delivery }
+
+const length = 200
+
+// The number of the score that arrives in this position.
+fn number_at(order: Order, at: Int) -> Int {
+  match order {
+    :rising => at
+    :falling => length - at
+    :outward => if at % 2 == 0 { length + at } else { length - at }
+    :inward => if at % 2 == 0 { at } else { 2 * length - at }
+    :scattered => at * 77 % length
+  }
+}
+
+fn row(varying: Varying, name: Str, instrument: Str = "Organ") -> Row {
+  (title, composer) = if varying is :title { (name, "Bach") } else { ("Air", name) }
+  Row { file: "{name}.pdf", title, composer, instruments: [instrument], period: "", difficulty: "" }
+}
+
+fn first_stock(series: Series) -> List<Row> {
+  if series.company is :nothing { return [] }
+  List.filled_by(26, at => {
+    is_apart = series.company is :other_instruments and at % 2 == 0
+    row(series.varying, "{Char(u8(65 + at))}ria", if is_apart { "Harp" } else { "Organ" })
+  })
+}
+
+// Only ranges count, as a series may lie inside a folder such as "Instrument - Organ".
+fn depth(entries: [Entry]) -> Int {
+  entries.map(entry => entry.path.count("Titles ") + entry.path.count("Composers ")).max() else 0
+}
+
+fn check_series(series: Series) {
+  var rows = first_stock(series)
+  var last = plan.make(catalog.parse(model.catalog_of(rows)), Memory {}, series.limit)
+  for start in 0..length by series.delivery {
+    for at in start..min(start + series.delivery, length) {
+      rows.push(row(series.varying, "Hymn {number_at(series.order, at)}"))
+    }
+
+    scores = catalog.parse(model.catalog_of(rows))
+    last = plan.make(scores, last.memory, series.limit)
+    at_once = plan.make(scores, Memory {}, series.limit)
+
+    // The owner allows four folders for a series that would take two.
+    expect depth(last.entries) <= max(depth(at_once.entries), 2) + 2
+  }
+
+  model.check_rules(rows, last.entries, series.limit)
+}
+
+test "a series stays shallow, however it arrives" (series: Series) {
+  set_time_limit(120s)
+  check_series(series)
+}
