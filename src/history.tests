@@ -52,10 +52,12 @@ fn printed_changes(output: Str) -> List<Text> {
     .map(line => copy line)
 }
 
-// The folders that the report says are divided anew.
+// The folders that the report says are divided anew or split.
 fn marked_folders(output: Str) -> List<Text> {
   output.lines().filter_map(line => {
-    folder = (try line.strip_prefix("! ")).cut_text(" is divided anew").0
+    folder = (try line.strip_prefix("! ")).cut_text(", as it would have over ").0
+      .trim_suffix(" is divided anew")
+      .trim_suffix(" is split")
     if folder == "the top folder" { "" } else { copy folder.trim_suffix("/") }
   })
 }

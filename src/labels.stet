@@ -52,6 +52,13 @@ pub fn is_before(key: Str, cut: read Text?) -> Bool {
 // A vague label only says what its scores aren't.
 pub fn Label.is_vague(self) -> Bool { @condition is :none_of(_) | :unknown }
 
+// Both are ranges, and of the same attribute.
+pub fn Label.is_range_like(self, other: Label) -> Bool {
+  @attribute == other.attribute
+    and @condition is :between(_, _)
+    and other.condition is :between(_, _)
+}
+
 pub fn Label.folder_name(self) -> Text {
   match @condition {
     :equals(heading) => heading_name(@attribute, heading)

@@ -109,12 +109,12 @@ pub fn check_rules(rows: [Row], entries: [Entry], limit: Int) {
 }
 
 // A link that's still in stock is where it was, or deeper if its folder filled up, unless a folder
-// above it was reported as divided anew.
-pub fn check_nothing_moved(before: [Entry], after: [Entry], redivided: [Text]) {
+// above it was reported as divided anew or split.
+pub fn check_nothing_moved(before: [Entry], after: [Entry], marked: [Text]) {
   for link in before {
     successors = after.filter(entry => link.file is not none and entry.file == link.file)
     if successors.is_empty() { continue }
-    if redivided.any(path => path == "" or link.path.starts_with("{path}/")) { continue }
+    if marked.any(path => path == "" or link.path.starts_with("{path}/")) { continue }
     folder = parent_of(link.path)
     name = link.path[folder.size..]
     expect successors.any(entry => entry.path.starts_with(folder) and entry.path.ends_with(name))

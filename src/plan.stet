@@ -6,6 +6,7 @@ import ./divisions { Limit }
 import ./link_names { LinkName }
 import ./revision
 import ./shelf_paths { Entry, has_folders_first, is_directly_in, is_prefix, is_within_folder }
+import ./splits { Draft }
 import ./tree { Contents, Divisions }
 
 // What a shelf remembers from one run to the next.
@@ -24,6 +25,7 @@ pub data Plan {
   score_count: Size,
   memory: Memory,
   redivided: List<Text>,  // the paths of the folders whose divisions had too many entries
+  split: List<Text>,      // the paths of the ranges that had, and gave way to smaller ones
 }
 
 // No link gets one of the `reserved` names.
@@ -79,9 +81,17 @@ pub fn make(scores: [Score], was: Memory, max_entries: Limit, reserved: [Text] =
   var memory = Memory { max_entries, divisions: was.divisions }
   for at, score in scores { memory.links[score.file] = names[at] }
   stock = cards.write_cards(scores, names)
-  contents = tree.arrange(stock, max_entries, edit memory.divisions)
+  var contents = tree.arrange(stock, max_entries, edit memory.divisions)
+  found =
+    splits.find(contents, Draft { was: was.divisions, now: memory.divisions, limit: max_entries })
+  revised = found.revise(was.divisions)
+  if not found.split.is_empty() {
+    memory.divisions = revised
+    contents = tree.arrange(stock, max_entries, edit memory.divisions)
+  }
+
   redivided = memory.divisions.filter_map((path, now) => {
-    if revision.preserves(try was.divisions.get(path), now) { none } else { copy path }
+    if revision.preserves(try revised.get(path), now) { none } else { copy path }
   })
 
   entries = contents.entries()
@@ -107,7 +117,15 @@ pub fn make(scores: [Score], was: Memory, max_entries: Limit, reserved: [Text] =
     )
   }
 
-  Plan { stock: proof_only(stock), contents, entries, score_count: scores.size, memory, redivided }
+  Plan {
+    stock: proof_only(stock),
+    contents,
+    entries,
+    score_count: scores.size,
+    memory,
+    redivided,
+    split: found.split,
+  }
 }
 
 // Staff find a score in the folder where they found it before, whatever else has come or gone,

@@ -26,7 +26,7 @@ fn check_history(first_limit: Limit, weeks: [Week]) {
     plan = plan_for(rows, memory, limit)
     after = plan.entries
     model.check_rules(rows, after, limit)
-    model.check_nothing_moved(before, after, plan.redivided)
+    model.check_nothing_moved(before, after, plan.redivided + plan.split)
     expect plan.memory.divisions.all((_, division) => division.is_sound())
 
     // A division that was changed had to be: with it put back, its folder is over the limit.

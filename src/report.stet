@@ -39,14 +39,21 @@ fn display_order(label: Label) -> (Bool, Text) {
 }
 
 pub fn change_list(plan: Plan, changes: Changes) -> List<Text> {
-  notices = plan.redivided.map(path => {
-    folder = if path == "" { "the top folder" } else { "{path}/" }
-    "! {folder} is divided anew, as it would have over {plan.memory.max_entries} entries"
-  })
+  removals = changes.removals().sorted_by(entry => entry.path[..])
 
-  notices
-    + changes.removals().sorted_by(entry => entry.path[..]).map(entry => "- {describe(entry)}")
+  // A range that had no stock has no folder to mark.
+  split = Set.of(plan.split)
+  split_folders = removals.filter(entry => split.has(entry.path))
+  limit = plan.memory.max_entries
+  plan.redivided.map(path => notice(path, "divided anew", limit))
+    + split_folders.map(entry => notice(entry.path, "split", limit))
+    + removals.map(entry => "- {describe(entry)}")
     + changes.additions.sorted_by(entry => entry.path[..]).map(entry => "+ {describe(entry)}")
+}
+
+fn notice(path: Str, outcome: Str, limit: Int) -> Text {
+  folder = if path == "" { "the top folder" } else { "{path}/" }
+  "! {folder} is {outcome}, as it would have over {limit} entries"
 }
 
 fn describe(entry: Entry) -> Text {

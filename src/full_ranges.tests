@@ -1,0 +1,167 @@
+// The owner's examples of a range that fills up, run by the real main.
+import server/scenarios { CommandResult, read_file, run_command, write_file }
+import ./main
+import ./samples { header }
+
+const apply_command = "catalog.csv scores shelf --apply"
+
+// Adds a score to the catalog for each name. `cells` has the rest of its row, with _ for the name.
+fn deliver(names: [Str], cells: Str) {
+  var catalog = read_file("catalog.csv") else header
+  for name in names {
+    file = "{name.lower_ascii()}.pdf"
+    write_file("scores/{file}", "score\n")
+    catalog.add("{file},{cells.replace("_", name)},Baroque,3\n")
+  }
+
+  write_file("catalog.csv", catalog)
+}
+
+const first_titles = """
+  + Titles A to B/
+  + Titles A to B/Air - Bach.pdf -> air.pdf
+  + Titles A to B/Bourree - Bach.pdf -> bourree.pdf
+  + Titles C to Z/
+  + Titles C to Z/Courante - Bach.pdf -> courante.pdf
+  + Titles C to Z/Gigue - Bach.pdf -> gigue.pdf
+  + Titles C to Z/Minuet - Bach.pdf -> minuet.pdf
+
+  Added 5 links and 2 folders, and removed 0 links and 0 folders.
+
+  """
+
+const split_tree = """
+  shelf (8)
+  ├── Titles A to B (2)
+  │   ├── Air - Bach.pdf
+  │   └── Bourree - Bach.pdf
+  ├── Titles C to O (3)
+  │   ├── Courante - Bach.pdf
+  │   ├── Gigue - Bach.pdf
+  │   └── Minuet - Bach.pdf
+  └── Titles P to Z (3)
+      ├── Prelude - Bach.pdf
+      ├── Rondo - Bach.pdf
+      └── Sarabande - Bach.pdf
+  """
+
+const split_titles = """
+  ! Titles C to Z/ is split, as it would have over 4 entries
+  - Titles C to Z/
+  - Titles C to Z/Courante - Bach.pdf -> courante.pdf
+  - Titles C to Z/Gigue - Bach.pdf -> gigue.pdf
+  - Titles C to Z/Minuet - Bach.pdf -> minuet.pdf
+  + Titles C to O/
+  + Titles C to O/Courante - Bach.pdf -> courante.pdf
+  + Titles C to O/Gigue - Bach.pdf -> gigue.pdf
+  + Titles C to O/Minuet - Bach.pdf -> minuet.pdf
+  + Titles P to Z/
+  + Titles P to Z/Prelude - Bach.pdf -> prelude.pdf
+  + Titles P to Z/Rondo - Bach.pdf -> rondo.pdf
+  + Titles P to Z/Sarabande - Bach.pdf -> sarabande.pdf
+  """
+
+const by_instrument = """
+  - Titles A to B/Air - Bach.pdf -> air.pdf
+  - Titles A to B/Bourree - Bach.pdf -> bourree.pdf
+  + Titles A to B/Instrument - Piano/
+  + Titles A to B/Instrument - Piano/Air - Bach.pdf -> air.pdf
+  + Titles A to B/Instrument - Piano/Bourree - Bach.pdf -> bourree.pdf
+  + Titles A to B/Instrument - Violin/
+  + Titles A to B/Instrument - Violin/Adagio - Bach.pdf -> adagio.pdf
+  + Titles A to B/Instrument - Violin/Allemande - Bach.pdf -> allemande.pdf
+  + Titles A to B/Instrument - Violin/Badinerie - Bach.pdf -> badinerie.pdf
+
+  Added 5 links and 2 folders, and removed 2 links and 0 folders.
+
+  """
+
+test "a full range of titles is split, unless an instrument divides it better" with scenarios {
+  scenarios.run(main.main, autostart: false, () => {
+    deliver(["Air", "Bourree", "Courante", "Gigue", "Minuet"], "_,Bach,Piano")
+    expect run_command("{apply_command} -n 4") == CommandResult { stdout: first_titles }
+
+    deliver(["Prelude", "Rondo", "Sarabande"], "_,Bach,Piano")
+    offer =
+      "Would add 6 links and 2 folders, and remove 3 links and 1 folder. To do that, add --apply."
+    expect run_command("catalog.csv scores shelf --links")
+      == CommandResult { stdout: "{split_tree}\n\n{split_titles}\n\n{offer}\n" }
+
+    write_file("shelf/Titles C to Z/.DS_Store", "view\n")
+    write_file("shelf/Titles C to Z/Thumbs.db", "pictures\n")
+    expect run_command(apply_command) == CommandResult {
+      stdout: "{split_titles}\n\nAdded 6 links and 2 folders, and removed 3 links and 1 folder.\n",
+    }
+
+    for path in ["Thumbs.db", "Titles A to B/Desktop.ini", "Titles P to Z/.DS_Store"] {
+      write_file("shelf/{path}", "view\n")
+    }
+
+    expect run_command(apply_command) == CommandResult { stdout: "No links need to change.\n" }
+
+    deliver(["Adagio", "Allemande", "Badinerie"], "_,Bach,Violin")
+    expect run_command(apply_command) == CommandResult { stdout: by_instrument }
+
+    write_file("shelf/Titles C to O/Thumbs.db.txt", "ask about the Gigue\n")
+    expect run_command(apply_command) == CommandResult {
+      exit_code: 1,
+      stderr: "shelves: shelf/Titles C to O/Thumbs.db.txt isn't a link. Move it off the shelf\n",
+    }
+  })
+}
+
+const first_composers = """
+  + Composers A to Q/
+  + Composers A to Q/Sonata - Lully.pdf -> lully.pdf
+  + Composers A to Q/Sonata - Purcell.pdf -> purcell.pdf
+  + Composers R to Z/
+  + Composers R to Z/Sonata - Rameau.pdf -> rameau.pdf
+  + Composers R to Z/Sonata - Telemann.pdf -> telemann.pdf
+  + Composers R to Z/Sonata - Vivaldi.pdf -> vivaldi.pdf
+
+  Added 5 links and 2 folders, and removed 0 links and 0 folders.
+
+  """
+
+const split_composers = """
+  ! Composers A to Q/ is split, as it would have over 4 entries
+  - Composers A to Q/
+  - Composers A to Q/Sonata - Lully.pdf -> lully.pdf
+  - Composers A to Q/Sonata - Purcell.pdf -> purcell.pdf
+  + Composers A to G/
+  + Composers A to G/Sonata - Albinoni.pdf -> albinoni.pdf
+  + Composers A to G/Sonata - Corelli.pdf -> corelli.pdf
+  + Composers A to G/Sonata - Fasch.pdf -> fasch.pdf
+  + Composers H to Q/
+  + Composers H to Q/Sonata - Handel.pdf -> handel.pdf
+  + Composers H to Q/Sonata - Lully.pdf -> lully.pdf
+  + Composers H to Q/Sonata - Purcell.pdf -> purcell.pdf
+
+  Added 6 links and 2 folders, and removed 2 links and 1 folder.
+
+  """
+
+test "a full range of composers is split" with scenarios {
+  scenarios.run(main.main, autostart: false, () => {
+    write_file("shelf/Thumbs.db", "pictures\n")
+    deliver(["Lully", "Purcell", "Rameau", "Telemann", "Vivaldi"], "Sonata,_,Piano")
+    expect run_command("{apply_command} -n 4") == CommandResult { stdout: first_composers }
+
+    deliver(["Albinoni", "Corelli", "Fasch", "Handel"], "Sonata,_,Piano")
+    expect run_command(apply_command) == CommandResult { stdout: split_composers }
+  })
+}
+
+test "a range that never had a folder is split with no mark" with scenarios {
+  scenarios.run(main.main, autostart: false, () => {
+    deliver(["Air", "Bourree", "Courante", "Gigue", "Minuet"], "_,Bach,Piano")
+    expect run_command("{apply_command} -n 4").exit_code == 0
+    deliver(["1", "2", "3", "4", "5"], "_ Pieces,Bach,Piano")
+    expect run_command(apply_command).stdout.lines().filter(line => not line.ends_with(".pdf")) == [
+      "+ Titles # to 2/",
+      "+ Titles 3 to before A/",
+      "",
+      "Added 5 links and 2 folders, and removed 0 links and 0 folders.",
+    ]
+  })
+}
