@@ -150,20 +150,26 @@ pub fn Division.fits(self, cards: [Card], limit: Limit) -> Bool {
 // Cuts one of the division's ranges at the ends of the smaller ones, which are in order.
 pub fn Division.replace_range(edit self, range: Label, smaller: [Label]) {
   :ranges(cuts) = @scheme else panic("only a division into ranges has a range")
-  :between(from, until) = range.condition else panic("the label is a range's")
   at = @labels().find(range) else panic("the range is one of the division's")
   var inner = List<Text>()
   for label in smaller {
-    if label.condition is :between(start, end) {
-      inner.push(start)
-      if end is some(cut) { inner.push(cut) }
-    }
+    (from, until) = label.ends()
+    inner.push(from)
+    if until is some(end) { inner.push(end) }
   }
 
   inner.dedup()
-  inner.retain(cut => from < cut and is_before(cut, until))
-  @scheme = :ranges(cuts[..at] + inner + cuts[at..])
+  @scheme = :ranges(cuts[..at] + inner.filter(cut => range.surrounds(cut)) + cuts[at..])
 }
+
+// Drops the cuts that are inside these wider ranges.
+pub fn Division.merge_into(edit self, wider: [Label]) {
+  :ranges(cuts) = @scheme else panic("only a division into ranges has a range")
+  @scheme = :ranges(cuts.filter(cut => not wider.any(range => range.surrounds(cut))))
+}
+
+// A new folder of ranges aims to be two thirds full, which leaves room for new stock.
+pub fn comfortable_size(limit: Limit) -> Int { limit - limit / 3 }
 
 // A folder with fewer scores than this is nearly empty. New divisions avoid those where they can.
 pub fn enough_scores(limit: Limit) -> Int { max(min(2, limit - 1), limit.ceil_div(5)) }

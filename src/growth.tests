@@ -1,7 +1,7 @@
-// Delivers a series a little at a time, and compares its depth with that of a shelf built at once.
+// Delivers a series a little at a time.
 import ./catalog
 import ./model { Row }
-import ./plan { Memory }
+import ./plan { Memory, Plan }
 import ./shelf_paths { Entry }
 
 type Order = rising | falling | outward | inward | scattered
@@ -48,17 +48,20 @@ fn depth(entries: [Entry]) -> Int {
   entries.map(entry => entry.path.count("Titles ") + entry.path.count("Composers ")).max() else 0
 }
 
+fn plan_for(rows: [Row], was: Memory, limit: Int) -> Plan {
+  plan.make(catalog.parse(model.catalog_of(rows)), was, limit)
+}
+
 fn check_series(series: Series) {
   var rows = first_stock(series)
-  var last = plan.make(catalog.parse(model.catalog_of(rows)), Memory {}, series.limit)
+  var last = plan_for(rows, Memory {}, series.limit)
   for start in 0..length by series.delivery {
     for at in start..min(start + series.delivery, length) {
       rows.push(row(series.varying, "Hymn {number_at(series.order, at)}"))
     }
 
-    scores = catalog.parse(model.catalog_of(rows))
-    last = plan.make(scores, last.memory, series.limit)
-    at_once = plan.make(scores, Memory {}, series.limit)
+    last = plan_for(rows, last.memory, series.limit)
+    at_once = plan_for(rows, Memory {}, series.limit)
 
     // The owner allows four folders for a series that would take two.
     expect depth(last.entries) <= max(depth(at_once.entries), 2) + 2
@@ -70,4 +73,23 @@ fn check_series(series: Series) {
 test "a series stays shallow, however it arrives" (series: Series) {
   set_time_limit(120s)
   check_series(series)
+}
+
+// One more score puts at most one more entry in any folder, so only a full one can be over the
+// limit.
+test "a folder is only marked if it was full, and nothing else moves" (series: Series) {
+  set_time_limit(120s)
+  var rows = first_stock(series), before = plan_for(rows, Memory {}, series.limit)
+  for at in 0..length / 4 {
+    rows.push(row(series.varying, "Hymn {number_at(series.order, at)}"))
+    after = plan_for(rows, before.memory, series.limit)
+    marked = after.redivided + after.split
+    for path in marked {
+      expect before.entries.count(entry => model.parent_of(entry.path) == path) == series.limit
+    }
+
+    model.check_nothing_moved(before.entries, after.entries, marked)
+    expect plan_for(rows, after.memory, series.limit).memory == after.memory
+    before = after
+  }
 }

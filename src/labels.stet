@@ -59,6 +59,22 @@ pub fn Label.is_range_like(self, other: Label) -> Bool {
     and other.condition is :between(_, _)
 }
 
+// Returns the two cuts of a range.
+pub fn Label.ends(self) -> (Text, Text?) {
+  :between(from, until) = @condition else panic("the label is a range's")
+  (from, until)
+}
+
+// Returns the range from the start of this one to the end of a later one.
+pub fn Label.through(self, last: Label) -> Label {
+  Label { attribute: @attribute, condition: :between(@ends().0, last.ends().1) }
+}
+
+// The cut is in the middle of this range, and not at either end.
+pub fn Label.surrounds(self, cut: Str) -> Bool {
+  @condition is :between(from, until) and from < cut and is_before(cut, until)
+}
+
 pub fn Label.folder_name(self) -> Text {
   match @condition {
     :equals(heading) => heading_name(@attribute, heading)

@@ -91,7 +91,8 @@ pub fn make(scores: [Score], was: Memory, max_entries: Limit, reserved: [Text] =
   }
 
   redivided = memory.divisions.filter_map((path, now) => {
-    if revision.preserves(try revised.get(path), now) { none } else { copy path }
+    is_kept = revision.preserves(try revised.get(path), now) and not found.regrouped.has(path)
+    if is_kept { none } else { copy path }
   })
 
   entries = contents.entries()

@@ -1,7 +1,7 @@
 // Divides a folder into alphabetical ranges of about the same size.
 import ./alphabet
 import ./cards { Attribute, Card, value_of }
-import ./divisions { Division, Limit, enough_scores, room_for_values }
+import ./divisions { Division, Limit, comfortable_size, enough_scores, room_for_values }
 import ./labels { Label }
 
 // `trail` has the labels of the folder and those above it.
@@ -33,10 +33,10 @@ fn sorted_keys(attribute: Attribute, cards: [Card]) -> List<Text> {
   keys.sorted()
 }
 
-// Aims for folders that are two thirds full, which leaves room for new stock. If that takes several
-// levels, each gets a similar number of ranges, so that the last isn't left with just two.
+// If folders of a comfortable size take several levels, each gets a similar number of ranges, so
+// that the last isn't left with just two.
 fn range_count(score_count: Size, limit: Limit) -> Int {
-  bottom_folders = score_count.ceil_div(limit - limit / 3)
+  bottom_folders = score_count.ceil_div(comfortable_size(limit))
   var levels = 1
   while limit.pow(levels) < bottom_folders { levels += 1 }
   var count = 1

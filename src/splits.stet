@@ -2,13 +2,15 @@
 //
 // This reads a draft of the tree, in which every full folder is divided inside itself. Where that
 // gave a range more ranges of its own kind, they take its place, and the tree is arranged again.
-import ./divisions { Division, Limit }
+// As in a B-tree, a folder that has no room for them is regrouped, and may give way in its turn.
+import ./divisions { Division, Limit, comfortable_size }
 import ./labels { Label }
 import ./revision
 import ./tree { Contents, Divisions, Folder }
 
 pub data Splits {
   split: List<Text> = [],        // the paths of the ranges that give way
+  regrouped: List<Text> = [],    // the paths of the folders that had no room for the new ones
   divisions: Divisions = Map(),  // the new divisions of the folders above them
 }
 
@@ -36,14 +38,29 @@ fn Splits.visit(edit self, contents: Contents, path: Str, draft: Draft) -> List<
   }
 
   var division = draft.kept_division(path) else return folders.map(folder => folder.label)
-  if giving_way.is_empty() or labels.size > draft.limit { return none }
+  if giving_way.is_empty() { return none }
   for (range, ranges) in giving_way {
     @split.push(path_of(range, path))
     division.replace_range(range, ranges)
   }
 
+  groups = if labels.size > draft.limit { some(group(labels, draft.limit)) } else { none }
+  if groups is some(merged) {
+    @regrouped.push(path)
+    division.merge_into(merged)
+  }
+
   @divisions[path] = division
-  none
+  groups
+}
+
+// Merges neighbors into a few wide ranges, each of which leaves room for more.
+fn group(labels: [Label], limit: Limit) -> List<Label> {
+  ranges = labels.filter(label => not label.is_vague())
+  count = ranges.size.ceil_div(comfortable_size(limit))
+  List.filled_by(count, at => {
+    ranges[at * ranges.size / count].through(ranges[(at + 1) * ranges.size / count - 1])
+  })
 }
 
 fn path_of(label: Label, above: Str) -> Text {
@@ -56,13 +73,14 @@ fn Draft.kept_division(self, path: Str) -> Division? {
   if revision.preserves(familiar, try @now.get(path)) { familiar } else { none }
 }
 
-// Returns the divisions to arrange the tree by. What was inside a split range is forgotten, or it
-// would come back with any later range of the same name.
+// Returns the divisions to arrange the tree by. What was inside a split or regrouped folder is
+// forgotten, or it would come back with any later range of the same name.
 pub fn Splits.revise(self, was: Divisions) -> Divisions {
   split = Set.of(@split)
+  cleared = Set.of(@split + @regrouped)
   var revised = Divisions()
   for path, familiar in was {
-    if split.has(path) or is_inside_any(path, split) { continue }
+    if split.has(path) or is_inside_any(path, cleared) { continue }
     revised[path] = @divisions.get(path) else familiar
   }
 

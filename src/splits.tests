@@ -46,6 +46,32 @@ test "a deep shelf keeps its divisions, and its full range is split where it lie
     == ["{bottom}/Titles G to H", "{bottom}/Titles I to Z"]
 }
 
+test "a range that has no room for a split is split in its turn" {
+  was = by_title([("", ["a", "c", "\{"]), ("Titles C to Z", ["c", "e", "g", "i", "\{"])])
+  planned = shelve("ABCDEFGHIJKLM", was, 4)
+  expect planned.split == ["Titles C to Z/Titles I to Z", "Titles C to Z"]
+  expect planned.redivided.is_empty() and not planned.memory.divisions.has("Titles C to Z")
+  expect folders(planned).filter(path => not path.has('/'))
+    == ["Titles A to B", "Titles C to F", "Titles G to Z"]
+}
+
+test "a top folder that has no room for a split is divided anew" {
+  planned = shelve("ABCDEFGHIJK", by_title([("", ["a", "c", "e", "g", "\{"])]), 4)
+  expect planned.split == ["Titles G to Z"] and planned.redivided == [""]
+  expect folders(planned) == [
+    "Titles A to D",
+    "Titles E to Z",
+    "Titles E to Z/Titles E to F",
+    "Titles E to Z/Titles G to H",
+    "Titles E to Z/Titles I to Z",
+  ]
+}
+
+test "a folder with no room is marked even if its ranges come out the same" {
+  planned = shelve("ABCDE", by_title([("", ["a", "c", "\{"])]), 2)
+  expect planned.redivided == [""] and folders(planned).has("Titles C to Z")
+}
+
 test "a range of composers is divided inside itself by titles" {
   was = Memory {
     divisions: Map.of_pairs([("", Division { attribute: :composer, scheme: :ranges(["a", "c"]) })]),
