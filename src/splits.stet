@@ -19,16 +19,28 @@ pub data Draft { was: read Divisions, now: read Divisions, limit: Limit }
 
 pub fn find(contents: Contents, draft: Draft) -> Splits {
   var splits = Splits {}
-  _ = splits.visit(contents, "", draft)
+  _ = splits.visit(contents, "", 0, draft)
   splits
 }
 
-// Returns the labels that the folder is to be divided into, or none if it isn't too full.
-fn Splits.visit(edit self, contents: Contents, path: Str, draft: Draft) -> List<Label>? {
+// A large delivery needs ranges inside its new ranges, and a run of those would make a chain. So
+// from this many ranges down, it's the innermost that take the full one's place.
+const max_depth = 4
+
+// Returns the labels that the folder is to be divided into, or none if it isn't too full. `depth`
+// counts the ranges in a row that end with this folder.
+fn Splits.visit(
+  edit self,
+  contents: Contents,
+  path: Str,
+  depth: Int,
+  draft: Draft,
+) -> List<Label>? {
   :folders(folders) = contents else return none
   var labels = List<Label>(), giving_way = List<(Label, List<Label>)>()
   for folder in folders {
-    inside = @visit(folder.contents, path_of(folder.label, path), draft)
+    inner_depth = if folder.label.condition is :between(_, _) { depth + 1 } else { 0 }
+    inside = @visit(folder.contents, path_of(folder.label, path), inner_depth, draft)
     if inside is some(ranges) and ranges.all(range => range.is_range_like(folder.label)) {
       labels.extend(ranges)
       giving_way.push((folder.label, ranges))
@@ -37,7 +49,10 @@ fn Splits.visit(edit self, contents: Contents, path: Str, draft: Draft) -> List<
     }
   }
 
-  var division = draft.kept_division(path) else return folders.map(folder => folder.label)
+  var division = draft.kept_division(path) else {
+    return if depth < max_depth { folders.map(folder => folder.label) } else { labels }
+  }
+
   if giving_way.is_empty() { return none }
   for (range, ranges) in giving_way {
     @split.push(path_of(range, path))

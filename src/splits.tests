@@ -72,6 +72,14 @@ test "a folder with no room is marked even if its ranges come out the same" {
   expect planned.redivided == [""] and folders(planned).has("Titles C to Z")
 }
 
+test "a large delivery's ranges are divided inside themselves, near the top" {
+  planned = shelve("ABCDEFGHIJKLMNO", by_title([("", ["a", "c", "\{"])]), 4)
+  expect planned.split == ["Titles C to Z"] and planned.redivided.is_empty()
+  expect folders(planned).filter(path => not path.has('/'))
+    == ["Titles A to B", "Titles C to F", "Titles G to J", "Titles K to Z"]
+  expect folders(planned).has("Titles K to Z/Titles M to Z")
+}
+
 test "a range of composers is divided inside itself by titles" {
   was = Memory {
     divisions: Map.of_pairs([("", Division { attribute: :composer, scheme: :ranges(["a", "c"]) })]),
