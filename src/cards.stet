@@ -80,6 +80,13 @@ pub spec fn is_from(card: Card, scores: [Score]) -> Bool {
   }
 }
 
+// A score's cards are side by side, so this counts the cards that begin a new file.
+pub spec fn count_scores(cards: [Card]) -> Int {
+  if cards.size <= 1 { return cards.size }
+  last = cards.size - 1
+  count_scores(cards[..last]) + if cards[last].file == cards[last - 1].file { 0 } else { 1 }
+}
+
 // Keeps the first card of each score.
 pub fn one_per_score(cards: [Card]) -> List<Card> {
   claim every card in cards {
@@ -87,9 +94,15 @@ pub fn one_per_score(cards: [Card]) -> List<Card> {
   }
 
   claim every kept in result { cards.has(kept) }
+  claim result.size == count_scores(cards)
 
   var kept = List<Card>()
-  for card in cards {
+  for at, card in cards {
+    invariant kept.size == count_scores(cards[..at])
+    invariant if at > 0 {
+      kept.size > 0 and kept[kept.size - 1].file == cards[at - 1].file
+    }
+
     if kept.is_empty() or kept[kept.size - 1].file != card.file { kept.push(card) }
   }
 

@@ -148,7 +148,10 @@ pub fn Division.fits(self, cards: [Card], limit: Limit) -> Bool {
 }
 
 // Cuts one of the division's ranges at the ends of the smaller ones, which are in order.
-pub fn Division.replace_range(edit self, range: Label, smaller: [Label]) {
+pub fn Division.replacing(self, range: Label, smaller: [Label]) -> Division {
+  claim result.scheme is :ranges(_) and @all_labels().has(range)
+  claim every label in @all_labels() { label == range or result.all_labels().has(label) }
+
   :ranges(cuts) = @scheme else panic("only a division into ranges has a range")
   at = @labels().find(range) else panic("the range is one of the division's")
   var inner = List<Text>()
@@ -159,13 +162,31 @@ pub fn Division.replace_range(edit self, range: Label, smaller: [Label]) {
   }
 
   inner.dedup()
-  @scheme = :ranges(cuts[..at] + inner.filter(cut => range.surrounds(cut)) + cuts[at..])
+  inner.retain(cut => range.surrounds(cut))
+  widened = Division { attribute: @attribute, scheme: :ranges(cuts[..at] + inner[..] + cuts[at..]) }
+  proof other_ranges_stay(self, widened, cuts, inner, at)
+  widened
+}
+
+proof fn other_ranges_stay(was: Division, now: Division, cuts: [Text], inner: [Text], at: Int) {
+  require 0 <= at <= cuts.size, now.attribute == was.attribute
+  require was.scheme is :ranges(before) and before == cuts
+  require now.scheme is :ranges(after) and after == cuts[..at] + inner + cuts[at..]
+  claim every index, label in was.all_labels() { index == at or now.all_labels().has(label) }
+
+  prove every index in 0..at { was.all_labels()[index] == now.all_labels()[index] }
+  prove every index in at + 1..cuts.size + 2 {
+    was.all_labels()[index] == now.all_labels()[index + inner.size]
+  }
 }
 
 // Drops the cuts that are inside these wider ranges.
-pub fn Division.merge_into(edit self, wider: [Label]) {
+pub fn Division.merged_into(self, wider: [Label]) -> Division {
   :ranges(cuts) = @scheme else panic("only a division into ranges has a range")
-  @scheme = :ranges(cuts.filter(cut => not wider.any(range => range.surrounds(cut))))
+  Division {
+    attribute: @attribute,
+    scheme: :ranges(cuts.filter(cut => not wider.any(range => range.surrounds(cut)))),
+  }
 }
 
 // A new folder of ranges aims to be two thirds full, which leaves room for new stock.

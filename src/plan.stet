@@ -6,7 +6,7 @@ import ./divisions { Limit }
 import ./link_names { LinkName }
 import ./revision
 import ./shelf_paths { Entry, has_folders_first, is_directly_in, is_prefix, is_within_folder }
-import ./splits { Draft }
+import ./splits { Draft, Splits }
 import ./tree { Contents, Divisions }
 
 // What a shelf remembers from one run to the next.
@@ -20,12 +20,13 @@ pub Memory is Json { is_saved = true }
 
 pub data Plan {
   stock: ProofOnly<List<Card>>,
+  draft: ProofOnly<Contents>,  // the tree as it would be if no range were split
   contents: Contents,
   entries: List<Entry>,
   score_count: Size,
   memory: Memory,
   redivided: List<Text>,  // the paths of the folders whose divisions had too many entries
-  split: List<Text>,      // the paths of the ranges that had, and gave way to smaller ones
+  splits: Splits,
 }
 
 // No link gets one of the `reserved` names.
@@ -65,16 +66,45 @@ pub fn make(scores: [Score], was: Memory, max_entries: Limit, reserved: [Text] =
     }
   }
 
-  // The divisions that the tree uses are remembered. An old one stays, unless it would have too
-  // many entries, and the report marks just those that don't stay.
+  // The divisions that the tree uses are remembered. Away from a split, an old one stays, unless it
+  // would have too many entries, and the report marks just those that don't stay.
   claim result.memory.max_entries == max_entries
   claim tree.is_filed_by(result.contents, result.stock, "", result.memory.divisions)
   claim every path in result.redivided { was.divisions.has(path) }
   claim every path, familiar in was.divisions {
-    result.memory.divisions.get(path) is some(now)
-      and result.redivided.has(path) == not revision.stays(familiar, now)
-      and (revision.stays(familiar, now)
-        or tree.outgrows(result.contents, result.stock, "", path, familiar, max_entries))
+    if not result.splits.forgets(path) and not result.splits.divisions.has(path) {
+      result.memory.divisions.get(path) is some(now)
+        and result.redivided.has(path) == not revision.stays(familiar, now)
+        and (revision.stays(familiar, now)
+          or tree.outgrows(result.contents, result.stock, "", path, familiar, max_entries))
+    }
+  }
+
+  // A range is only split if it or a folder inside it would have too many entries.
+  claim every range in result.splits.split {
+    any path: Text {
+      is_within_folder(path, range)
+        and tree.outgrows(
+          result.draft,
+          result.stock,
+          "",
+          path,
+          was.divisions.get(path),
+          max_entries,
+        )
+    }
+  }
+
+  // The folder that it was in keeps its other ranges, or is marked too.
+  claim result.splits.spares_neighbors(was.divisions)
+  claim every path in result.splits.regrouped {
+    result.redivided.has(path) or result.splits.split.has(path)
+  }
+
+  claim every path, widened in result.splits.divisions {
+    result.splits.forgets(path)
+      or result.redivided.has(path)
+      or (result.memory.divisions.get(path) is some(now) and revision.stays(widened, now))
   }
 
   names = link_names.name_links(scores, was.links, reserved)
@@ -82,6 +112,7 @@ pub fn make(scores: [Score], was: Memory, max_entries: Limit, reserved: [Text] =
   for at, score in scores { memory.links[score.file] = names[at] }
   stock = cards.write_cards(scores, names)
   var contents = tree.arrange(stock, max_entries, edit memory.divisions)
+  spec draft = contents
   found =
     splits.find(contents, Draft { was: was.divisions, now: memory.divisions, limit: max_entries })
   revised = found.revise(was.divisions)
@@ -90,10 +121,18 @@ pub fn make(scores: [Score], was: Memory, max_entries: Limit, reserved: [Text] =
     contents = tree.arrange(stock, max_entries, edit memory.divisions)
   }
 
-  redivided = memory.divisions.filter_map((path, now) => {
-    is_kept = revision.preserves(try revised.get(path), now) and not found.regrouped.has(path)
-    if is_kept { none } else { copy path }
-  })
+  redivided =
+    was.divisions.keys().filter(path => is_redivided(path, found, revised, memory.divisions))
+  prove every path, _ in was.divisions {
+    redivided.has(path) == is_redivided(path, found, revised, memory.divisions)
+  }
+
+  prove every path, _ in found.divisions { was.divisions.has(path) }
+  prove every path in found.regrouped { was.divisions.has(path) }
+  prove every path in found.regrouped { redivided.has(path) or found.split.has(path) }
+  prove every path, widened in found.divisions {
+    found.forgets(path) or revised.get(path) == widened
+  }
 
   entries = contents.entries()
   prove every entry in entries {
@@ -120,17 +159,27 @@ pub fn make(scores: [Score], was: Memory, max_entries: Limit, reserved: [Text] =
 
   Plan {
     stock: proof_only(stock),
+    draft: proof_only(draft),
     contents,
     entries,
     score_count: scores.size,
     memory,
     redivided,
-    split: found.split,
+    splits: found,
   }
 }
 
+// `revised` has the divisions that the tree was arranged by, and `now` those that it ended up with.
+fn is_redivided(path: Str, found: Splits, revised: Divisions, now: Divisions) -> Bool {
+  if found.regrouped.has(path) { return not found.split.has(path) }
+  revised.get(path) is some(familiar)
+    and now.get(path) is some(division)
+    and not revision.preserves(familiar, division)
+}
+
 // Staff find a score in the folder where they found it before, whatever else has come or gone,
-// unless the report marks a folder above that one. Its card has to be the same in both runs.
+// unless it's split or the report marks a folder above it. Its card has to be the same in both
+// runs.
 pub proof fn scores_stay_put(
   before: [Score],
   after: [Score],
@@ -149,7 +198,37 @@ pub proof fn scores_stay_put(
   if make(before, memory, limits.0) returns first
       and make(after, first.memory, limits.1) returns second
       and should_stay(first, second, card, folder) {
-    tree.card_stays_put(first.filing(), second.filing(), "", card, folder)
+    prove every above, _ in first.memory.divisions {
+      if above != folder and is_within_folder(folder, above) { not second.splits.forgets(above) }
+    } by {
+      prove every top: Text {
+        if is_within_folder(folder, above) and is_within_folder(above, top) {
+          is_within_folder(folder, top) and (above == folder or top != folder)
+        }
+      }
+    }
+
+    prove every above, widened in second.splits.divisions {
+      if above != folder and is_within_folder(folder, above) {
+        not second.splits.regrouped.has(above)
+          and second.memory.divisions.get(above) is some(now)
+          and revision.stays(widened, now)
+          and first.memory.divisions.get(above) is some(familiar)
+          and revision.keeps_ranges(familiar, now, above, second.splits.split)
+      }
+    } by {
+      if above != folder
+          and is_within_folder(folder, above)
+          and second.memory.divisions.get(above) is some(now)
+          and first.memory.divisions.get(above) is some(familiar) {
+        prove not second.splits.regrouped.has(above)
+        prove second.splits.spares(above, familiar, widened)
+        prove revision.stays(widened, now)
+        revision.ranges_stay_kept(familiar, widened, now, above, second.splits.split)
+      }
+    }
+
+    tree.card_stays_put(first.filing(), second.filing(), second.splits.split, "", card, folder)
   }
 }
 
@@ -158,6 +237,7 @@ spec fn should_stay(first: Plan, second: Plan, card: Card, folder: Str) -> Bool 
     and second.stock.has(card)
     and tree.is_found_in(first.contents, "", card, folder)
     and not any marked in second.redivided { marked != folder and is_within_folder(folder, marked) }
+    and not any range in second.splits.split { is_within_folder(folder, range) }
 }
 
 spec fn Plan.filing(self) -> tree.Filing {

@@ -3,6 +3,7 @@ import ./cards { Card, one_per_score }
 import ./choice { Tally }
 import ./divisions { Division, Limit, Part, enough_scores, room_for_values }
 import ./labels { Label, is_before }
+import ./shelf_paths { path_in }
 
 // What it means for a division to stay. It has the same ranges, or all the same headings. A value
 // that has been under "Other" gets no heading, and stays on record so that it never will.
@@ -13,6 +14,17 @@ pub spec fn stays(was: Division, now: Division) -> Bool {
   headings.is_prefix_of(new_headings)
     and (every id in was.others { now.others.has(id) })
     and every heading in new_headings[headings.size..] { not was.others.has(heading.id) }
+}
+
+// The folder at this path has every range that it had, but for those that are split.
+pub spec fn keeps_ranges(was: Division, now: Division, path: Str, split: Set<Text>) -> Bool {
+  now.scheme is :ranges(_) and every label in was.all_labels() {
+    now.all_labels().has(label) or is_split(label, path, split)
+  }
+}
+
+pub spec fn is_split(label: Label, above: Str, split: Set<Text>) -> Bool {
+  any range in split { range == path_in(above, label.folder_name()) }
 }
 
 // Decides which folders are reported as divided anew.
@@ -153,4 +165,17 @@ pub proof fn card_keeps_its_folder(was: Division, now: Division, card: Card, lab
   claim any successor in now.all_labels() {
     successor.admits(card) and successor.is_named_like(label)
   }
+}
+
+pub proof fn ranges_stay_kept(
+  was: Division,
+  widened: Division,
+  now: Division,
+  path: Str,
+  split: Set<Text>,
+) {
+  require keeps_ranges(was, widened, path, split), stays(widened, now)
+  claim keeps_ranges(was, now, path, split)
+
+  prove now.all_labels() == widened.all_labels()
 }

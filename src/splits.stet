@@ -5,19 +5,45 @@
 // As in a B-tree, a folder that has no room for them is regrouped, and may give way in its turn.
 import ./divisions { Division, Limit, comfortable_size }
 import ./labels { Label }
-import ./revision
-import ./tree { Contents, Divisions, Folder }
+import ./revision { is_split, keeps_ranges, stays }
+import ./shelf_paths { is_within_folder, path_in }
+import ./tree { Contents, Divisions }
 
 pub data Splits {
-  split: List<Text> = [],        // the paths of the ranges that give way
-  regrouped: List<Text> = [],    // the paths of the folders that had no room for the new ones
-  divisions: Divisions = Map(),  // the new divisions of the folders above them
+  split: Set<Text> = Set(),      // the paths of the ranges that give way
+  divisions: Divisions = Map(),  // the new divisions of the folders that they were in
+  regrouped: Set<Text> = Set(),  // the paths of those of them that had no room
 }
 
 // The divisions before and after the draft was arranged.
 pub data Draft { was: read Divisions, now: read Divisions, limit: Limit }
 
+// Only a folder that had a split range gets a new division. It keeps its other ranges, unless it's
+// regrouped.
+pub spec fn Splits.spares_neighbors(self, was: Divisions) -> Bool {
+  if any path in @regrouped { not @divisions.has(path) } { return false }
+  every path, now in @divisions {
+    was.get(path) is some(familiar) and @spares(path, familiar, now)
+  }
+}
+
+pub spec fn Splits.spares(self, path: Str, familiar: Division, now: Division) -> Bool {
+  (any label in familiar.all_labels() { is_split(label, path, @split) })
+    and (@regrouped.has(path) or keeps_ranges(familiar, now, path, @split))
+}
+
+// The draft had to divide this folder, or one inside it, anew or for the first time.
+pub spec fn Draft.changes_within(self, folder: Str) -> Bool {
+  any place, division in @now {
+    is_within_folder(place, folder)
+      and not (@was.get(place) is some(familiar) and stays(familiar, division))
+  }
+}
+
 pub fn find(contents: Contents, draft: Draft) -> Splits {
+  claim result.spares_neighbors(draft.was)
+  claim every path in result.split { draft.changes_within(path) }
+
   var splits = Splits {}
   _ = splits.visit(contents, "", 0, draft)
   splits
@@ -26,6 +52,8 @@ pub fn find(contents: Contents, draft: Draft) -> Splits {
 // A large delivery needs ranges inside its new ranges, and a run of those would make a chain. So
 // from this many ranges down, it's the innermost that take the full one's place.
 const max_depth = 4
+
+data FullRange { label: Label, successors: List<Label> }
 
 // Returns the labels that the folder is to be divided into, or none if it isn't too full. `depth`
 // counts the ranges in a row that end with this folder.
@@ -36,37 +64,110 @@ fn Splits.visit(
   depth: Int,
   draft: Draft,
 ) -> List<Label>? {
+  proved require @spares_neighbors(draft.was)
+  claim @spares_neighbors(draft.was)
+  claim every range in @split { (old @split).has(range) or draft.changes_within(range) }
+  claim if result is not none { draft.changes_within(path) }
+
   :folders(folders) = contents else return none
-  var labels = List<Label>(), giving_way = List<(Label, List<Label>)>()
+  var labels = List<Label>(), full = List<FullRange>()
   for folder in folders {
-    inner_depth = if folder.label.condition is :between(_, _) { depth + 1 } else { 0 }
-    inside = @visit(folder.contents, path_of(folder.label, path), inner_depth, draft)
-    if inside is some(ranges) and ranges.all(range => range.is_range_like(folder.label)) {
-      labels.extend(ranges)
-      giving_way.push((folder.label, ranges))
+    invariant @spares_neighbors(draft.was)
+    invariant every range in @split { (old @split).has(range) or draft.changes_within(range) }
+    invariant every range in full { draft.changes_within(path_of(range.label, path)) }
+    invariant full.size == 0 or draft.changes_within(path)
+
+    label = folder.label
+    inner_path = path_of(label, path)
+    prove every place: Text {
+      if is_within_folder(place, inner_path) { is_within_folder(place, path) }
+    }
+
+    inner_depth = if label.condition is :between(_, _) { depth + 1 } else { 0 }
+    inside = @visit(folder.contents, inner_path, inner_depth, draft)
+    if inside is some(successors) and successors.all(each => each.is_range_like(label)) {
+      labels.extend(successors)
+      full.push(FullRange { label, successors })
     } else {
-      labels.push(folder.label)
+      labels.push(label)
     }
   }
 
-  var division = draft.kept_division(path) else {
-    return if depth < max_depth { folders.map(folder => folder.label) } else { labels }
+  drafted = draft.now.get(path) else panic("a divided folder has a division")
+  if draft.was.get(path) is some(familiar) and revision.preserves(familiar, drafted) {
+    if full.is_empty() { return none }
+    groups = if labels.size > draft.limit { some(group(labels, draft.limit)) } else { none }
+    spec before = self
+    @record(path, familiar, full, groups)
+    prove every other, now in before.divisions {
+      if other != path and draft.was.get(other) is some(had) { @spares(other, had, now) }
+    } by {
+      if draft.was.get(other) is some(had) { still_spares(before, self, other, had, now) }
+    }
+
+    prove every other, now in @divisions {
+      draft.was.get(other) is some(had) and @spares(other, had, now)
+    } by {
+      cases other == path
+    }
+
+    return groups
   }
 
-  if giving_way.is_empty() { return none }
-  for (range, ranges) in giving_way {
-    @split.push(path_of(range, path))
-    division.replace_range(range, ranges)
+  if depth < max_depth { folders.map(folder => folder.label) } else { labels }
+}
+
+fn Splits.record(
+  edit self,
+  path: Str,
+  familiar: Division,
+  full: [FullRange],
+  groups: read List<Label>?,
+) {
+  proved require full.size > 0
+  claim every range in old @split { @split.has(range) }
+  claim every range in @split {
+    (old @split).has(range) or any each in full { range == path_of(each.label, path) }
   }
 
-  groups = if labels.size > draft.limit { some(group(labels, draft.limit)) } else { none }
-  if groups is some(merged) {
-    @regrouped.push(path)
-    division.merge_into(merged)
+  claim every folder in old @regrouped { @regrouped.has(folder) }
+  claim every folder in @regrouped { (old @regrouped).has(folder) or folder == path }
+  claim every other: Text {
+    other == path or @divisions.get(other) == (old @divisions).get(other)
+  }
+
+  claim @divisions.get(path) is some(now) and @spares(path, familiar, now)
+
+  var division = familiar
+  for at, range in full {
+    invariant if at == 0 {
+      division == familiar
+    } else {
+      keeps_ranges(familiar, division, path, @split)
+    }
+
+    invariant at == 0 or any label in familiar.all_labels() { is_split(label, path, @split) }
+
+    @split.add(path_of(range.label, path))
+    division = division.replacing(range.label, range.successors)
+  }
+
+  if groups is some(wider) {
+    @regrouped.add(path)
+    division = division.merged_into(wider)
   }
 
   @divisions[path] = division
-  groups
+}
+
+proof fn still_spares(before: Splits, after: Splits, path: Str, familiar: Division, now: Division) {
+  require every range in before.split { after.split.has(range) }
+  require every folder in before.regrouped { after.regrouped.has(folder) }
+  claim if before.spares(path, familiar, now) { after.spares(path, familiar, now) }
+
+  prove every label in familiar.all_labels() {
+    if is_split(label, path, before.split) { is_split(label, path, after.split) }
+  }
 }
 
 // Merges neighbors into a few wide ranges, each of which leaves room for more.
@@ -79,30 +180,43 @@ fn group(labels: [Label], limit: Limit) -> List<Label> {
 }
 
 fn path_of(label: Label, above: Str) -> Text {
+  claim result == path_in(above, label.folder_name())
+
   if above == "" { label.folder_name() } else { "{above}/{label.folder_name()}" }
 }
 
-// Returns none if the draft gave the folder its first division, or a different one.
-fn Draft.kept_division(self, path: Str) -> Division? {
-  familiar = try @was.get(path)
-  if revision.preserves(familiar, try @now.get(path)) { familiar } else { none }
+// A split range's division is forgotten, and so are those inside a split or regrouped folder. They
+// would otherwise come back with any later range of the same name.
+pub spec fn Splits.forgets(self, path: Str) -> Bool {
+  @split.has(path) or is_inside(path, @split) or is_inside(path, @regrouped)
 }
 
-// Returns the divisions to arrange the tree by. What was inside a split or regrouped folder is
-// forgotten, or it would come back with any later range of the same name.
+// Returns the divisions to arrange the tree by.
 pub fn Splits.revise(self, was: Divisions) -> Divisions {
-  split = Set.of(@split)
-  cleared = Set.of(@split + @regrouped)
+  claim every path, _ in result { was.has(path) and not @forgets(path) }
+  claim every path, familiar in was {
+    @forgets(path) or result.get(path) == (@divisions.get(path) else familiar)
+  }
+
   var revised = Divisions()
   for path, familiar in was {
-    if split.has(path) or is_inside_any(path, cleared) { continue }
+    if @split.has(path) or is_inside_any(path, @split) or is_inside_any(path, @regrouped) {
+      continue
+    }
+
     revised[path] = @divisions.get(path) else familiar
   }
 
   revised
 }
 
+pub spec fn is_inside(path: Str, folders: Set<Text>) -> Bool {
+  any folder in folders { folder != path and is_within_folder(path, folder) }
+}
+
 fn is_inside_any(path: Str, folders: Set<Text>) -> Bool {
+  claim result == is_inside(path, folders)
+
   for at, byte in path.bytes {
     if byte == '/' and folders.has(path[..at]) { return true }
   }

@@ -1,10 +1,10 @@
 // Arranges the cards in a tree of folders.
 part listing, proofs/listing, proofs/memory
 
-import ./cards { Card, one_per_score }
+import ./cards { Card, count_scores, one_per_score }
 import ./divisions { Division, Limit, Part }
 import ./labels { Label }
-import ./revision { stays }
+import ./revision { is_split, keeps_ranges, stays }
 import ./shelf_paths {
   Entry, check_names, has_folders_first, is_directly_in, is_at_or_below, is_name, is_prefix,
   is_within_folder, names_part_paths, neighbors_are_apart, path_in,
@@ -98,16 +98,21 @@ pub spec fn stock_in(folder: Folder, stock: [Card]) -> [Card] {
   stock.filter(card => folder.label.admits(card))
 }
 
-// The tree has a folder at `place`, whose stock the division would put in too many folders.
+// The tree has a folder at `place`, whose stock the division would put in too many folders. With
+// no division, it's the scores that are too many.
 pub spec fn outgrows(
   contents: Contents,
   stock: [Card],
   path: Str,
   place: Str,
-  division: Division,
+  division: Division?,
   limit: Int,
 ) -> Bool {
-  if place == path { return division.labels_for(stock).size > limit }
+  if place == path {
+    dividing = division else return count_scores(stock) > limit
+    return dividing.labels_for(stock).size > limit
+  }
+
   :folders(folders) = contents else return false
   any folder in folders {
     outgrows(folder.contents, stock_in(folder, stock), folder.path, place, division, limit)
@@ -138,6 +143,10 @@ pub fn arrange(cards: [Card], limit: Limit, edit divisions: Divisions) -> Conten
       and (stays(familiar, now) or outgrows(result, cards, "", place, familiar, limit))
   }
 
+  claim every place, _ in divisions {
+    (old divisions).has(place) or outgrows(result, cards, "", place, none, limit)
+  }
+
   fill(cards, [], "", limit, edit divisions)
 }
 
@@ -165,6 +174,10 @@ fn fill(
   claim every place, familiar in old divisions {
     divisions.get(place) is some(now)
       and (stays(familiar, now) or outgrows(result, cards, path, place, familiar, limit))
+  }
+
+  claim every place, _ in divisions {
+    (old divisions).has(place) or outgrows(result, cards, path, place, none, limit)
   }
 
   claim agree_outside(old divisions, divisions, path)
@@ -204,6 +217,12 @@ fn fill_parts(
       and (stays(familiar, now) or any at, folder in result {
         outgrows(folder.contents, parts[at].cards, folder.path, place, familiar, limit)
       })
+  }
+
+  claim every place, _ in divisions {
+    (old divisions).has(place) or any at, folder in result {
+      outgrows(folder.contents, parts[at].cards, folder.path, place, none, limit)
+    }
   }
 
   claim agree_outside(old divisions, divisions, path)

@@ -50,17 +50,27 @@ proof fn is_found_below(
 // A folder as one run left it.
 pub spec data Filing { contents: Contents, stock: [Card], divisions: Divisions }
 
-// A card is still found in a folder, if the divisions above that folder have stayed.
-pub proof fn card_stays_put(was: Filing, now: Filing, path: Str, card: Card, place: Str) {
+// A card is still found in a folder, if the divisions above that folder have stayed, but for the
+// splitting of other ranges.
+pub proof fn card_stays_put(
+  was: Filing,
+  now: Filing,
+  split: Set<Text>,
+  path: Str,
+  card: Card,
+  place: Str,
+) {
   require is_filed_by(was.contents, was.stock, path, was.divisions), is_well_named(was.contents)
   require is_filed_by(now.contents, now.stock, path, now.divisions), is_well_named(now.contents)
   require was.stock.has(card), now.stock.has(card), is_found_in(was.contents, path, card, place)
   require every above, familiar in was.divisions {
     if above != place and is_within_folder(place, above) {
-      now.divisions.get(above) is some(division) and stays(familiar, division)
+      now.divisions.get(above) is some(division)
+        and (stays(familiar, division) or keeps_ranges(familiar, division, above, split))
     }
   }
 
+  require not any range in split { is_within_folder(place, range) }
   claim is_found_in(now.contents, path, card, place)
   decreases place.size - path.size
 
@@ -74,13 +84,6 @@ pub proof fn card_stays_put(was: Filing, now: Filing, path: Str, card: Card, pla
     each => each.label.admits(card) and is_found_in(each.contents, each.path, card, place)
   ) else return
   prove familiar.labels_for(was.stock).has(folder.label)
-  revision.card_keeps_its_folder(familiar, division, card, folder.label)
-  label = division.all_labels()
-      .first_where(each => each.admits(card) and each.is_named_like(folder.label))
-    else return
-  prove division.labels_for(now.stock).has(label)
-  successor = new_folders.first_where(each => each.label == label) else return
-  prove successor.name == folder.name
   is_found_below(
     folder.contents,
     stock_in(folder, was.stock),
@@ -89,9 +92,23 @@ pub proof fn card_stays_put(was: Filing, now: Filing, path: Str, card: Card, pla
     card,
     place,
   )
+  if stays(familiar, division) {
+    revision.card_keeps_its_folder(familiar, division, card, folder.label)
+  } else {
+    prove not is_split(folder.label, path, split)
+    prove division.all_labels().has(folder.label)
+  }
+
+  label = division.all_labels()
+      .first_where(each => each.admits(card) and each.is_named_like(folder.label))
+    else return
+  prove division.labels_for(now.stock).has(label)
+  successor = new_folders.first_where(each => each.label == label) else return
+  prove successor.name == folder.name
   card_stays_put(
     Filing { ..was, contents: folder.contents, stock: stock_in(folder, was.stock) },
     Filing { ..now, contents: successor.contents, stock: stock_in(successor, now.stock) },
+    split,
     folder.path,
     card,
     place,
