@@ -32,7 +32,11 @@ fn browse() -> List<Entry> {
   main_host().run_function(() => {
     if not io.exists("shelf") { return [] }
     shelf: Path = "shelf"
-    io.walk(shelf, _ => true).filter(found => found.name != ".shelves.json").map(found => {
+    visible = io.walk(shelf, _ => true).filter(found => {
+      found.name != ".shelves.json" and not found.name.ends_with("/Thumbs.db")
+    })
+
+    visible.map(found => {
       path = shelf.inside(found.name) else panic("it was found there")
       file: Text? = if found.stat.kind is :folder { none } else { io.read_text(path.any_links()) }
       Entry { path: found.name, file }
@@ -86,6 +90,8 @@ fn counted_paths(entries: [Entry]) -> List<Text> {
 fn run_week(rows: [Row], limit: Int, options: Str, edited: [Text]) {
   write_file("catalog.csv", model.catalog_of(rows))
   before = browse()
+  browsed = before.filter(entry => entry.file is none)
+  for folder in browsed { write_file("shelf/{folder.path}/Thumbs.db", "pictures") }
   preview = run_command("catalog.csv scores shelf --links{options}")
   expect preview.exit_code == 0 and browse() == before
 
@@ -93,6 +99,9 @@ fn run_week(rows: [Row], limit: Int, options: Str, edited: [Text]) {
   after = browse()
   expect applied.exit_code == 0
   model.check_rules(rows, after, limit)
+  for folder in browsed {
+    expect (scenarios.read_file("shelf/{folder.path}/Thumbs.db") is not none) == after.has(folder)
+  }
 
   changes = change_lines("-", before, after) + change_lines("+", after, before)
   expect printed_changes(preview.stdout) == changes and printed_changes(applied.stdout) == changes
