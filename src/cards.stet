@@ -98,7 +98,6 @@ pub fn one_per_score(cards: [Card]) -> List<Card> {
 
   var kept = List<Card>()
   for at, card in cards {
-    invariant kept.size == count_scores(cards[..at])
     invariant if at > 0 {
       kept.size > 0 and kept[kept.size - 1].file == cards[at - 1].file
     }

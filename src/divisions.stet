@@ -94,9 +94,7 @@ fn range_conditions(cuts: [Text]) -> List<Condition> {
   claim result == range_list(0, cuts.size + 1).map(at => range_at(cuts, at))
 
   var conditions = List<Condition>(), from = ""
-  for at, cut in cuts {
-    invariant conditions.size == at and from == (cuts.get(at - 1) else "")
-
+  for cut in cuts {
     // The ranges so far cover every key before `from`.
     invariant every key: Text {
       from <= key or any condition in conditions { spans(condition, key) }
@@ -174,7 +172,6 @@ proof fn other_ranges_stay(was: Division, now: Division, cuts: [Text], inner: [T
   require now.scheme is :ranges(after) and after == cuts[..at] + inner + cuts[at..]
   claim every index, label in was.all_labels() { index == at or now.all_labels().has(label) }
 
-  prove every index in 0..at { was.all_labels()[index] == now.all_labels()[index] }
   prove every index in at + 1..cuts.size + 2 {
     was.all_labels()[index] == now.all_labels()[index + inner.size]
   }

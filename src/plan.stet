@@ -200,12 +200,6 @@ pub proof fn scores_stay_put(
       and should_stay(first, second, card, folder) {
     prove every above, _ in first.memory.divisions {
       if above != folder and is_within_folder(folder, above) { not second.splits.forgets(above) }
-    } by {
-      prove every top: Text {
-        if is_within_folder(folder, above) and is_within_folder(above, top) {
-          is_within_folder(folder, top) and (above == folder or top != folder)
-        }
-      }
     }
 
     prove every above, widened in second.splits.divisions {
@@ -221,10 +215,7 @@ pub proof fn scores_stay_put(
           and is_within_folder(folder, above)
           and second.memory.divisions.get(above) is some(now)
           and first.memory.divisions.get(above) is some(familiar) {
-        prove not second.splits.regrouped.has(above)
-        prove second.splits.spares(above, familiar, widened)
         prove revision.stays(widened, now)
-        revision.ranges_stay_kept(familiar, widened, now, above, second.splits.split)
       }
     }
 

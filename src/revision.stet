@@ -166,16 +166,3 @@ pub proof fn card_keeps_its_folder(was: Division, now: Division, card: Card, lab
     successor.admits(card) and successor.is_named_like(label)
   }
 }
-
-pub proof fn ranges_stay_kept(
-  was: Division,
-  widened: Division,
-  now: Division,
-  path: Str,
-  split: Set<Text>,
-) {
-  require keeps_ranges(was, widened, path, split), stays(widened, now)
-  claim keeps_ranges(was, now, path, split)
-
-  prove now.all_labels() == widened.all_labels()
-}

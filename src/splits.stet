@@ -27,7 +27,7 @@ pub spec fn Splits.spares_neighbors(self, was: Divisions) -> Bool {
   }
 }
 
-pub spec fn Splits.spares(self, path: Str, familiar: Division, now: Division) -> Bool {
+spec fn Splits.spares(self, path: Str, familiar: Division, now: Division) -> Bool {
   (any label in familiar.all_labels() { is_split(label, path, @split) })
     and (@regrouped.has(path) or keeps_ranges(familiar, now, path, @split))
 }
@@ -164,10 +164,6 @@ proof fn still_spares(before: Splits, after: Splits, path: Str, familiar: Divisi
   require every range in before.split { after.split.has(range) }
   require every folder in before.regrouped { after.regrouped.has(folder) }
   claim if before.spares(path, familiar, now) { after.spares(path, familiar, now) }
-
-  prove every label in familiar.all_labels() {
-    if is_split(label, path, before.split) { is_split(label, path, after.split) }
-  }
 }
 
 // Merges neighbors into a few wide ranges, each of which leaves room for more.
@@ -210,7 +206,7 @@ pub fn Splits.revise(self, was: Divisions) -> Divisions {
   revised
 }
 
-pub spec fn is_inside(path: Str, folders: Set<Text>) -> Bool {
+spec fn is_inside(path: Str, folders: Set<Text>) -> Bool {
   any folder in folders { folder != path and is_within_folder(path, folder) }
 }
 
