@@ -3,6 +3,8 @@
 // This reads a draft of the tree, in which every full folder is divided inside itself. Where that
 // gave a range more ranges of its own kind, they take its place, and the tree is arranged again.
 // As in a B-tree, a folder that has no room for them is regrouped, and may give way in its turn.
+part proofs/neighbors
+
 import ./divisions { Division, Limit, comfortable_size }
 import ./labels { Label }
 import ./revision { is_split, keeps_ranges, stays }
@@ -97,47 +99,29 @@ fn Splits.visit(
   if draft.was.get(path) is some(familiar) and revision.preserves(familiar, drafted) {
     if full.is_empty() { return none }
     groups = if labels.size > draft.limit { some(group(labels, draft.limit)) } else { none }
-    spec before = self
-    @record(path, familiar, full, groups)
-    prove every other, now in before.divisions {
-      if other != path and draft.was.get(other) is some(had) { @spares(other, had, now) }
-    } by {
-      if draft.was.get(other) is some(had) { still_spares(before, self, other, had, now) }
-    }
-
-    prove every other, now in @divisions {
-      draft.was.get(other) is some(had) and @spares(other, had, now)
-    } by {
-      cases other == path
-    }
-
+    @record(path, full, groups, draft.was)
     return groups
   }
 
   if depth < max_depth { folders.map(folder => folder.label) } else { labels }
 }
 
+// Splits the full ranges of the folder at `path`, and merges its ranges into any `groups`.
 fn Splits.record(
   edit self,
   path: Str,
-  familiar: Division,
   full: [FullRange],
   groups: read List<Label>?,
+  was: Divisions,
 ) {
-  proved require full.size > 0
-  claim every range in old @split { @split.has(range) }
+  proved require full.size > 0 and @spares_neighbors(was)
+  claim @spares_neighbors(was)
   claim every range in @split {
     (old @split).has(range) or any each in full { range == path_of(each.label, path) }
   }
 
-  claim every folder in old @regrouped { @regrouped.has(folder) }
-  claim every folder in @regrouped { (old @regrouped).has(folder) or folder == path }
-  claim every other: Text {
-    other == path or @divisions.get(other) == (old @divisions).get(other)
-  }
-
-  claim @divisions.get(path) is some(now) and @spares(path, familiar, now)
-
+  spec before = self
+  familiar = was.get(path) else panic("the folder had a division")
   var division = familiar
   for at, range in full {
     invariant if at == 0 {
@@ -158,12 +142,7 @@ fn Splits.record(
   }
 
   @divisions[path] = division
-}
-
-proof fn still_spares(before: Splits, after: Splits, path: Str, familiar: Division, now: Division) {
-  require every range in before.split { after.split.has(range) }
-  require every folder in before.regrouped { after.regrouped.has(folder) }
-  claim if before.spares(path, familiar, now) { after.spares(path, familiar, now) }
+  proof still_spares_neighbors(before, self, was, path)
 }
 
 // Merges neighbors into a few wide ranges, each of which leaves room for more.

@@ -1,0 +1,31 @@
+// Recording one folder's splits doesn't undo what was true of the others.
+part of splits
+
+proof fn still_spares_neighbors(before: Splits, after: Splits, was: Divisions, path: Str) {
+  require before.spares_neighbors(was)
+  require every range in before.split { after.split.has(range) }
+  require every folder in before.regrouped { after.regrouped.has(folder) }
+  require every folder in after.regrouped { before.regrouped.has(folder) or folder == path }
+  require every other: Text {
+    other == path or after.divisions.get(other) == before.divisions.get(other)
+  }
+
+  require was.get(path) is some(had)
+    and after.divisions.get(path) is some(new)
+    and after.spares(path, had, new)
+  claim after.spares_neighbors(was)
+
+  prove every other, now in after.divisions {
+    was.get(other) is some(familiar) and after.spares(other, familiar, now)
+  } by {
+    if other != path and was.get(other) is some(familiar) {
+      still_spares(before, after, other, familiar, now)
+    }
+  }
+}
+
+proof fn still_spares(before: Splits, after: Splits, path: Str, familiar: Division, now: Division) {
+  require every range in before.split { after.split.has(range) }
+  require every folder in before.regrouped { after.regrouped.has(folder) }
+  claim if before.spares(path, familiar, now) { after.spares(path, familiar, now) }
+}
