@@ -1,19 +1,23 @@
 # Notes
 
 ## Open questions about the spec
-- **Does a full folder break its parent's division?** Taken as no. It's divided inside itself, and
-  its name and its neighbors stay. So stock that always lands in one range makes that branch deeper.
-  A series of 500 that comes ten at a time ends up 24 folders deep, and in the end runs are refused.
-  The alternative is to split a full range into two neighbors, which renames a familiar folder.
-- **If the shelf is inside SCORES, are its browser files in the scores' folder?** Taken as no, so they
-  go with their folders. But one that the catalog lists is a score, and is never removed: it stops
-  the run if its folder has to go.
+- **Should a full "Other composers" be kept shallow too?** Taken as no, since it isn't a range, and
+  its composers have to stay there. So it's still divided inside itself, and that can make a chain:
+  500 composers with five scores each, two composers at a time, end up 27 folders deep.
+- **What if the ranges that replace a full one are over the limit too?** That takes a delivery of
+  about 270 scores at the default limit. They're divided inside themselves, so that they're cut as
+  before. But from the fourth range down the innermost ones take its place, so that a series stays
+  four deep. The folder above is then likelier to have no room.
+- **If the shelf is inside SCORES, are its browser files in the scores' folder?** Taken as no, so
+  they go with their folders. But one that the catalog lists is a score, and is never removed: it
+  stops the run if its folder has to go.
 
 ## Rules that must always hold
 1. I can reach every score in the catalog by opening folders.
 2. A score fits the label of every folder that I opened to reach it.
 3. No folder shows me more entries than the number that I chose.
-4. A division that I know stays as it is, unless it would have too many entries.
+4. A folder that I know keeps its name and the scores that still belong there, unless it or a folder
+   above it would have had too many entries, and the report marks that one.
 5. Nothing in my scores' folder is ever moved, changed or removed. Links aside, the only files that
    are removed from the shelf are a file browser's, from a folder that has to go.
 6. A preview changes nothing, and shows the changes that applying it would make.
@@ -31,6 +35,15 @@
   however much it grows.
 - A division with too many entries merges its smallest folders, and is only replaced if that leaves
   it useless. The report marks it with `!`. What was inside a merged folder is divided afresh.
+- If new stock or a lower limit puts a range over the limit, and it would be divided into ranges of
+  the same kind, those take its place in the folder above. It's marked as split, if it had a folder.
+  Any other division goes inside it. So do ranges, on a new shelf or in a folder that's divided
+  anew.
+- A folder with no room for a split merges its ranges into a few wide ones, each about two thirds
+  full. If it's a range of the same kind, it's split into those, and otherwise it's marked as
+  divided anew. Either way, what was inside it is divided afresh.
+- A series of 2,500 at the default limit lies at most four ranges deep, in whatever order it comes.
+  A shelf that's already deeper stays so until a folder is over the limit.
 - A score has at most one link for each of its instruments. The folder that one leads to isn't
   divided again by the score's other instruments.
 - Values that differ only in case or in extra spaces are the same. Accents, punctuation and a missing
@@ -38,9 +51,9 @@
 - Ranges ignore case and accents, and put No. 2 before No. 10. Punctuation counts as a space, so
   D'Indy comes before Debussy. "A to Sc" takes in all that begins with Sc, and # stands for what
   comes before A. Ranges of titles go by the link's name.
-- A link is called "Title - Composer.pdf", and a blank title is taken from the file's name. Namesakes
-  get (2), (3) and so on, and keep their numbers while they're in the catalog. A name isn't kept for
-  a score that's out of stock, and a catalog with only its header empties the shelf.
+- A link is called "Title - Composer.pdf", and a blank title is taken from the file's name.
+  Namesakes get (2), (3) and so on, and keep their numbers while they're in the catalog. A name
+  isn't kept for a score that's out of stock, and a catalog with only its header empties the shelf.
 - In a name, a slash becomes a look-alike, and the middle of a very long text is left out. A range
   always shows both of its ends.
 - Links are relative. If the shelf or the scores move on their own, the next run mends the links.
@@ -52,9 +65,10 @@
 - The shelf's links and folders belong to the command, so any that staff add are removed. Any other
   file there stops the run until it's moved. A hidden one isn't an entry, and only stops the run if
   its folder has to go.
-- A browser file is a plain file named `.DS_Store`, `Thumbs.db` or `desktop.ini`, in any capitals. It
-  never stops a run, isn't an entry, isn't in the report, and doesn't keep a new shelf from counting
-  as empty. It's removed only with its folder. A new link that needs its name is numbered instead.
+- A browser file is a plain file named `.DS_Store`, `Thumbs.db` or `desktop.ini`, in any capitals.
+  It never stops a run, isn't an entry, isn't in the report, and doesn't keep a new shelf from
+  counting as empty. It's removed only with its folder. A new link that needs its name is numbered
+  instead.
 - New links are made before old ones go, unless they need the same name. So while a run is under
   way, or after one was cut short, a folder may be over the limit. The run that finishes the job
   doesn't repeat its `!` marks.

@@ -3,7 +3,7 @@
 Builds a tree of symbolic links to a sheet music catalog, so that staff can browse thousands of
 scores in folders of a comfortable size. Each branch is divided by whichever of instrument, composer,
 period and difficulty suits it best, or else into alphabetical ranges. As stock changes, the
-divisions stay as they are.
+divisions stay as they are, and a range that fills up is split into neighbors.
 
     shelves CATALOG SCORES SHELF [--max-entries N] [--links] [--apply]
 
@@ -11,15 +11,18 @@ divisions stay as they are.
   `difficulty`, and optionally `title`. Only `file` has to be filled in. Put `;` or `,` between
   instruments.
 - SCORES is the folder that those files are in. It's only ever read.
-- SHELF is the folder for the tree. The first time, it has to be new or empty.
+- SHELF is the folder for the tree. The first time, it has to be new or empty. The files that
+  Windows and macOS leave when you browse (`.DS_Store`, `Thumbs.db` and `desktop.ini`) don't count,
+  and are only removed along with their folder.
 - `--max-entries N`, or `-n N`, is the most entries in any folder. The shelf remembers it, and it's
   20 at first.
 - Without `--apply`, the command only previews the tree and the link changes. `--links` draws the
   links in that tree too.
 
 It exits with 0 on success, 1 if it refused or failed, and 2 for a wrong command line. If a run is
-cut short, run it again. A branch gets deeper if new stock keeps landing in it. If it gets too deep
-for its scores to be opened, the run is refused, and you can build a shelf in a new folder.
+cut short, run it again. The report marks with `!` each folder that's split or divided anew. If a
+branch would be too deep for its scores to be opened, the run is refused, and you can build a shelf
+in a new folder.
 
 ## Try it
 
@@ -68,14 +71,17 @@ Proved of the plan, for any scores and any earlier divisions, provided that plan
 - Every link is to a score in the catalog, whose row fits each label on the link's path. For a duet,
   one of its instruments fits them all.
 - No folder has more entries than the limit.
-- Each folder's old division stays, unless the folder's stock would give it too many entries. It
-  keeps its attribute and its ranges or named values, and a value that has been under "Other" is
-  neither named nor forgotten. The divisions to be marked with `!` are just those that don't stay.
+- A range is only split if it, or a folder inside it, would have too many entries. The folder that
+  it was in keeps all its other ranges, or is marked with `!` too, or is inside one that is.
+- Every other folder's old division stays, unless the folder's stock would give it too many entries,
+  or it's inside one that's split or had no room for a split. It keeps its attribute and its ranges
+  or named values, and a value that has been under "Other" is neither named nor forgotten. Of these
+  divisions, the ones to be marked are just those that don't stay.
 - The division that each folder uses is remembered under that folder's path, and a folder that's out
-  of stock keeps the one that it had.
-- The next run leaves a score in each folder that it was in, unless a division above that folder is
-  marked. It may be further down inside that folder. That's for a score whose row and link name
-  haven't changed.
+  of stock keeps the one that it had, with the same exceptions.
+- The next run leaves a score in each folder that it was in, unless that folder is split or one
+  above it is marked. It may be further down inside that folder. That's for a score whose row and
+  link name haven't changed.
 - The paths that are listed are exactly that tree's, and none comes twice.
 
 Proved of the changes:
@@ -89,10 +95,11 @@ Proved of the command:
 
 - A preview writes nothing.
 - Applying saves no file but the shelf's `.shelves.json`, and renames nothing. It only removes what
-  it has just seen to be a link or a folder.
+  it has just seen to be a link, a folder, or a plain file with a browser's name. Such a file has to
+  be inside a folder that's going.
 - Applying makes no path that's too long for Linux to open, if the shelf's own is at most 255 bytes.
 - Applying saves the plan's memory first, and then asks the disk for the changes that were worked
-  out, and no others. If it succeeds, it has been through them all.
+  out, and no others but for those files. If it succeeds, it has been through them all.
 
 Checked as it runs:
 
@@ -111,6 +118,11 @@ Only tested:
   differ only in case.
 - That a link has its score's title, and keeps its name from run to run.
 - Reading the shelf and its memory back, and using the limit that it remembers.
+- Which names are a browser's, that such files don't stop a run, and that a score with such a name
+  is never removed.
+- That a full range is split, and how it's cut. That the folder above is only marked if it had no
+  room, and that a new shelf has no splits.
+- That a series stays shallow. 2,500 hymns, ten at a time, lie at most four folders deep.
 - That a link's target leads to its score's file, and that a link which can't be made stops the run.
 - That a score which moves can be found throughout.
 - That a run doesn't undo one that had a newer catalog.
@@ -120,4 +132,5 @@ Only tested:
   and that the next run finishes the job after a power cut or a failing disk.
 
 A catalog of 100,000 scores took 2 to 5 seconds to preview and 4 to 8 to apply, in about 350 MB.
+A run that splits a range took about a second more.
 NOTES.md has the finer rules.
