@@ -98,7 +98,7 @@ pub fn make(scores: [Score], was: Memory, max_entries: Limit, reserved: [Text] =
   // The folder that it was in keeps its other ranges, or is marked too.
   claim result.splits.spares_neighbors(was.divisions)
   claim every path in result.splits.regrouped {
-    result.redivided.has(path) or result.splits.split.has(path)
+    result.redivided.has(path) or result.splits.forgets(path)
   }
 
   claim every path, widened in result.splits.divisions {
@@ -129,7 +129,7 @@ pub fn make(scores: [Score], was: Memory, max_entries: Limit, reserved: [Text] =
 
   prove every path, _ in found.divisions { was.divisions.has(path) }
   prove every path in found.regrouped { was.divisions.has(path) }
-  prove every path in found.regrouped { redivided.has(path) or found.split.has(path) }
+  prove every path in found.regrouped { redivided.has(path) or found.forgets(path) }
   prove every path, widened in found.divisions {
     found.forgets(path) or revised.get(path) == widened
   }
@@ -171,10 +171,9 @@ pub fn make(scores: [Score], was: Memory, max_entries: Limit, reserved: [Text] =
 
 // `revised` has the divisions that the tree was arranged by, and `now` those that it ended up with.
 fn is_redivided(path: Str, found: Splits, revised: Divisions, now: Divisions) -> Bool {
-  if found.regrouped.has(path) { return not found.split.has(path) }
-  revised.get(path) is some(familiar)
-    and now.get(path) is some(division)
-    and not revision.preserves(familiar, division)
+  familiar = revised.get(path) else return false
+  found.regrouped.has(path)
+    or (now.get(path) is some(division) and not revision.preserves(familiar, division))
 }
 
 // Staff find a score in the folder where they found it before, whatever else has come or gone,
@@ -200,6 +199,8 @@ pub proof fn scores_stay_put(
       and should_stay(first, second, card, folder) {
     prove every above, _ in first.memory.divisions {
       if above != folder and is_within_folder(folder, above) { not second.splits.forgets(above) }
+    } by {
+      splits.forgets_for_a_reason(second.splits, above)
     }
 
     prove every above, widened in second.splits.divisions {

@@ -63,6 +63,18 @@ test "the rules hold as stock comes and goes" (limit: SmallLimit, first: Week, l
   check_history(limit, [first, later[0], later[1], later[2]])
 }
 
+// The last week regroups a folder that's inside another which has no room.
+test "a folder that goes isn't marked as divided anew" {
+  airs = Batch { size: 0, title: 2, composer: 0, instruments: (0, 0), period: 0, difficulty: 3 }
+  deliveries: List<Delivery> = [
+    [Batch { ..airs, size: 3 }],
+    [Batch { ..airs, title: 0, difficulty: 0 }, Batch { ..airs, title: 0 }],
+    [Batch { ..airs, size: 2 }],
+  ]
+
+  check_history(2, deliveries.map(arrivals => Week { arrivals, sold_out: [], new_limit: none }))
+}
+
 // This builds a larger stock than is usually generated, a little at a time.
 test "the rules hold over a long history" {
   set_time_limit(120s)

@@ -1,6 +1,7 @@
-// Recording one folder's splits doesn't undo what was true of the others.
+// Lemmas about what a split leaves alone.
 part of splits
 
+// Recording one folder's splits doesn't undo what was true of the others.
 proof fn still_spares_neighbors(before: Splits, after: Splits, was: Divisions, path: Str) {
   require before.spares_neighbors(was)
   require every range in before.split { after.split.has(range) }
@@ -28,4 +29,25 @@ proof fn still_spares(before: Splits, after: Splits, path: Str, familiar: Divisi
   require every range in before.split { after.split.has(range) }
   require every folder in before.regrouped { after.regrouped.has(folder) }
   claim if before.spares(path, familiar, now) { after.spares(path, familiar, now) }
+}
+
+// What's forgotten is in a split range, or inside a regrouped folder that isn't forgotten itself.
+pub proof fn forgets_for_a_reason(splits: Splits, path: Str) {
+  claim if splits.forgets(path) {
+    (any range in splits.split { is_within_folder(path, range) }) or any top in splits.regrouped {
+      top != path and is_within_folder(path, top) and not splits.forgets(top)
+    }
+  }
+
+  decreases path.size
+
+  prove every above in splits.regrouped {
+    if above != path and is_within_folder(path, above) {
+      (any range in splits.split { is_within_folder(path, range) }) or any top in splits.regrouped {
+        top != path and is_within_folder(path, top) and not splits.forgets(top)
+      }
+    }
+  } by {
+    if above != path and is_within_folder(path, above) { forgets_for_a_reason(splits, above) }
+  }
 }
