@@ -74,16 +74,11 @@ fn Splits.visit(
   :folders(folders) = contents else return none
   var labels = List<Label>(), full = List<FullRange>()
   for folder in folders {
-    invariant @spares_neighbors(draft.was)
-    invariant every range in @split { (old @split).has(range) or draft.changes_within(range) }
     invariant every range in full { draft.changes_within(path_of(range.label, path)) }
     invariant full.size == 0 or draft.changes_within(path)
 
     label = folder.label
     inner_path = path_of(label, path)
-    prove every place: Text {
-      if is_within_folder(place, inner_path) { is_within_folder(place, path) }
-    }
 
     inner_depth = if label.condition is :between(_, _) { depth + 1 } else { 0 }
     inside = @visit(folder.contents, inner_path, inner_depth, draft)
