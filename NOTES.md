@@ -1,26 +1,43 @@
 # Notes
 
 ## Open questions about the spec
-- **Should a full "Other composers" be kept shallow too?** Taken as no, since it isn't a range, and
-  its composers have to stay there. So it's still divided inside itself, and that can make a chain:
-  500 composers with five scores each, two composers at a time, end up 27 folders deep.
-- **What if the ranges that replace a full one are over the limit too?** That takes a delivery of
-  about 270 scores at the default limit. They're divided inside themselves, so that they're cut as
-  before. But from the fourth range down the innermost ones take its place, so that a series stays
-  four deep. The folder above is then likelier to have no room.
-- **If the shelf is inside SCORES, are its browser files in the scores' folder?** Taken as no, so
-  they go with their folders. But one that the catalog lists is a score, and is never removed: it
-  stops the run if its folder has to go.
+- **Which path does a `!` line give, if its way or its value moves in the same run?** A range that's
+  split is named where it was, as in the `-` lines. A folder that's divided anew is named where it
+  now is.
+- **Do the folders of several ways stay when the catalog is empty?** Taken as yes, since the top
+  folder holds one for each way. No other folder is ever empty.
 
 ## Rules that must always hold
-1. I can reach every score in the catalog by opening folders.
+1. I can reach every score in the catalog by opening folders, through each of the ways in.
 2. A score fits the label of every folder that I opened to reach it.
 3. No folder shows me more entries than the number that I chose.
 4. A folder that I know keeps its name and the scores that still belong there, unless it or a folder
-   above it would have had too many entries, and the report marks that one.
+   above it would have had too many entries, and the report marks that one. If I change the ways in,
+   a way may move whole or be dropped, and the report says that they change.
 5. Nothing in my scores' folder is ever moved, changed or removed. Links aside, the only files that
    are removed from the shelf are a file browser's, from a folder that has to go.
 6. A preview changes nothing, and shows the changes that applying it would make.
+7. In a way by an attribute, each value in stock has exactly one folder, directly in the way or its
+   ranges. That holds all of the value's scores, and no others.
+8. Adding or dropping a way never changes the divisions of another. A way's or a value's own
+   divisions change only where a folder of its own would have had too many entries, and the report
+   marks that.
+
+## The ways in
+- A run with more ways than the limit is refused, whether they're given or remembered. Their names
+  are in lower case, with no spaces around the commas.
+- A score's link has the same name in every way. A way that's dropped is forgotten.
+- The first `!` line says when an existing shelf's ways change. A way that's new has no marks.
+- In a way by an attribute, no value goes under "Other", and "Unknown" is directly in the way's
+  folder. A value's folder keeps the spelling that it first had, even after being out of stock.
+- If those folders are over the limit, the values go inside ranges. These follow the rules below for
+  ranges of titles, with each value as one score, and "Unknown" as one entry of the way's folder. A
+  way that first needs ranges is marked as divided anew. 500 composers at the default limit lie at
+  most three ranges deep.
+- No range can part values that sort alike, so a run with more of them than the limit is refused. A
+  range beside them may be nearly empty, if there's no other place to cut.
+- A value's folder, or "Unknown", has its own divisions, and takes them along when the ranges above
+  it change. The rules below apply inside it, and in the mixed way.
 
 ## Other rules
 - A folder is divided once it has more scores than the limit. It then holds only folders, and stays
