@@ -83,7 +83,7 @@ test "a folder is only marked if it was full, and nothing else moves" (series: S
   for at in 0..length / 4 {
     rows.push(row(series.varying, "Hymn {number_at(series.order, at)}"))
     after = plan_for(rows, before.memory, series.limit)
-    marked = after.redivided + after.splits.split.keys()
+    marked = after.redivided + after.split
     for path in marked {
       expect before.entries.count(entry => model.parent_of(entry.path) == path) == series.limit
     }

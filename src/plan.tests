@@ -26,7 +26,7 @@ fn check_history(first_limit: Limit, weeks: [Week]) {
     plan = plan_for(rows, memory, limit)
     after = plan.entries
     model.check_rules(rows, after, limit)
-    model.check_nothing_moved(before, after, plan.redivided + plan.splits.split.keys())
+    model.check_nothing_moved(before, after, plan.redivided + plan.split)
     expect plan.memory.divisions.all((_, division) => division.is_sound())
 
     // A division that was changed had to be: with it put back, its folder is over the limit, or
@@ -34,7 +34,7 @@ fn check_history(first_limit: Limit, weeks: [Week]) {
     for path in plan.redivided {
       familiar = memory.divisions.get(path) else panic("only a division that existed can change")
       expect familiar.split(cards_below(path, rows, plan)).size > limit
-        or plan.splits.split.keys().any(range => model.parent_of(range) == path)
+        or plan.split.any(range => model.parent_of(range) == path)
     }
 
     // A run that's repeated, as after a crash, reaches the same shelf, whatever the rows' order.

@@ -42,7 +42,8 @@ pub fn change_list(plan: Plan, changes: Changes) -> List<Text> {
   removals = changes.removals().sorted_by(entry => entry.path[..])
 
   // A range that had no stock has no folder to mark.
-  split_folders = removals.filter(entry => plan.splits.split.has(entry.path))
+  split = Set.of(plan.split)
+  split_folders = removals.filter(entry => split.has(entry.path))
   limit = plan.memory.max_entries
   plan.redivided.map(path => notice(path, "divided anew", limit))
     + split_folders.map(entry => notice(entry.path, "split", limit))

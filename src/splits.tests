@@ -22,13 +22,11 @@ fn folders(planned: Plan) -> List<Text> {
 
 test "a lower limit splits the ranges that are over it, and no others" {
   planned = shelve("ABCDEFGHIJ", by_title([("", ["a", "f", "\{"])]), 5)
-  expect folders(planned) == ["Titles A to E", "Titles F to Z"]
-    and planned.splits.split.keys().is_empty()
+  expect folders(planned) == ["Titles A to E", "Titles F to Z"] and planned.split.is_empty()
 
   lowered = shelve("ABCDEFGHIJ", planned.memory, 4)
   expect folders(lowered) == ["Titles A to B", "Titles C to E", "Titles F to G", "Titles H to Z"]
-  expect lowered.splits.split.keys() == ["Titles A to E", "Titles F to Z"]
-    and lowered.redivided.is_empty()
+  expect lowered.split == ["Titles A to E", "Titles F to Z"] and lowered.redivided.is_empty()
 }
 
 test "a deep shelf keeps its divisions, and its full range is split where it lies" {
@@ -43,7 +41,7 @@ test "a deep shelf keeps its divisions, and its full range is split where it lie
 
   after = shelve("ABCDEFGHIJK", before.memory, 4)
   bottom = "Titles C to Z/Titles E to Z"
-  expect after.splits.split.keys() == ["{bottom}/Titles G to Z"] and after.redivided.is_empty()
+  expect after.split == ["{bottom}/Titles G to Z"] and after.redivided.is_empty()
   expect folders(after).filter(path => not folders(before).has(path))
     == ["{bottom}/Titles G to H", "{bottom}/Titles I to Z"]
 }
@@ -51,7 +49,7 @@ test "a deep shelf keeps its divisions, and its full range is split where it lie
 test "a range that has no room for a split is split in its turn" {
   was = by_title([("", ["a", "c", "\{"]), ("Titles C to Z", ["c", "e", "g", "i", "\{"])])
   planned = shelve("ABCDEFGHIJKLM", was, 4)
-  expect planned.splits.split.keys() == ["Titles C to Z/Titles I to Z", "Titles C to Z"]
+  expect planned.split == ["Titles C to Z/Titles I to Z", "Titles C to Z"]
   expect planned.redivided.is_empty() and not planned.memory.divisions.has("Titles C to Z")
   expect folders(planned).filter(path => not path.has('/'))
     == ["Titles A to B", "Titles C to F", "Titles G to Z"]
@@ -59,7 +57,7 @@ test "a range that has no room for a split is split in its turn" {
 
 test "a top folder that has no room for a split is divided anew" {
   planned = shelve("ABCDEFGHIJK", by_title([("", ["a", "c", "e", "g", "\{"])]), 4)
-  expect planned.splits.split.keys() == ["Titles G to Z"] and planned.redivided == [""]
+  expect planned.split == ["Titles G to Z"] and planned.redivided == [""]
   expect folders(planned) == [
     "Titles A to D",
     "Titles E to Z",
@@ -76,7 +74,7 @@ test "a folder with no room is marked even if its ranges come out the same" {
 
 test "a large delivery's ranges are divided inside themselves, near the top" {
   planned = shelve("ABCDEFGHIJKLMNO", by_title([("", ["a", "c", "\{"])]), 4)
-  expect planned.splits.split.keys() == ["Titles C to Z"] and planned.redivided.is_empty()
+  expect planned.split == ["Titles C to Z"] and planned.redivided.is_empty()
   expect folders(planned).filter(path => not path.has('/'))
     == ["Titles A to B", "Titles C to F", "Titles G to J", "Titles K to Z"]
   expect folders(planned).has("Titles K to Z/Titles M to Z")
@@ -95,5 +93,5 @@ test "a new shelf has ranges inside ranges" {
   planned = shelve("ABCDEFGHIJKLM", Memory {}, 4)
   expect folders(planned).has("Titles A to D")
     and folders(planned).has("Titles I to Z/Titles K to Z")
-  expect planned.splits.split.keys().is_empty()
+  expect planned.split.is_empty()
 }

@@ -74,6 +74,17 @@ pub spec fn is_well_named(contents: Contents) -> Bool {
   }
 }
 
+// The tree has just this stock, and keeps all of the rules above.
+pub spec fn shelves(contents: Contents, stock: [Card], limit: Int) -> Bool {
+  is_truthful(contents, [])
+    and is_within(contents, limit)
+    and is_well_named(contents)
+    and (every card in stock { leads_to(contents, card) })
+    and every card: Card {
+      if has_link(contents, card) { stock.has(card) }
+    }
+}
+
 // Every folder leads to all of its stock, and is divided by the division that's kept under its
 // path, which has that stock on record. `stock` and `path` are those of the folder with these
 // contents.
