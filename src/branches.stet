@@ -1,6 +1,7 @@
 // Carries a folder and all that's inside it over to new stock. Paths start from that folder, so a
 // branch can be anywhere on the shelf.
 import ./cards { Card }
+import ./choice { Menu }
 import ./divisions { Limit }
 import ./revision
 import ./shelf_paths { is_within_folder }
@@ -16,7 +17,7 @@ pub data Branch {
   splits: Splits,
 }
 
-pub fn make(stock: [Card], was: Divisions, limit: Limit) -> Branch {
+pub fn make(stock: [Card], was: Divisions, limit: Limit, menu: Menu = :any_division) -> Branch {
   claim result.stock == stock
   claim tree.shelves(result.contents, stock, limit)
 
@@ -54,13 +55,13 @@ pub fn make(stock: [Card], was: Divisions, limit: Limit) -> Branch {
   }
 
   var divisions = was
-  var contents = tree.arrange(stock, limit, edit divisions)
+  var contents = tree.arrange(stock, limit, edit divisions, menu)
   spec draft = contents
   found = splits.find(contents, Draft { was: was, now: divisions, limit: limit })
   revised = found.revise(was)
   if not found.split.is_empty() {
     divisions = revised
-    contents = tree.arrange(stock, limit, edit divisions)
+    contents = tree.arrange(stock, limit, edit divisions, menu)
   }
 
   redivided = was.keys().filter(path => is_redivided(path, found, revised, divisions))
@@ -100,18 +101,19 @@ pub proof fn scores_stay_put(
   after: [Card],
   was: Divisions,
   limits: (Limit, Limit),
+  menu: Menu,
   card: Card,
   folder: Str,
 ) {
-  claim if make(before, was, limits.0) returns first
-      and make(after, first.divisions, limits.1) returns second {
+  claim if make(before, was, limits.0, menu) returns first
+      and make(after, first.divisions, limits.1, menu) returns second {
     if should_stay(first, second, card, folder) {
       tree.is_found_in(second.contents, "", card, folder)
     }
   }
 
-  if make(before, was, limits.0) returns first
-      and make(after, first.divisions, limits.1) returns second
+  if make(before, was, limits.0, menu) returns first
+      and make(after, first.divisions, limits.1, menu) returns second
       and should_stay(first, second, card, folder) {
     prove every above, _ in first.divisions {
       if above != folder and is_within_folder(folder, above) { not second.splits.forgets(above) }

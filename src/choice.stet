@@ -6,10 +6,14 @@ import ./ranges
 
 const by_value: List<Attribute> = [:instrument, :composer, :period, :difficulty]
 
+// The divisions that a folder may be given.
+pub type Menu = any_division | ranges_of(Attribute)
+
 // `trail` has the labels of the folder and those above it.
-pub fn choose(cards: [Card], trail: [Label], limit: Limit) -> Division {
+pub fn choose(cards: [Card], trail: [Label], limit: Limit, menu: Menu = :any_division) -> Division {
   claim every card in cards { result.knows(card) }
 
+  if menu is :ranges_of(attribute) { return ranges.divide_somehow(attribute, cards, trail, limit) }
   candidates = by_value.map(attribute => divide_by_value(attribute, cards, limit))
   if best(candidates, cards, limit) is some(division) { return division }
   by_composer = ranges.divide(:composer, cards, trail, limit)

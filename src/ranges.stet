@@ -5,7 +5,13 @@ import ./divisions { Division, Limit, comfortable_size, enough_scores, room_for_
 import ./labels { Label }
 
 // `trail` has the labels of the folder and those above it.
-pub fn divide(attribute: Attribute, cards: [Card], trail: [Label], limit: Limit) -> Division {
+pub fn divide(
+  attribute: Attribute,
+  cards: [Card],
+  trail: [Label],
+  limit: Limit,
+  allows_tiny: Bool = false,
+) -> Division {
   claim result.scheme is :ranges(_)
 
   keys = sorted_keys(attribute, cards)
@@ -16,9 +22,25 @@ pub fn divide(attribute: Attribute, cards: [Card], trail: [Label], limit: Limit)
   // first and last folders can be called "D to F" and "S to Z", and not "# to F" and "S onward".
   var cuts = List<Text>()
   if from != "" { cuts.push(from) }
-  cuts.append(inner_cuts(keys, count, limit))
+  cuts.append(inner_cuts(keys, count, if allows_tiny { 1 } else { enough_scores(limit) }))
   if until is some(end) { cuts.push(end) }
   Division { attribute, scheme: :ranges(cuts) }
+}
+
+// For a folder that nothing else may divide. If most of its values sort alike, the only place to
+// cut may leave a range nearly empty.
+pub fn divide_somehow(
+  attribute: Attribute,
+  cards: [Card],
+  trail: [Label],
+  limit: Limit,
+) -> Division {
+  claim result.scheme is :ranges(_)
+
+  usual = divide(attribute, cards, trail, limit)
+  parts = usual.split(cards).filter(part => not part.label.is_vague())
+  is_stuck = parts is [only] and only.score_count() > limit
+  if is_stuck { divide(attribute, cards, trail, limit, allows_tiny: true) } else { usual }
 }
 
 // A key is repeated for each score that has it.
@@ -61,7 +83,7 @@ fn outer_cuts(attribute: Attribute, keys: [Text], trail: [Label]) -> (Text, Text
 // A place to cut, which has `position` keys before it.
 data Gap { position: Size, cut: Text }
 
-fn inner_cuts(keys: [Text], count: Int, limit: Limit) -> List<Text> {
+fn inner_cuts(keys: [Text], count: Int, min_keys: Int) -> List<Text> {
   var gaps = List<Gap>()
   for position in 1..keys.size {
     if keys[position - 1] == keys[position] { continue }
@@ -78,7 +100,7 @@ fn inner_cuts(keys: [Text], count: Int, limit: Limit) -> List<Text> {
       (max(distance, slack), gap.cut.char_count(), distance)
     }) else break
 
-    if min(best.position - start, keys.size - best.position) >= enough_scores(limit) {
+    if min(best.position - start, keys.size - best.position) >= min_keys {
       cuts.push(best.cut)
       start = best.position
     }

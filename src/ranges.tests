@@ -42,3 +42,10 @@ test "titles divide any folder that's too full, into folders that aren't nearly 
     }
   }
 }
+
+test "a folder that only ranges may divide gets a nearly empty one, if it has to" {
+  cards = cards_of([(20, "Bach,,,"), (1, "Chopin,,,")])
+  expect folders(divide(:composer, cards, [], 20), cards) == ["Composers A to Z: 21"]
+  expect folders(divide_somehow(:composer, cards, [], 20), cards)
+    == ["Composers A to B: 20", "Composers C to Z: 1"]
+}

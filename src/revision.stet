@@ -1,6 +1,6 @@
 // Carries a division over to new stock, and changes as little as it can.
 import ./cards { Card, one_per_score }
-import ./choice { Tally }
+import ./choice { Menu, Tally }
 import ./divisions { Division, Limit, Part, enough_scores, room_for_values }
 import ./labels { Label, is_before }
 import ./shelf_paths { path_in }
@@ -42,7 +42,13 @@ pub fn preserves(was: Division, now: Division) -> Bool {
 
 // Returns the division for a folder, given the one that it had, if any. `trail` has the labels of
 // the folder and those above it.
-pub fn settle(familiar: read Division?, cards: [Card], trail: [Label], limit: Limit) -> Division {
+pub fn settle(
+  familiar: read Division?,
+  cards: [Card],
+  trail: [Label],
+  limit: Limit,
+  menu: Menu = :any_division,
+) -> Division {
   claim result.fits(cards, limit)
   claim if familiar is some(was) and was.labels_for(cards).size <= limit { stays(was, result) }
   claim every card in cards { result.knows(card) }
@@ -55,7 +61,7 @@ pub fn settle(familiar: read Division?, cards: [Card], trail: [Label], limit: Li
     }
   }
 
-  narrow(choice.choose(cards, trail, limit), cards, limit)
+  narrow(choice.choose(cards, trail, limit, menu), cards, limit)
 }
 
 // Gives headings to values that the division hasn't seen, while there's room for their folders.

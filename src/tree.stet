@@ -2,6 +2,7 @@
 part listing, proofs/listing, proofs/memory
 
 import ./cards { Card, count_scores, one_per_score }
+import ./choice { Menu }
 import ./divisions { Division, Limit, Part }
 import ./labels { Label }
 import ./revision { is_split, keeps_ranges, stays }
@@ -139,7 +140,12 @@ pub spec fn is_found_in(contents: Contents, path: Str, card: Card, place: Str) -
   }
 }
 
-pub fn arrange(cards: [Card], limit: Limit, edit divisions: Divisions) -> Contents {
+pub fn arrange(
+  cards: [Card],
+  limit: Limit,
+  edit divisions: Divisions,
+  menu: Menu = :any_division,
+) -> Contents {
   claim every card in cards { leads_to(result, card) }
   claim every card: Card {
     if has_link(result, card) { cards.has(card) }
@@ -158,7 +164,7 @@ pub fn arrange(cards: [Card], limit: Limit, edit divisions: Divisions) -> Conten
     (old divisions).has(place) or outgrows(result, cards, "", place, none, limit)
   }
 
-  fill(cards, [], "", limit, edit divisions)
+  fill(cards, [], "", limit, menu, edit divisions)
 }
 
 // `trail` has the labels of the folder and those above it.
@@ -167,6 +173,7 @@ fn fill(
   trail: [Label],
   path: Str,
   limit: Limit,
+  menu: Menu,
   edit divisions: Divisions,
 ) -> Contents {
   proved require every card in cards {
@@ -199,9 +206,9 @@ fn fill(
     return :links(scores)
   }
 
-  division = revision.settle(divisions.get(path), cards, trail, limit)
+  division = revision.settle(divisions.get(path), cards, trail, limit, menu)
   divisions[path] = division
-  :folders(fill_parts(division.split(cards), trail, path, limit, edit divisions))
+  :folders(fill_parts(division.split(cards), trail, path, limit, menu, edit divisions))
 }
 
 fn fill_parts(
@@ -209,6 +216,7 @@ fn fill_parts(
   trail: [Label],
   path: Str,
   limit: Limit,
+  menu: Menu,
   edit divisions: Divisions,
 ) -> List<Folder> {
   proved require every part in parts {
@@ -260,7 +268,7 @@ fn fill_parts(
     name = names[at]
     spec before = divisions
     inner_path = if path == "" { name } else { "{path}/{name}" }
-    contents = fill(part.cards, trail + [part.label], inner_path, limit, edit divisions)
+    contents = fill(part.cards, trail + [part.label], inner_path, limit, menu, edit divisions)
     prove every other in names[..at] {
       every place: Text {
         not (is_within_folder(place, path_in(path, other)) and is_within_folder(place, inner_path))

@@ -33,3 +33,11 @@ test "a folder stays divided as its stock goes and comes back" {
   expect paths(arrange(stock[..1], 3, edit divisions))
     == ["Composer - A", "Composer - A/Piece 1 - A.pdf"]
 }
+
+test "a tree can be held to ranges of one attribute" {
+  var divisions = Divisions()
+  stock = cards_of([(1, "A,,Early,"), (1, "B,,Late,"), (1, "A,,New,"), (1, "B,,Old,")])
+  contents = arrange(stock, 3, edit divisions, :ranges_of(:period))
+  expect paths(contents).filter(path => not path.ends_with(".pdf"))
+    == ["Periods A to M", "Periods N to Z"]
+}
