@@ -21,6 +21,11 @@ pub data Folder {
   contents: Contents,
 }
 
+// Returns a folder for a whole tree, to go inside another.
+pub fn top_folder(label: Label, score_count: Size, take contents: Contents) -> Folder {
+  Folder { label, name: label.folder_name(), path: proof_only(""), score_count, contents }
+}
+
 // Each divided folder's division, by the folder's path. The top folder's is "". A folder that's out
 // of stock keeps its division, for when the stock comes back.
 pub type Divisions = Map<Text, Division>

@@ -1,0 +1,101 @@
+// An index is a way in by one attribute. It has a section for each value, and one for the blanks.
+//
+// Each section is a branch of its own, which is remembered by its value and not by its path. So it
+// keeps its divisions wherever it moves. The ranges above the sections come from one more branch,
+// the outline, which has a stand-in card for each section.
+import ./branches { Branch }
+import ./cards { Attribute, Card, Details, Value, one_per_score, value_of }
+import ./divisions { Limit }
+import ./labels { Condition, Heading, Label }
+import ./shelf_paths { check_names }
+import ./tree { Contents, Divisions, Folder }
+
+// Sections go by their values' ids, and the one for the blanks by "". One that's out of stock is
+// remembered, for when the stock comes back.
+pub data IndexMemory { ranges: Divisions = Map(), sections: Map<Text, SectionMemory> = Map() }
+
+pub data SectionMemory { spelling: Text, divisions: Divisions = Map() }
+
+pub data Index {
+  contents: Contents,
+  memory: IndexMemory,
+  outline: Branch,
+  sections: Map<Text, Section>,
+}
+
+pub data Section { label: Label, stand_in: Card, score_count: Size, branch: Branch }
+
+pub fn make(attribute: Attribute, stock: [Card], was: IndexMemory, limit: Limit) -> Index {
+  var memory = was, sections = Map<Text, Section>()
+  for id, cards in stock.group_by(card => id_of(card, attribute)) {
+    familiar = was.sections.get(id)
+      else SectionMemory { spelling: value_of(cards[0], attribute)?.spelling else "" }
+    section = make_section(attribute, cards, familiar, limit)
+    memory.sections[id] = SectionMemory { ..familiar, divisions: section.branch.divisions }
+    sections[id] = section
+  }
+
+  stand_ins = sections.map((_, section) => section.stand_in).sorted_by(card => card.file[..])
+  outline = branches.make(stand_ins, was.ranges, limit, :ranges_of(attribute))
+  memory.ranges = outline.divisions
+  Index { contents: fill_in(outline.contents, sections), memory, outline, sections }
+}
+
+fn id_of(card: Card, attribute: Attribute) -> Text { value_of(card, attribute)?.id else "" }
+
+fn make_section(attribute: Attribute, cards: [Card], was: SectionMemory, limit: Limit) -> Section {
+  value = Value.of(was.spelling)
+  label = label_for(attribute, value)
+  Section {
+    label,
+    stand_in: stand_in_for(value, label.folder_name()),
+    score_count: one_per_score(cards).size,
+    branch: branches.make(cards, was.divisions, limit),
+  }
+}
+
+fn label_for(attribute: Attribute, value: Value?) -> Label {
+  given = value else return Label { attribute, condition: :unknown }
+  Label { attribute, condition: :equals(Heading { id: given.id, spelling: given.spelling }) }
+}
+
+// A stand-in's file is its section's id, and it has the value for whichever attribute is asked.
+fn stand_in_for(value: Value?, name: Str) -> Card {
+  Frozen.of(Details {
+    file: value?.id else "",
+    link: Value { spelling: name, id: name, sort_key: name },
+    instrument: value,
+    composer: value,
+    period: value,
+    difficulty: value,
+  })
+}
+
+// Puts each section in the place of its stand-in.
+fn fill_in(outline: Contents, sections: Map<Text, Section>) -> Contents {
+  match outline {
+    :links(stand_ins) => :folders(stand_ins.map(card => section_folder(card.file, sections)))
+    :folders(folders) => :folders(folders.map(folder => {
+      // The outline has a folder for the blanks beside its ranges, and that's their section.
+      if folder.label.condition is :unknown { return section_folder("", sections) }
+      contents = fill_in(folder.contents, sections)
+      Folder { ..folder, score_count: files_in(contents).size, contents }
+    }))
+  }
+}
+
+fn section_folder(id: Str, sections: Map<Text, Section>) -> Folder {
+  section = sections.get(id) else panic("a stand-in has a section")
+  tree.top_folder(section.label, section.score_count, section.branch.contents)
+}
+
+// A duet may be in two of a range's sections, so their counts can't just be added.
+fn files_in(contents: Contents) -> Set<Text> {
+  var files = Set<Text>()
+  match contents {
+    :links(cards) => for card in cards { files.add(card.file) }
+    :folders(folders) => for folder in folders { files.add_all(files_in(folder.contents)) }
+  }
+
+  files
+}

@@ -1,0 +1,64 @@
+import ./samples { cards_of }
+
+fn by_composer(groups: [(Int, Str)], limit: Limit, was: IndexMemory = IndexMemory {}) -> Index {
+  make(:composer, cards_of(groups), was, limit)
+}
+
+fn folders(index: Index) -> List<Text> {
+  index.contents.entries().filter(entry => entry.file is none).map(entry => entry.path)
+}
+
+test "every value has a folder, however few scores there are" {
+  expect folders(by_composer([(1, "Bach,,,"), (1, "BACH,,,"), (1, "Liszt,,,"), (1, ",,,")], 20))
+    == ["Unknown composer", "Composer - Bach", "Composer - Liszt"]
+  expect folders(by_composer([], 20)).is_empty()
+}
+
+test "the blanks take an entry, and stay beside the ranges" {
+  expect folders(by_composer([(1, "Bach,,,"), (1, "Liszt,,,"), (1, ",,,")], 2)) == [
+    "Composers A to Z",
+    "Composers A to Z/Composer - Bach",
+    "Composers A to Z/Composer - Liszt",
+    "Unknown composer",
+  ]
+}
+
+test "ranges are cut by values, and count a duet once" {
+  stock = cards_of([(3, ",Cello;Flute,,"), (1, ",Oboe,,"), (1, ",Viola,,")])
+  :folders(ranges) = make(:instrument, stock, IndexMemory {}, 3).contents else panic("no folders")
+  expect ranges.map(range => "{range.name}: {range.score_count}")
+    == ["Instruments A to N: 3", "Instruments O to Z: 2"]
+}
+
+test "a value's folder moves with divisions that it would no longer be given" {
+  first = by_composer([(2, "Bach,Oboe,,"), (2, "Bach,Harp,,")], 3)
+  groups = [(1, "Bach,Oboe,,"), (1, "Chopin,,,"), (1, "Elgar,,,"), (1, "Satie,,,")]
+  expect folders(by_composer(groups, 3, first.memory))
+    .has("Composers A to D/Composer - Bach/Instrument - Oboe")
+}
+
+test "a value keeps its spelling and its divisions while it's out of stock" {
+  first = by_composer([(2, "Bach,Oboe,,"), (2, "Bach,Harp,,")], 3)
+  second = by_composer([(1, "Liszt,,,")], 3, first.memory)
+  expect folders(second) == ["Composer - Liszt"]
+  expect folders(by_composer([(1, "BACH,Oboe,,")], 3, second.memory))
+    == ["Composer - Bach", "Composer - Bach/Instrument - Oboe"]
+}
+
+test "ranges stay when the values dwindle" {
+  first = by_composer([(1, "Bach,,,"), (1, "Chopin,,,"), (1, "Elgar,,,"), (1, "Satie,,,")], 3)
+  expect folders(by_composer([(1, "Liszt,,,")], 3, first.memory))
+    == ["Composers E to Z", "Composers E to Z/Composer - Liszt"]
+}
+
+test "values that sort alike keep separate folders, in one range" {
+  groups = [(1, "Dvořák,,,"), (1, "Dvorak,,,"), (1, "Dvorák,,,"), (1, "Elgar,,,")]
+  expect folders(by_composer(groups, 3)) == [
+    "Composers A to D",
+    "Composers A to D/Composer - Dvorak",
+    "Composers A to D/Composer - Dvorák",
+    "Composers A to D/Composer - Dvořák",
+    "Composers E to Z",
+    "Composers E to Z/Composer - Elgar",
+  ]
+}
