@@ -3,6 +3,7 @@
 import ./cards { Card }
 import ./choice { Menu }
 import ./divisions { Limit }
+import ./marks { Marks }
 import ./revision
 import ./shelf_paths { is_within_folder }
 import ./splits { Draft, Splits }
@@ -85,6 +86,8 @@ pub fn make(stock: [Card], was: Divisions, limit: Limit, menu: Menu = :any_divis
     splits: found,
   }
 }
+
+pub fn Branch.marks(self) -> Marks { Marks { redivided: @redivided, split: @splits.split.keys() } }
 
 // `revised` has the divisions that the tree was arranged by, and `now` those that it ended up with.
 fn is_redivided(path: Str, found: Splits, revised: Divisions, now: Divisions) -> Bool {

@@ -8,6 +8,7 @@ import ./cards { Attribute, Card, Details, Value, one_per_score, value_of }
 import ./divisions { Limit }
 import ./labels { Condition, Heading, Label }
 import ./shelf_paths { check_names }
+import ./marks { Marks, path_below }
 import ./tree { Contents, Divisions, Folder }
 
 // Sections go by their values' ids, and the one for the blanks by "". One that's out of stock is
@@ -98,4 +99,28 @@ fn files_in(contents: Contents) -> Set<Text> {
   }
 
   files
+}
+
+// `was` is the memory that the index was made from.
+pub fn Index.marks(self, was: IndexMemory) -> Marks {
+  var found = @outline.marks()
+  if @memory.ranges.has("") and not was.ranges.has("") { found.redivided.push("") }
+  for _, section in @sections {
+    inner = section.branch.marks()
+    if inner == Marks {} { continue }
+    found.add(inner, from: section.path_among(was.ranges), to: section.path_among(@memory.ranges))
+  }
+
+  found
+}
+
+fn Section.path_among(self, ranges: Divisions) -> Text {
+  var path = ""
+  while not @label.is_vague() and ranges.get(path) is some(division) {
+    labels = division.labels()
+    range = labels.first_where(label => label.admits(@stand_in)) else panic("ranges leave no gap")
+    path = path_below(path, range.folder_name())
+  }
+
+  path_below(path, @label.folder_name())
 }

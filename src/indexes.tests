@@ -62,3 +62,50 @@ test "values that sort alike keep separate folders, in one range" {
     "Composers E to Z/Composer - Elgar",
   ]
 }
+
+// There's one score for each letter, which is its composer.
+fn lettered(letters: Str, limit: Limit, was: IndexMemory, more_rows: Str = "") -> Index {
+  rows = letters.char_list().map(letter => "{letter}.pdf,Air,{letter},,,\n")
+  make(:composer, samples.cards_in(samples.header + rows.join("") + more_rows), was, limit)
+}
+
+test "an index is marked when it first needs ranges, when one is split, and when it has no room" {
+  var was = IndexMemory {}
+  for (letters, expected) in [
+    ("ABC", Marks {}),
+    ("ABCD", Marks { redivided: [""] }),
+    ("ABCDE", Marks {}),
+    ("ABCDEF", Marks { split: ["Composers C to Z"] }),
+    ("ABCDEFGH", Marks { redivided: [""], split: ["Composers E to Z"] }),
+  ] {
+    index = lettered(letters, 3, was)
+    expect index.marks(was) == expected
+    was = index.memory
+  }
+}
+
+test "ranges that leave no room for the first blank are merged" {
+  was = lettered("ABCDEF", 3, IndexMemory {}).memory
+  index = lettered("ABCDEF", 3, was, "1.pdf,Air,,,,\n")
+  expect folders(index).filter(path => not path.has('/'))
+    == ["Composers A to D", "Composers E to Z", "Unknown composer"]
+  expect index.marks(was) == Marks { redivided: [""] }
+}
+
+fn titled(letters: Str, composer: Str) -> Text {
+  letters.char_list().map(letter => "{letter}-{composer}.pdf,{letter},{composer},,,\n").join("")
+}
+
+test "in a section that moves, a split range is marked where it was" {
+  was = lettered("B", 3, IndexMemory {}, titled("ABCD", "Z") + titled("ABCD", "")).memory
+  expect lettered("BC", 3, was, titled("ABCDEF", "Z") + titled("ABCDEF", "")).marks(was) == Marks {
+    redivided: [""],
+    split: ["Unknown composer/Titles C to Z", "Composer - Z/Titles C to Z"],
+  }
+}
+
+test "a section that moves and is divided anew is marked where it is" {
+  was = lettered("AB", 4, IndexMemory {}, titled("ABCDEFGHIJKL", "Z")).memory
+  expect lettered("ABC", 3, was, titled("ABCDEFGHIJKL", "Z")).marks(was)
+    == Marks { redivided: ["", "Composers C to Z/Composer - Z"] }
+}
