@@ -17,6 +17,7 @@ pub type Condition =
   | none_of(List<Heading>)             // the headings of the folders beside this one
   | between(from: Text, until: Text?)  // two cuts, of which only the first is in the range
   | unknown
+  | anything(name: Text)  // for the folder of a way in
 
 pub data Label { attribute: Attribute, condition: Condition }
 
@@ -30,18 +31,20 @@ spec fn is_true_of(condition: Condition, value: Value?) -> Bool {
       and not given.sort_key < from
       and not (until is some(end) and end <= given.sort_key)
     :unknown => value is none
+    :anything(_) => true
   }
 }
 
 pub fn Label.admits(self, card: Card) -> Bool {
   claim result == is_true_of(@condition, value_of(card, @attribute))
 
-  value = value_of(card, @attribute) else return @condition is :unknown
+  value = value_of(card, @attribute) else return @condition is :unknown | :anything(_)
   match @condition {
     :equals(heading) => value.id == heading.id
     :none_of(headings) => headings.all(heading => value.id != heading.id)
     :between(from, until) => from <= value.sort_key and is_before(value.sort_key, until)
     :unknown => false
+    :anything(_) => true
   }
 }
 
@@ -81,6 +84,7 @@ pub fn Label.folder_name(self) -> Text {
     :none_of(_) => "Other {@attribute.plural.lower_ascii()}"
     :between(from, until) => range_name(@attribute, from, until)
     :unknown => "Unknown {@attribute.name}"
+    :anything(name) => name
   }
 }
 

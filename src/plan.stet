@@ -1,18 +1,23 @@
 // Works out what a shelf should hold, from the catalog and what the shelf remembers.
 import json { Json }
 import ./branches
-import ./cards { Card }
+import ./cards { Attribute, Card }
 import ./catalog { Score }
 import ./divisions { Limit }
+import ./indexes { IndexMemory }
 import ./link_names { LinkName }
+import ./marks { Marks }
 import ./shelf_paths { Entry, has_folders_first, is_directly_in, is_prefix }
-import ./tree { Contents, Divisions }
+import ./tree { Contents, Divisions, Folder }
+import ./ways { Way, Ways }
 
 // What a shelf remembers from one run to the next.
 pub data Memory {
   max_entries: Limit = 20,
-  divisions: Divisions = Map(),
-  links: Map<Text, LinkName> = Map(),  // by file
+  ways: Ways = [:mixed],
+  divisions: Divisions = Map(),                  // those of the mixed way
+  indexes: Map<Attribute, IndexMemory> = Map(),  // the other ways
+  links: Map<Text, LinkName> = Map(),            // by file
 }
 
 pub Memory is Json { is_saved = true }
@@ -27,8 +32,15 @@ pub data Plan {
   split: List<Text>,      // the paths of the ranges that give way
 }
 
-// No link gets one of the `reserved` names.
-pub fn make(scores: [Score], was: Memory, max_entries: Limit, reserved: [Text] = []) -> Plan {
+// The ways in stay as they were, unless `by` gives others. No link gets one of the `reserved`
+// names.
+pub fn make(
+  scores: [Score],
+  was: Memory,
+  max_entries: Limit,
+  by: Ways? = none,
+  reserved: [Text] = [],
+) -> Plan {
   // A score is found by what its row says, under each of its instruments.
   claim every score in scores {
     every instrument in cards.ways_to(score) {
@@ -66,7 +78,9 @@ pub fn make(scores: [Score], was: Memory, max_entries: Limit, reserved: [Text] =
 
   // The claims on `branches.make` say which divisions stay, and which are marked.
   claim result.memory.max_entries == max_entries
-  claim if branches.make(result.stock, was.divisions, max_entries) returns branch {
+  claim if result.memory.ways == [:mixed]
+      and was.ways == [:mixed]
+      and branches.make(result.stock, was.divisions, max_entries) returns branch {
     result.contents == branch.contents
       and identical(result.memory.divisions, branch.divisions)
       and result.redivided == branch.redivided
@@ -74,12 +88,18 @@ pub fn make(scores: [Score], was: Memory, max_entries: Limit, reserved: [Text] =
   }
 
   names = link_names.name_links(scores, was.links, reserved)
-  var memory = Memory { max_entries }
+  chosen = by else was.ways
+  var memory = Memory { max_entries, ways: chosen }
   for at, score in scores { memory.links[score.file] = names[at] }
   stock = cards.write_cards(scores, names)
-  branch = branches.make(stock, was.divisions, max_entries)
-  memory.divisions = take branch.divisions
-  contents = take branch.contents
+  var folders = List<Folder>(), marked = Marks {}
+  for way in chosen {
+    (inside, inner_marks) = lay_out(way, stock, was, edit memory)
+    folders.push(tree.top_folder(way.label(), scores.size, inside))
+    marked.add(inner_marks, from: way.path_among(was.ways), to: way.path_among(chosen))
+  }
+
+  contents = if chosen.size == 1 { folders.remove(0).contents } else { :folders(folders) }
   entries = contents.entries()
   prove every entry in entries {
     if entry.file is some(file) {
@@ -109,7 +129,23 @@ pub fn make(scores: [Score], was: Memory, max_entries: Limit, reserved: [Text] =
     entries,
     score_count: scores.size,
     memory,
-    redivided: branch.redivided,
-    split: branch.splits.split.keys(),
+    redivided: marked.redivided,
+    split: marked.split,
   }
+}
+
+// Returns one way's tree and marks, and puts its divisions in the new memory.
+fn lay_out(way: Way, stock: [Card], was: Memory, edit memory: Memory) -> (Contents, Marks) {
+  attribute = way.attribute else {
+    branch = branches.make(stock, was.divisions, memory.max_entries)
+    marked = branch.marks()
+    memory.divisions = take branch.divisions
+    return (take branch.contents, marked)
+  }
+
+  familiar = was.indexes.get(attribute)
+  index = indexes.make(attribute, stock, familiar else IndexMemory {}, memory.max_entries)
+  marked = if familiar is some(before) { index.marks(before) } else { Marks {} }
+  memory.indexes[attribute] = take index.memory
+  (take index.contents, marked)
 }

@@ -2,6 +2,7 @@ import random
 import ./catalog
 import ./model { Batch, Row, SmallLimit }
 import ./names
+import ./samples
 import ./shelf_paths { Entry }
 
 // What happens between two runs.
@@ -121,4 +122,31 @@ test "raising the limit changes nothing" (batches: List<Batch>, limit: SmallLimi
   rows = model.rows_of(batches)
   first = plan_for(rows, Memory {}, limit)
   expect plan_for(rows, first.memory, 1000).entries == first.entries
+}
+
+fn folders_for(groups: [(Int, Str)], was: Memory, by: Ways) -> (List<Text>, Memory) {
+  plan = make(catalog.parse(samples.catalog_of(groups)), was, 3, by)
+  (plan.entries.filter(entry => entry.file is none).map(entry => entry.path), plan.memory)
+}
+
+test "a way that stays keeps its divisions, and one that's dropped is forgotten" {
+  (_, both) = folders_for([(2, "A,Oboe,,"), (2, "A,Harp,,")], Memory {}, [:composer, :mixed])
+  dwindled = [(1, "A,Oboe,,")]
+
+  (alone, only_mixed) = folders_for(dwindled, both, [:mixed])
+  expect alone == ["Instrument - Oboe"]
+  expect folders_for(dwindled, only_mixed, both.ways).0
+    == ["By composer", "By composer/Composer - A", "Mixed", "Mixed/Instrument - Oboe"]
+
+  (_, only_composer) = folders_for(dwindled, both, [:composer])
+  expect folders_for(dwindled, only_composer, both.ways).0 == [
+    "By composer",
+    "By composer/Composer - A",
+    "By composer/Composer - A/Instrument - Oboe",
+    "Mixed",
+  ]
+}
+
+test "each of several ways has a folder, even with no stock" {
+  expect folders_for([], Memory {}, [:composer, :mixed]).0 == ["By composer", "Mixed"]
 }

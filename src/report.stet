@@ -32,9 +32,14 @@ fn branches(contents: Contents, indent: Str, shows_links: Bool) -> List<Text> {
   lines
 }
 
-// Values are in alphabetical order, as ranges already are, and vague labels come last.
+// Values and ways are in alphabetical order, as ranges already are, and vague labels come last.
 fn display_order(label: Label) -> (Bool, Text) {
-  key = if label.condition is :equals(heading) { alphabet.sort_key(heading.spelling) } else { "" }
+  key = match label.condition {
+    :equals(heading) => alphabet.sort_key(heading.spelling)
+    :anything(name) => name
+    :between(_, _) | :none_of(_) | :unknown => ""
+  }
+
   (label.is_vague(), key)
 }
 

@@ -1,6 +1,7 @@
 import ./catalog
 import ./plan { Memory }
 import ./samples
+import ./ways { Way }
 
 test "folders are drawn in alphabetical order, and not by their sizes" {
   text = samples.catalog_of([(4, ",,,10"), (3, ",,,9"), (1, ",,,1"), (1, ",,,2"), (1, ",,,")])
@@ -15,4 +16,26 @@ test "folders are drawn in alphabetical order, and not by their sizes" {
 
 test "a file's name can't send codes to the terminal, or add a line" {
   expect join([["a\u{1b}[2J\nb"], [], ["c"]]) == "a\u{fffd}[2J\u{fffd}b\n\nc\n"
+}
+
+test "the ways are drawn in the order of their folders' names" {
+  scores = catalog.parse(samples.catalog_of([(1, "Bach,Oboe;Harp,,3")]))
+  expect drawing(
+    "shelf",
+    plan.make(scores, Memory {}, 5, ways.in_order(Way.all)),
+    shows_links: false,
+  )
+    == [
+      "shelf (1)",
+      "├── By composer (1)",
+      "│   └── Composer - Bach (1)",
+      "├── By difficulty (1)",
+      "│   └── Difficulty - 3 (1)",
+      "├── By instrument (1)",
+      "│   ├── Instrument - Harp (1)",
+      "│   └── Instrument - Oboe (1)",
+      "├── By period (1)",
+      "│   └── Unknown period (1)",
+      "└── Mixed (1)",
+    ]
 }

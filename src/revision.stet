@@ -101,7 +101,7 @@ fn deserving_count(newcomers: [Tally], parts: [Part], limit: Limit) -> Size {
     :equals(_) => part.score_count() >= enough_scores(limit)
     :none_of(_) =>
       choice.tally(part.label.attribute, part.cards).all(each => new_ids.has(each.heading.id))
-    :between(_, _) | :unknown => true
+    :between(_, _) | :unknown | :anything(_) => true
   })
 
   if newcomers.size == common + 1 and is_welcome { newcomers.size } else { common }
