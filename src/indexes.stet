@@ -5,6 +5,7 @@
 // the outline, which has a stand-in card for each section.
 import ./branches { Branch }
 import ./cards { Attribute, Card, Details, Value, one_per_score, value_of }
+import ./catalog { Score }
 import ./divisions { Limit }
 import ./labels { Condition, Heading, Label }
 import ./shelf_paths { check_names }
@@ -17,6 +18,17 @@ pub data IndexMemory { ranges: Divisions = Map(), sections: Map<Text, SectionMem
 
 pub data SectionMemory { spelling: Text, divisions: Divisions = Map() }
 
+// True of every memory that the command saves, though not of all that are edited by hand.
+pub fn IndexMemory.is_sound(self, attribute: Attribute) -> Bool {
+  tree.are_sound(@ranges)
+    and @ranges.all((_, each) => each.attribute == attribute and each.scheme is :ranges(_))
+    and @sections.all((id, section) => {
+      heading = Heading { id, spelling: section.spelling }
+      is_blank = id == "" and section.spelling == ""
+      (is_blank or heading.is_sound()) and tree.are_sound(section.divisions)
+    })
+}
+
 pub data Index {
   contents: Contents,
   memory: IndexMemory,
@@ -26,6 +38,30 @@ pub data Index {
 
 pub data Section { label: Label, stand_in: Card, score_count: Size, branch: Branch }
 
+// Returns the spellings in each group of values that sort alike, and are too many for one folder.
+pub fn inseparable_values(attribute: Attribute, scores: [Score], limit: Limit) -> List<List<Text>> {
+  spellings = Set.of(scores.flat_map(score => cells_of(score, attribute)))
+  var values = spellings.filter_map(spelling => Value.of(spelling))
+  values.sort_by(value => value.id[..])
+  values.dedup_by(value => value.id[..])
+  values
+    .group_by(value => value.sort_key)
+    .values()
+    .filter(alike => alike.size > limit)
+    .map(alike => alike.map(value => value.spelling))
+}
+
+fn cells_of(score: Score, attribute: Attribute) -> List<Text> {
+  match attribute {
+    :instrument => score.instruments
+    :composer => [score.composer]
+    :period => [score.period]
+    :difficulty => [score.difficulty]
+    :title => [score.title]
+  }
+}
+
+// The stock mustn't have `inseparable_values`, since no range could part them.
 pub fn make(attribute: Attribute, stock: [Card], was: IndexMemory, limit: Limit) -> Index {
   var memory = was, sections = Map<Text, Section>()
   for id, cards in stock.group_by(card => id_of(card, attribute)) {

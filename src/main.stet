@@ -90,6 +90,7 @@ fn work_out(existing: read Shelf?, scores: [Score], max_entries: Limit?) -> (Pla
 
   memory = existing?.memory else Memory {}
   limit = max_entries else memory.max_entries
+  plan.check_ways(memory.ways, scores, limit)
   var planned = plan.make(scores, memory, limit)
 
   // A score can be called Thumbs.db too, and it's the link that gives way.

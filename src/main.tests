@@ -375,6 +375,29 @@ test "a memory that would give false or clashing names is refused" with scenario
   })
 }
 
+test "a memory whose ways have been altered is refused" with scenarios {
+  index = `"indexes":[["composer",{_}]]`
+  saved = each(
+    `"ways":[]`,
+    `"ways":["mixed","mixed"]`,
+    index.replace("_", `"sections":{"bach":{"spelling":"Elgar"}}`),
+    index.replace("_", `"sections":{"bach":{"spelling":""}}`),
+    index.replace("_", `"sections":{"":{"spelling":"Bach"}}`),
+    index.replace("_", `"ranges":{"":{"attribute":"period","scheme":{"ranges":["a"]}}}`),
+    index.replace("_", `"ranges":{"":{"attribute":"composer","scheme":{"ranges":["M"]}}}`),
+    index.replace("_", `"ranges":{"":{"attribute":"composer","scheme":{"values":[]}}}`),
+  )
+  with_tool(() => {
+    write_file("shelf/.shelves.json", "\{{saved}}")
+    result = run_command(apply_command)
+    expect result.exit_code == 1
+    expect result.stderr.starts_with("shelves: shelf/.shelves.json is damaged: ")
+    expect result.stderr.contains(
+      if saved.contains("ways") { "one or more ways" } else { "altered" }
+    )
+  })
+}
+
 // Two commands that lead to different trees, and one that reads.
 table Concurrent | arguments: Str {
   preview        | "catalog.csv scores shelf"

@@ -2,7 +2,7 @@
 import json { Json }
 import ./branches
 import ./cards { Attribute, Card }
-import ./catalog { Score }
+import ./catalog { Refusal, Score }
 import ./divisions { Limit }
 import ./indexes { IndexMemory }
 import ./link_names { LinkName }
@@ -22,6 +22,10 @@ pub data Memory {
 
 pub Memory is Json { is_saved = true }
 
+pub fn Memory.is_sound(self) -> Bool {
+  tree.are_sound(@divisions) and @indexes.all((attribute, index) => index.is_sound(attribute))
+}
+
 pub data Plan {
   stock: ProofOnly<List<Card>>,
   contents: Contents,
@@ -32,8 +36,29 @@ pub data Plan {
   split: List<Text>,      // the paths of the ranges that give way
 }
 
-// The ways in stay as they were, unless `by` gives others. No link gets one of the `reserved`
-// names.
+// Refuses ways that no tree could fit within the limit.
+pub fn check_ways(chosen: Ways, scores: [Score], limit: Limit) {
+  var problems = List<Text>()
+  if chosen.size > limit {
+    problems.push("there are too many ways in: {chosen.size}, for a folder of {limit} entries")
+  }
+
+  for attribute in chosen.filter_map(way => way.attribute) {
+    for alike in indexes.inseparable_values(attribute, scores, limit) {
+      values = "the {attribute.plural.lower_ascii()} {alike.map(name => "\"{name}\"").join(", ")}"
+      problems.push("{values} sort alike, and are too many for a folder of {limit} entries")
+    }
+  }
+
+  if not problems.is_empty() {
+    fail Refusal {
+      reasons: problems.map(problem => "{problem}. Change --by, or raise --max-entries"),
+    }
+  }
+}
+
+// The ways in stay as they were, unless `by` gives others. They have to pass `check_ways`. No link
+// gets one of the `reserved` names.
 pub fn make(
   scores: [Score],
   was: Memory,
@@ -41,6 +66,8 @@ pub fn make(
   by: Ways? = none,
   reserved: [Text] = [],
 ) -> Plan {
+  require (by else was.ways).size <= max_entries
+
   // A score is found by what its row says, under each of its instruments.
   claim every score in scores {
     every instrument in cards.ways_to(score) {
@@ -87,8 +114,8 @@ pub fn make(
       and result.split == branch.splits.split.keys()
   }
 
-  names = link_names.name_links(scores, was.links, reserved)
   chosen = by else was.ways
+  names = link_names.name_links(scores, was.links, reserved)
   var memory = Memory { max_entries, ways: chosen }
   for at, score in scores { memory.links[score.file] = names[at] }
   stock = cards.write_cards(scores, names)

@@ -28,7 +28,7 @@ fn check_history(first_limit: Limit, weeks: [Week]) {
     after = plan.entries
     model.check_rules(rows, after, limit)
     model.check_nothing_moved(before, after, plan.redivided + plan.split)
-    expect plan.memory.divisions.all((_, division) => division.is_sound())
+    expect plan.memory.is_sound()
 
     // A division that was changed had to be: with it put back, its folder is over the limit, or
     // has a range that's split. growth.tests checks that there was no room for that.
@@ -115,7 +115,7 @@ test "any names give a memory that can be read back" (
 
   memory = make(scores, Memory {}, limit).memory
   expect json.decode<Memory>(json.encode(memory)) == memory
-  expect memory.divisions.all((_, division) => division.is_sound())
+  expect memory.is_sound()
 }
 
 test "raising the limit changes nothing" (batches: List<Batch>, limit: SmallLimit) {
@@ -149,4 +149,25 @@ test "a way that stays keeps its divisions, and one that's dropped is forgotten"
 
 test "each of several ways has a folder, even with no stock" {
   expect folders_for([], Memory {}, [:composer, :mixed]).0 == ["By composer", "Mixed"]
+}
+
+test "more ways than the limit are refused" {
+  check_ways([:composer, :mixed, :period], [], 3)
+  expect check_ways([:composer, :mixed, :period], [], 2) fails Refusal {
+    reasons: [
+      "there are too many ways in: 3, for a folder of 2 entries. Change --by, or raise --max-entries",
+    ],
+  }
+}
+
+test "values that sort alike are refused if they alone are over the limit" {
+  groups = [(1, "Dvořák,,,"), (3, "Dvorak,,,"), (1, "DVORAK,,,"), (1, "Dvorák,,,"), (1, "Bach,,,")]
+  scores = catalog.parse(samples.catalog_of(groups))
+  check_ways([:composer], scores, 3)
+  check_ways([:mixed, :period], scores, 2)
+  expect check_ways([:composer], scores, 2) fails Refusal {
+    reasons: [
+      `the composers "Dvorak", "Dvorák", "Dvořák" sort alike, and are too many for a folder of 2 entries. Change --by, or raise --max-entries`,
+    ],
+  }
 }

@@ -88,7 +88,7 @@ fn read_memory(folder: io.Folder) -> Memory? {
 
   damaged = "{folder.name_of(memory_file)} is damaged"
   memory = json.decode<Memory>(saved) catch e { fail Refusal { reasons: ["{damaged}: {e}"] } }
-  if not memory.divisions.all((_, division) => division.is_sound()) {
+  if not memory.is_sound() {
     fail Refusal { reasons: ["{damaged}: a division's names or ranges have been altered"] }
   }
 

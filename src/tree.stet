@@ -30,6 +30,10 @@ pub fn top_folder(label: Label, score_count: Size, take contents: Contents) -> F
 // of stock keeps its division, for when the stock comes back.
 pub type Divisions = Map<Text, Division>
 
+pub fn are_sound(divisions: Divisions) -> Bool {
+  divisions.all((_, division) => division.is_sound())
+}
+
 // Following labels that fit the card leads to a link to its score.
 pub spec fn leads_to(contents: Contents, card: Card) -> Bool {
   match contents {
