@@ -1,4 +1,4 @@
-// shelves CATALOG SCORES SHELF [--max-entries N] [--links] [--apply]
+// shelves CATALOG SCORES SHELF [--by LIST] [--max-entries N] [--links] [--apply]
 import cli
 import io
 import system
@@ -11,13 +11,17 @@ import ./report
 import ./score_files
 import ./shelf { Shelf }
 import ./shelf_paths { can_be_opened }
+import ./ways { Mistake, Way, Ways }
 
 // Builds a tree of links for browsing a sheet music catalog. Without --apply, it only shows the
 // tree and the links that would change.
 data Options {
-  catalog: cli.File,    // a CSV file: file, title, composer, instruments, period, difficulty
-  scores: cli.File,     // the folder that the catalog's files are in
-  shelf: cli.File,      // the folder for the tree of links
+  catalog: cli.File,  // a CSV file: file, title, composer, instruments, period, difficulty
+  scores: cli.File,   // the folder that the catalog's files are in
+  shelf: cli.File,    // the folder for the tree of links
+  // the ways in: any of instrument,composer,period,difficulty,mixed (default: as last time, or
+  // mixed)
+  by: Text?,
   max_entries: Limit?,  // the most entries in a folder (default: as last time, or 20)
   links: Bool,          // show the links in the preview's tree, as well as the folders
   apply: Bool,          // make the changes
@@ -27,16 +31,17 @@ Options is cli.Cli {
   catalog as "CATALOG"
   scores as "SCORES"
   shelf as "SHELF"
+  by as "--by LIST"
   max_entries as "-n --max-entries N"
 }
 
-fn run(options: Options) {
+fn run(options: Options, by: Ways?) {
   // A preview changes nothing.
   claim if not options.apply { apply never called }
   claim never uses files except [files.read, io.Folder.lock, apply]
 
   score_files.check_folder(options.scores.path(), options.shelf.path())
-  output = if options.apply { apply(options) } else { preview(options) }
+  output = if options.apply { apply(options, by) } else { preview(options, by) }
   io.with_stdout(print => print(output))
 }
 
@@ -46,17 +51,17 @@ fn read_scores(options: Options) -> List<Score> {
   score_files.locate(listed, options.scores.path(), options.shelf.path())
 }
 
-fn preview(options: Options) -> Text {
+fn preview(options: Options, by: Ways?) -> Text {
   existing = shelf.open_to_preview(options.shelf.path(), options.scores.path())
-  (planned, needed) = work_out(existing, read_scores(options), options.max_entries)
+  (planned, needed) = work_out(existing, read_scores(options), options.max_entries, by)
   report.join([
     report.drawing(options.shelf.text(), planned, options.links),
-    report.change_list(planned, needed),
+    report.change_list(existing?.ways(), planned, needed),
     [report.summary(needed, is_applied: false)],
   ])
 }
 
-fn apply(options: Options) -> Text {
+fn apply(options: Options, by: Ways?) -> Text {
   claim never uses files except [files.read, io.Folder.open_or_create, io.Folder.lock, Shelf.apply]
 
   // What's saved and changed is what was worked out for this shelf and the catalog's scores.
@@ -72,17 +77,29 @@ fn apply(options: Options) -> Text {
 
   claim if succeeds { Shelf.apply returned _ }
 
-  // A missing shelf can't be locked, and isn't made for a catalog that's refused. So the catalog
-  // is read early then, which will do if no other run gets to the shelf first.
+  // A missing shelf can't be locked, and isn't made for a run that's refused. So the catalog is
+  // read early then, which will do if no other run gets to the shelf first.
   early = if io.exists(options.shelf.path()) { none } else { some(read_scores(options)) }
+  if early is some(listed) and by is some(chosen) {
+    plan.check_ways(chosen, listed, options.max_entries else Memory {}.max_entries)
+  }
+
   existing = shelf.open_to_change(options.shelf.path(), options.scores.path())
   scores = if early is some(first) and existing.is_new { first } else { read_scores(options) }
-  (planned, needed) = work_out(some(existing), scores, options.max_entries)
+  (planned, needed) = work_out(some(existing), scores, options.max_entries, by)
   existing.apply(planned.memory, needed)
-  report.join([report.change_list(planned, needed), [report.summary(needed, is_applied: true)]])
+  report.join([
+    report.change_list(existing.ways(), planned, needed),
+    [report.summary(needed, is_applied: true)],
+  ])
 }
 
-fn work_out(existing: read Shelf?, scores: [Score], max_entries: Limit?) -> (Plan, Changes) {
+fn work_out(
+  existing: read Shelf?,
+  scores: [Score],
+  max_entries: Limit?,
+  by: Ways?,
+) -> (Plan, Changes) {
   claim if succeeds and max_entries is some(chosen) { result.0.memory.max_entries == chosen }
   claim if succeeds {
     every entry in result.0.entries { can_be_opened(entry) }
@@ -90,12 +107,12 @@ fn work_out(existing: read Shelf?, scores: [Score], max_entries: Limit?) -> (Pla
 
   memory = existing?.memory else Memory {}
   limit = max_entries else memory.max_entries
-  plan.check_ways(memory.ways, scores, limit)
-  var planned = plan.make(scores, memory, limit)
+  plan.check_ways(by else memory.ways, scores, limit)
+  var planned = plan.make(scores, memory, limit, by)
 
   // A score can be called Thumbs.db too, and it's the link that gives way.
   if existing is some(found) and found.has_browser_file_in_way(planned.entries) {
-    planned = plan.make(scores, memory, limit, reserved: browser_files.names)
+    planned = plan.make(scores, memory, limit, by, reserved: browser_files.names)
   }
 
   shelf.check_depth(planned.entries)
@@ -106,9 +123,22 @@ fn work_out(existing: read Shelf?, scores: [Score], max_entries: Limit?) -> (Pla
 
 fn complain(message: Str) { Log.line("shelves: {system.unquoted_line(message)}") }
 
+fn explain(mistake: Mistake) -> LogLine {
+  choices = system.unquoted_line(ways.describe(Way.all))
+  match mistake {
+    :empty_list => "--by: the list is empty. Choose from {choices}"
+    :unknown(name) => "--by: {name} isn't a way in. Choose from {choices}"
+    :repeated(name) => "--by: {name} is named more than once"
+  }
+}
+
 fn main() -> u8 {
   options = cli.read<Options>("shelves") catch e { return cli.report(e) }
-  run(options) catch failure {
+  by = options.by.map(list => ways.parse(list)) catch mistake {
+    return cli.report(cli.invalid("shelves", explain(mistake)))
+  }
+
+  run(options, by) catch failure {
     match failure {
       Refusal(refusal) => for reason in refusal.reasons { complain(reason) }
       io.Error(error) => complain("{error}")

@@ -6,6 +6,7 @@ import ./labels { Label }
 import ./plan { Plan }
 import ./shelf_paths { Entry }
 import ./tree { Contents }
+import ./ways { Ways }
 
 // Draws the folders, each with the number of scores below it.
 pub fn drawing(shelf_name: Str, plan: Plan, shows_links: Bool) -> List<Text> {
@@ -43,17 +44,25 @@ fn display_order(label: Label) -> (Bool, Text) {
   (label.is_vague(), key)
 }
 
-pub fn change_list(plan: Plan, changes: Changes) -> List<Text> {
+// A new shelf has no `old_ways`.
+pub fn change_list(old_ways: Ways?, plan: Plan, changes: Changes) -> List<Text> {
   removals = changes.removals().sorted_by(entry => entry.path[..])
 
   // A range that had no stock has no folder to mark.
   split = Set.of(plan.split)
   split_folders = removals.filter(entry => split.has(entry.path))
   limit = plan.memory.max_entries
-  plan.redivided.map(path => notice(path, "divided anew", limit))
+  ways_notice(old_ways, plan.memory.ways)
+    + plan.redivided.map(path => notice(path, "divided anew", limit))
     + split_folders.map(entry => notice(entry.path, "split", limit))
     + removals.map(entry => "- {describe(entry)}")
     + changes.additions.sorted_by(entry => entry.path[..]).map(entry => "+ {describe(entry)}")
+}
+
+fn ways_notice(was: Ways?, now: Ways) -> List<Text> {
+  before = was else return []
+  if before == now { return [] }
+  ["! the ways in change from {ways.describe(before)} to {ways.describe(now)}"]
 }
 
 fn notice(path: Str, outcome: Str, limit: Int) -> Text {

@@ -10,6 +10,7 @@ import ./changes { Changes }
 import ./link_targets { Places }
 import ./plan { Memory }
 import ./shelf_paths { Entry, can_be_opened, is_at_or_below }
+import ./ways { Ways }
 
 // This file also marks a folder as a shelf, whose links and folders the command may remove.
 const memory_file = ".shelves.json"
@@ -23,6 +24,10 @@ pub type Shelf {
   pub readonly entries: List<Entry>,
   pub readonly memory: Memory,
   pub readonly is_new: Bool,  // no run has been applied to it yet
+}
+
+pub fn Shelf.ways(self) -> Ways? {
+  if @is_new { none } else { @memory.ways }
 }
 
 // Returns none if there's no such folder yet.

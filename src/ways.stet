@@ -16,6 +16,23 @@ pub type Ways = List<Way>
 
 pub fn in_order(ways: [Way]) -> List<Way> { Way.all.filter(way => ways.has(way)) }
 
+pub type Mistake = empty_list | unknown(name: Text) | repeated(name: Text)
+
+// Reads names with commas between them, in any order.
+pub fn parse(list: Str) -> Ways {
+  if list.is_empty() { fail Mistake.empty_list }
+  var named = List<Way>()
+  for name in list.split(',') {
+    way = Way.from_name(name) else fail Mistake.unknown(name)
+    if named.has(way) { fail Mistake.repeated(name) }
+    named.push(way)
+  }
+
+  in_order(named)
+}
+
+pub fn describe(ways: [Way]) -> Text { ways.map(way => way.name).join(",") }
+
 // The label fits any card, so its attribute makes no difference.
 pub fn Way.label(self) -> Label {
   Label { attribute: :title, condition: :anything(name: @folder_name) }
