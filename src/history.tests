@@ -4,10 +4,12 @@ import server/scenarios { main_host, run_command, write_file }
 import ./main
 import ./model { Batch, Row, SmallLimit }
 import ./shelf_paths { Entry }
+import ./ways_model { Shelved }
 
 data Week { arrivals: Delivery, edits: Edits, new_limit: SmallLimit? }
 
 type Delivery = List<Batch> where it.size <= 4
+type Picks = List<u8> where it.size <= 3
 type Edits = List<Edit> where it.size <= 4
 
 // Each number picks a row.
@@ -56,12 +58,11 @@ fn printed_changes(output: Str) -> List<Text> {
     .map(line => copy line)
 }
 
-// The folders that the report says are divided anew or split.
-fn marked_folders(output: Str) -> List<Text> {
+// The folders that the report says are "divided anew", or "split".
+fn marked_folders(output: Str, outcome: Str) -> List<Text> {
   output.lines().filter_map(line => {
-    folder = (try line.strip_prefix("! ")).cut_text(", as it would have over ").0
-      .trim_suffix(" is divided anew")
-      .trim_suffix(" is split")
+    notice = (try line.strip_prefix("! ")).cut_text(", as it would have over ").0
+    folder = try notice.strip_suffix(" is {outcome}")
     if folder == "the top folder" { "" } else { copy folder.trim_suffix("/") }
   })
 }
@@ -87,7 +88,7 @@ fn counted_paths(entries: [Entry]) -> List<Text> {
   })
 }
 
-fn run_week(rows: [Row], limit: Int, options: Str, edited: [Text]) {
+fn run_week(rows: [Row], limit: Int, old_ways: [Text], ways: [Text], options: Str, edited: [Text]) {
   write_file("catalog.csv", model.catalog_of(rows))
   before = browse()
   browsed = before.filter(entry => entry.file is none)
@@ -98,7 +99,7 @@ fn run_week(rows: [Row], limit: Int, options: Str, edited: [Text]) {
   applied = run_command("catalog.csv scores shelf --apply{options}")
   after = browse()
   expect applied.exit_code == 0
-  model.check_rules(rows, after, limit)
+  ways_model.check_rules(rows, Shelved { ways, entries: after }, limit)
   for folder in browsed {
     expect (scenarios.read_file("shelf/{folder.path}/Thumbs.db") is not none) == after.has(folder)
   }
@@ -107,16 +108,22 @@ fn run_week(rows: [Row], limit: Int, options: Str, edited: [Text]) {
   expect printed_changes(preview.stdout) == changes and printed_changes(applied.stdout) == changes
   expect drawn_paths(preview.stdout).sorted() == counted_paths(after).sorted()
 
-  marked = marked_folders(preview.stdout)
-  expect marked_folders(applied.stdout) == marked
+  expect applied.stdout.lines().filter(line => line.starts_with("!"))
+    == preview.stdout.lines().filter(line => line.starts_with("!"))
   unedited = before.filter(entry => not edited.any(file => entry.file == file))
-  model.check_nothing_moved(unedited, after, marked)
+  ways_model.check_nothing_moved(
+    Shelved { ways: old_ways, entries: unedited },
+    Shelved { ways, entries: after },
+    marked_folders(preview.stdout, "divided anew"),
+    marked_folders(preview.stdout, "split"),
+  )
 }
 
-fn check_weeks(first_limit: SmallLimit, weeks: [Week]) {
+// Each week may have `picks`, which choose new ways in.
+fn check_weeks(first_limit: SmallLimit, weeks: [Week], picks: [Picks] = []) {
   scenarios.run(main.main, autostart: false, () => {
     main_host().run_function(() => io.make_folders("scores"))
-    var shop = Shop {}, limit: Int = first_limit
+    var shop = Shop {}, limit: Int = first_limit, ways: List<Text> = ["mixed"]
     for number, week in weeks {
       last_week = shop.listed
       for row in model.rows_of(week.arrivals, "week{number}-") {
@@ -128,7 +135,15 @@ fn check_weeks(first_limit: SmallLimit, weeks: [Week]) {
       edited = shop.listed.filter(row => not last_week.has(row)).map(row => row.file)
       limit = week.new_limit else limit
       is_given = number == 0 or week.new_limit is not none
-      run_week(shop.listed, limit, if is_given { " -n {limit}" } else { "" }, edited)
+      var options = if is_given { " -n {limit}" } else { "" }
+      old_ways = ways
+      if picks.get(number) is some(picked) and not picked.is_empty() {
+        ways = ways_model.names_of(picked, limit)
+      }
+
+      ways.truncate(limit)
+      if ways != old_ways { options.add(" --by {ways.join(",")}") }
+      run_week(shop.listed, limit, old_ways, ways, options, edited)
     }
 
     for row in shop.listed + shop.sold_out {
@@ -141,4 +156,10 @@ test "the disk keeps the rules and matches the preview" (limit: SmallLimit, week
     with scenarios {
   set_time_limit(120s)
   check_weeks(limit, weeks)
+}
+
+test "it does so too as the ways change" (limit: SmallLimit, weeks: [Week; 3], picks: [Picks; 3])
+    with scenarios {
+  set_time_limit(120s)
+  check_weeks(limit, weeks, picks)
 }
