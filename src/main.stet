@@ -14,14 +14,13 @@ import ./shelf_paths { can_be_opened }
 import ./ways { Mistake, Way, Ways }
 
 // Builds a tree of links for browsing a sheet music catalog. Without --apply, it only shows the
-// tree and the links that would change.
+// tree and the links that would change. The ways in are instrument, composer, period, difficulty
+// and mixed, which divides each branch as suits it best.
 data Options {
-  catalog: cli.File,  // a CSV file: file, title, composer, instruments, period, difficulty
-  scores: cli.File,   // the folder that the catalog's files are in
-  shelf: cli.File,    // the folder for the tree of links
-  // the ways in: any of instrument,composer,period,difficulty,mixed (default: as last time, or
-  // mixed)
-  by: Text?,
+  catalog: cli.File,    // a CSV file: file, title, composer, instruments, period, difficulty
+  scores: cli.File,     // the folder that the catalog's files are in
+  shelf: cli.File,      // the folder for the tree of links
+  by: Text?,            // the ways in, with commas between (default: as last time, or mixed)
   max_entries: Limit?,  // the most entries in a folder (default: as last time, or 20)
   links: Bool,          // show the links in the preview's tree, as well as the folders
   apply: Bool,          // make the changes
