@@ -55,6 +55,10 @@ pub fn is_before(key: Str, cut: read Text?) -> Bool {
 // A vague label only says what its scores aren't.
 pub fn Label.is_vague(self) -> Bool { @condition is :none_of(_) | :unknown }
 
+pub fn Label.is_range_of(self, attribute: Attribute) -> Bool {
+  @attribute == attribute and @condition is :between(_, _)
+}
+
 // Both are ranges, and of the same attribute.
 pub fn Label.is_range_like(self, other: Label) -> Bool {
   @attribute == other.attribute

@@ -100,6 +100,7 @@ fn work_out(
   by: Ways?,
 ) -> (Plan, Changes) {
   claim if succeeds and max_entries is some(chosen) { result.0.memory.max_entries == chosen }
+  claim if succeeds and by is some(chosen) { result.0.memory.ways == chosen }
   claim if succeeds {
     every entry in result.0.entries { can_be_opened(entry) }
   }

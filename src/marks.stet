@@ -6,6 +6,9 @@ pub data Marks { redivided: List<Text> = [], split: List<Text> = [] }
 
 // Adds the marks of a tree that was in the folder `from`, and is now in `to`.
 pub fn Marks.add(edit self, inner: Marks, from: Str, to: Str) {
+  claim if to == "" { @redivided == old @redivided + inner.redivided }
+  claim if from == "" { @split == old @split + inner.split }
+
   @redivided.append(inner.redivided.map(path => path_below(to, path)))
   @split.append(inner.split.map(path => path_below(from, path)))
 }

@@ -1,5 +1,5 @@
 // Arranges the cards in a tree of folders.
-part listing, proofs/listing, proofs/memory
+part listing, proofs/listing, proofs/memory, proofs/nesting
 
 import ./cards { Card, count_scores, one_per_score }
 import ./choice { Menu }
@@ -24,6 +24,31 @@ pub data Folder {
 // Returns a folder for a whole tree, to go inside another.
 pub fn top_folder(label: Label, score_count: Size, take contents: Contents) -> Folder {
   Folder { label, name: label.folder_name(), path: proof_only(""), score_count, contents }
+}
+
+// Puts folders that were made separately side by side.
+pub fn gather(take folders: List<Folder>) -> Contents {
+  claim result is :folders(gathered) and gathered == old folders
+  claim every limit: Int {
+    if (old folders).size <= limit and every folder in old folders { folder.is_in_order(limit) } {
+      is_in_order(result, limit)
+    }
+  }
+
+  check_names(folders.map(folder => folder.name))
+  prove every folder in folders {
+    if is_truthful(folder.contents, []) and links_fit(folder.contents, [folder.label]) {
+      is_truthful(folder.contents, [folder.label])
+    }
+  } by {
+    only_links_matter(folder.contents, [folder.label])
+  }
+
+  :folders(folders)
+}
+
+pub spec fn Folder.is_in_order(self, limit: Int) -> Bool {
+  @name == @label.folder_name() and is_in_order(@contents, limit) and links_fit(@contents, [@label])
 }
 
 // Each divided folder's division, by the folder's path. The top folder's is "". A folder that's out
@@ -84,11 +109,13 @@ pub spec fn is_well_named(contents: Contents) -> Bool {
   }
 }
 
-// The tree has just this stock, and keeps all of the rules above.
+pub spec fn is_in_order(contents: Contents, limit: Int) -> Bool {
+  is_truthful(contents, []) and is_within(contents, limit) and is_well_named(contents)
+}
+
+// The tree is in order, and has just this stock.
 pub spec fn shelves(contents: Contents, stock: [Card], limit: Int) -> Bool {
-  is_truthful(contents, [])
-    and is_within(contents, limit)
-    and is_well_named(contents)
+  is_in_order(contents, limit)
     and (every card in stock { leads_to(contents, card) })
     and every card: Card {
       if has_link(contents, card) { stock.has(card) }
