@@ -87,6 +87,16 @@ fn welcome(division: Division, cards: [Card], limit: Limit) -> Division {
     }
 
     prove stays(division, widened)
+
+    // Without this step, the claim that every card is known takes a long search.
+    prove every at, each in newcomers {
+      if at < count {
+        widened.scheme is :values(named) and named[headings.size + at] == each.heading
+      } else {
+        widened.others[division.others.size + at - count] == each.heading.id
+      }
+    }
+
     if count == 0 or widened.fits(cards, limit) { return widened }
     count -= 1
   }
