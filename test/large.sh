@@ -1,5 +1,5 @@
 #!/bin/sh
-# Shelves 20,000 scores on a real disk, adds 2,000 more, and then lowers the limit.
+# Shelves 20,000 scores on a real disk, adds 2,000 more, lowers the limit, and adds every way in.
 set -eu
 export LC_ALL=C
 
@@ -51,3 +51,17 @@ echo "$moved of $(wc -l < before) links moved"
 
 "$PROGRAM" catalog.csv scores shelf --apply -n 7 > out
 check_shelf 7
+
+# The tree moves whole when the other ways are added, and each of them has every score.
+(cd shelf && find . ! -name '.*' | sort) > before
+"$PROGRAM" catalog.csv scores shelf --apply --by mixed,instrument,composer,period,difficulty > out
+check_shelf 7
+(cd shelf/Mixed && find . ! -name '.*' | sort) | cmp - before
+[ "$(ls shelf | wc -l)" -eq 5 ]
+for way in shelf/*; do
+  find "$way" -type l -printf '%l\n' | sed 's|.*/||' | sort -u | cmp - listed
+done
+
+# Each composer has just one folder.
+sed 1d catalog.csv | cut -d, -f3 | sort -u | sed 's/^/Composer - /' > composers
+find 'shelf/By composer' -name 'Composer - *' -printf '%f\n' | sort | cmp - composers
