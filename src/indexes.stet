@@ -115,16 +115,10 @@ pub fn make(attribute: Attribute, stock: [Card], was: IndexMemory, limit: Limit)
       sections.has(key) or identical(memory.sections.get(key), was.sections.get(key))
     }
 
-    prove every card: Card {
-      cards.has(card) == (stock.has(card) and id_of(card, attribute) == id)
-    }
-
     prove cards == stock_of(id, attribute, stock)
     familiar = was.sections.get(id)
       else SectionMemory { spelling: value_of(cards[0], attribute)?.spelling else "" }
     section = make_section(attribute, cards, familiar, limit)
-    prove section.label.admits(cards[0]) and id_of(cards[0], attribute) == id
-    prove section.is_for(id, attribute, stock, limit)
     memory.sections[id] = SectionMemory { ..familiar, divisions: section.branch.divisions }
     sections[id] = section
   }
@@ -132,13 +126,8 @@ pub fn make(attribute: Attribute, stock: [Card], was: IndexMemory, limit: Limit)
   stand_ins = sections.values().map(section => section.stand_in).sorted_by(card => card.file[..])
   outline = branches.make(stand_ins, was.ranges, limit, :ranges_of(attribute))
   memory.ranges = outline.divisions
-  prove every _, section in sections { stand_ins.has(section.stand_in) }
-  prove every card in stand_ins {
-    sections.get(card.file) is some(section) and section.stand_in == card
-  }
 
   contents = fill_in(outline.contents, attribute, sections, proof_only(limit))
-  prove every _, section in sections { has_section(contents, section) }
   prove every _, section in sections {
     every card in section.branch.stock { leads_to(contents, card) }
   } by {

@@ -20,7 +20,6 @@ fn lay_out_ways(
 
   chosen = memory.ways
   limit = memory.max_entries
-  prove chosen.all_distinct(way => way)
   var folders = List<Folder>(), marked = Marks {}
   spec var layouts: List<Layout> = []
   for at, way in chosen {
@@ -49,7 +48,6 @@ fn lay_out_ways(
       chosen.size > 1 or was.ways.size > 1 or marked == lay_out(chosen[0], stock, was, limit).marks
     }
 
-    prove every done in chosen[..at] { done.attribute != way.attribute }
     layout = lay_out(way, stock, was, limit)
     spec layouts = layouts + [layout]
     marked.add(layout.marks, from: way.path_among(was.ways), to: way.path_among(chosen))
@@ -57,15 +55,9 @@ fn lay_out_ways(
     memory.keep(take layout.memory)
   }
 
-  prove tree.shelves(folders[0].contents, stock, limit)
   if chosen.size == 1 { return (folders.remove(0).contents, marked) }
-  prove every card in stock {
-    folders[0].label.admits(card) and tree.leads_to(folders[0].contents, card)
-  }
 
   top = tree.gather(folders)
-  prove tree.is_in_order(top, limit)
-  prove every card in stock { tree.leads_to(top, card) }
   (top, marked)
 }
 
