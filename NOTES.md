@@ -56,6 +56,8 @@
   the same kind, those take its place in the folder above. It's marked as split, if it had a folder.
   Any other division goes inside it. So do ranges, on a new shelf or in a folder that's divided
   anew.
+- If the ranges that replace a full one are over the limit too, they're divided inside themselves.
+  But from the fourth range down, it's the innermost ones that take its place.
 - A folder with no room for a split merges its ranges into a few wide ones, each about two thirds
   full. If it's a range of the same kind, it's split into those, and otherwise it's marked as
   divided anew. Either way, what was inside it is divided afresh.
@@ -70,7 +72,7 @@
   comes before A. Ranges of titles go by the link's name.
 - A link is called "Title - Composer.pdf", and a blank title is taken from the file's name.
   Namesakes get (2), (3) and so on, and keep their numbers while they're in the catalog. A name
-  isn't kept for a score that's out of stock, and a catalog with only its header empties the shelf.
+  isn't kept for a score that's out of stock, and a catalog with only its header empties every way.
 - In a name, a slash becomes a look-alike, and the middle of a very long text is left out. A range
   always shows both of its ends.
 - Links are relative. If the shelf or the scores move on their own, the next run mends the links.
@@ -85,7 +87,8 @@
 - A browser file is a plain file named `.DS_Store`, `Thumbs.db` or `desktop.ini`, in any capitals.
   It never stops a run, isn't an entry, isn't in the report, and doesn't keep a new shelf from
   counting as empty. It's removed only with its folder. A new link that needs its name is numbered
-  instead.
+  instead. If the shelf is inside SCORES, one that the catalog lists is a score, and stops the run
+  if its folder has to go.
 - New links are made before old ones go, unless they need the same name. So while a run is under
   way, or after one was cut short, a folder may be over the limit. The run that finishes the job
   doesn't repeat its `!` marks.

@@ -3,9 +3,10 @@
 Builds a tree of symbolic links to a sheet music catalog, so that staff can browse thousands of
 scores in folders of a comfortable size. Each branch is divided by whichever of instrument, composer,
 period and difficulty suits it best, or else into alphabetical ranges. As stock changes, the
-divisions stay as they are, and a range that fills up is split into neighbors.
+divisions stay as they are, and a range that fills up is split into neighbors. You can also
+have ways in by one attribute, where staff can look up any composer or instrument by name.
 
-    shelves CATALOG SCORES SHELF [--max-entries N] [--links] [--apply]
+    shelves CATALOG SCORES SHELF [--by LIST] [--max-entries N] [--links] [--apply]
 
 - CATALOG is a UTF-8 CSV file with the columns `file`, `composer`, `instruments`, `period` and
   `difficulty`, and optionally `title`. Only `file` has to be filled in. Put `;` or `,` between
@@ -14,6 +15,10 @@ divisions stay as they are, and a range that fills up is split into neighbors.
 - SHELF is the folder for the tree. The first time, it has to be new or empty. The files that
   Windows and macOS leave when you browse (`.DS_Store`, `Thumbs.db` and `desktop.ini`) don't count,
   and are only removed along with their folder.
+- `--by LIST` names the ways in, with commas between: `instrument`, `composer`, `period`,
+  `difficulty`, and `mixed`, which is the tree described above. The shelf remembers them, and it's
+  `mixed` at first. With several, the top folder has a folder for each, so there can't be more ways
+  than the limit.
 - `--max-entries N`, or `-n N`, is the most entries in any folder. The shelf remembers it, and it's
   20 at first.
 - Without `--apply`, the command only previews the tree and the link changes. `--links` draws the
@@ -23,6 +28,14 @@ It exits with 0 on success, 1 if it refused or failed, and 2 for a wrong command
 cut short, run it again. The report marks with `!` each folder that's split or divided anew. If a
 branch would be too deep for its scores to be opened, the run is refused, and you can build a shelf
 in a new folder.
+
+In a way by an attribute, every value has its own folder, inside alphabetical ranges if there are
+too many. Values that sort alike, such as Dvořák and Dvorak, share a range, so a run with more of
+them than the limit is refused. A way that stays keeps its divisions. One that you drop is
+forgotten, so to redo a poor tree, apply a run without it and then ask for it again.
+
+In the mixed way, rare composers go under "Other composers". When that's full it's divided inside
+itself, and over time this can get very deep. A way by composer avoids it.
 
 ## Try it
 
@@ -62,15 +75,43 @@ The second run prints:
 
     Added 1 link and 0 folders, and removed 0 links and 0 folders.
 
+To let staff look up a composer or an instrument, choose those ways in:
+
+    shelves catalog.csv scores shelf --by instrument,composer
+
+That preview begins:
+
+    shelf (5)
+    ├── By composer (5)
+    │   ├── Composer - Bach (4)
+    │   │   ├── Instrument - Cello (3)
+    │   │   └── Instrument - Violin (2)
+    │   └── Composer - Elgar (1)
+    └── By instrument (5)
+        ├── Instrument - Cello (3)
+        └── Instrument - Violin (3)
+
+    ! the ways in change from mixed to composer,instrument
+
 ## What's proved, and what's only tested
 
 Proved of the plan, for any scores and any earlier divisions, provided that planning finishes:
 
-- Every score is reached through labels that fit its row's composer, period and difficulty, and by
-  each of its instruments.
+- In every way, every score is reached through labels that fit its row's composer, period and
+  difficulty, and by each of its instruments.
 - Every link is to a score in the catalog, whose row fits each label on the link's path. For a duet,
   one of its instruments fits them all.
 - No folder has more entries than the limit.
+- The paths that are listed are exactly that tree's, and none comes twice.
+- A way's tree, and what's remembered of it, depend only on the scores, their links' names, the
+  limit and its own memory. So adding or dropping another way doesn't change its divisions.
+- In a way by an attribute, each value in stock has a folder, directly in the way or its ranges,
+  with all of the value's scores and no others. What's inside it depends only on those scores, the
+  limit and the value's own divisions, whatever happens to the ranges.
+
+Proved of each branch, where a branch is the mixed way, the inside of a value's folder, or a way's
+ranges with each value as one score:
+
 - A range is only split if it, or a folder inside it, would have too many entries. The folder that
   it was in keeps all its other ranges, or is marked with `!` too, or is inside one that is.
 - Every other folder's old division stays, unless the folder's stock would give it too many entries,
@@ -82,7 +123,6 @@ Proved of the plan, for any scores and any earlier divisions, provided that plan
 - The next run leaves a score in each folder that it was in, unless that folder is split or one
   above it is marked. It may be further down inside that folder. That's for a score whose row and
   link name haven't changed.
-- The paths that are listed are exactly that tree's, and none comes twice.
 
 Proved of the changes:
 
@@ -108,6 +148,7 @@ Checked as it runs:
   before it changed anything on the shelf. The proofs about paths and remembered divisions rest on
   this.
 - The divisions in `.shelves.json` have ranges that are in order, and names that match their values.
+- In a way by an attribute, all the spellings of a value sort alike, so they fit the same ranges.
 
 Only tested:
 
@@ -122,6 +163,13 @@ Only tested:
   is never removed.
 - That a full range is split, and how it's cut. That the folder above is only marked if it had no
   room, and that a new shelf has no splits.
+- That a value has no second folder and keeps its spelling, and that "Unknown" is directly in its way.
+- That a way's ranges are those that titles would get, that it's marked when it first needs them,
+  and that 500 composers lie at most three ranges deep.
+- That a branch's marks reach the report with the right paths, in a way by an attribute or among
+  several ways.
+- Reading `--by`, refusing ways that can't fit, reporting a change of ways, and forgetting a way
+  that's dropped.
 - That a series stays shallow. 2,500 hymns, ten at a time, lie at most four folders deep.
 - That a link's target leads to its score's file, and that a link which can't be made stops the run.
 - That a score which moves can be found throughout.
@@ -132,5 +180,6 @@ Only tested:
   and that the next run finishes the job after a power cut or a failing disk.
 
 A catalog of 100,000 scores took 2 to 5 seconds to preview and 4 to 8 to apply, in about 350 MB.
-A run that splits a range took about a second more.
+A run that splits a range took about a second more. With all five ways, it took about 8 seconds to
+preview and 15 to apply, in about 1 GB.
 NOTES.md has the finer rules.
