@@ -1,11 +1,12 @@
 # Notes
 
 ## Open questions about the spec
-- **Which path does a `!` line give, if its way or its value moves in the same run?** A range that's
-  split is named where it was, as in the `-` lines. A folder that's divided anew is named where it
-  now is.
-- **Do the folders of several ways stay when the catalog is empty?** Taken as yes, since the top
-  folder holds one for each way. No other folder is ever empty.
+- **What if the pinned links don't fit in the top folder?** Its folders can take up the whole limit
+  by themselves. Going over would break rule 3, and making room would break rule 9, so the run is
+  refused. That's so too if it's new stock, a lower limit or other ways that leave no room. Should
+  pinned links be let off the limit, or those that don't fit be left out with a warning?
+- **What if a pinned link's name is taken in the top folder,** by a folder or a browser file, in any
+  capitals? Numbering it would rename the score's other links, so the run is refused.
 
 ## Rules that must always hold
 1. I can reach every score in the catalog by opening folders, through each of the ways in.
@@ -22,12 +23,26 @@
 8. Adding or dropping a way never changes the divisions of another. A way's or a value's own
    divisions change only where a folder of its own would have had too many entries, and the report
    marks that.
+9. Pinning or unpinning a score never moves or renames any other link, including the score's usual
+   ones.
+10. A catalog with nothing pinned gives the same shelf and report as one with no `pinned` column.
+
+## Pinned scores
+- A pinned score has exactly one link directly in the top folder, with the same name as its others,
+  whatever the ways in. If the top folder is undivided, that's its usual link.
+- A pinned link is an entry of the top folder, and counts toward its limit. No division leaves room
+  for one, or changes because of one.
+- It's listed and counted in the changes like any other link, and isn't counted again in the tree's
+  numbers.
 
 ## The ways in
 - A run with more ways than the limit is refused, whether they're given or remembered. Their names
   are in lower case, with no spaces around the commas.
 - A score's link has the same name in every way. A way that's dropped is forgotten.
 - The first `!` line says when an existing shelf's ways change. A way that's new has no marks.
+- If a folder moves in the run that marks it, a range that's split is named where it was, as in the
+  `-` lines. A folder that's divided anew is named where it now is.
+- The folders of several ways stay when the catalog is empty. No other folder is ever empty.
 - In a way by an attribute, no value goes under "Other", and "Unknown" is directly in the way's
   folder. A value's folder keeps the spelling that it first had, even after being out of stock.
 - If those folders are over the limit, the values go inside ranges. These follow the rules below for
@@ -85,10 +100,10 @@
   file there stops the run until it's moved. A hidden one isn't an entry, and only stops the run if
   its folder has to go.
 - A browser file is a plain file named `.DS_Store`, `Thumbs.db` or `desktop.ini`, in any capitals.
-  It never stops a run, isn't an entry, isn't in the report, and doesn't keep a new shelf from
-  counting as empty. It's removed only with its folder. A new link that needs its name is numbered
-  instead. If the shelf is inside SCORES, one that the catalog lists is a score, and stops the run
-  if its folder has to go.
+  It isn't an entry, isn't in the report, and doesn't keep a new shelf from counting as empty. It's
+  removed only with its folder. It only stops a run if a new pinned link needs its name, and any
+  other new link that does is numbered instead. If the shelf is inside SCORES, one that the catalog
+  lists is a score, and stops the run if its folder has to go.
 - New links are made before old ones go, unless they need the same name. So while a run is under
   way, or after one was cut short, a folder may be over the limit. The run that finishes the job
   doesn't repeat its `!` marks.
