@@ -12,6 +12,7 @@ pub data Score {
   instruments: List<Text> = [],
   period: Text = "",
   difficulty: Text = "",
+  is_pinned: Bool = false,
 }
 
 // The reasons why a run won't go on, with a line for each. Nothing has been changed.
@@ -38,8 +39,15 @@ fn read_rows(text: Str) -> List<Score> {
   var scores = List<Score>()
   while reader.next() {
     if reader.row.all(cell => cell.is_blank()) { continue }
-    score = read_score(reader)
+    var score = read_score(reader)
     if score.file.is_empty() { reasons.push("line {score.line}: no file is named") }
+    pinned = unicode.trim(reader.get("pinned") else "")
+    match pinned.lower_ascii() {
+      "yes" => score.is_pinned = true
+      "no" | "" => {}
+      else => reasons.push("line {score.line}: pinned is \"{pinned}\", and not yes, no or blank")
+    }
+
     scores.push(score)
   }
 

@@ -1,3 +1,5 @@
+import ./samples { header_with_pins }
+
 const header = "file,title,composer,instruments,period,difficulty\n"
 
 fn reasons_for(text: Str) -> List<Text> {
@@ -54,6 +56,20 @@ test "every mistake is reported" {
     "the catalog isn't valid CSV: a row has a different number of cells than the header, on line 2",
   ]
   expect not reasons_for("").is_empty()
+}
+
+test "yes pins a score, in any capitals and with any spaces around it" {
+  cells = ["yes", " YES ", "\u{a0}Yes\t", "no", " nO", "", "  "]
+  scores = parse(header_with_pins + cells.map(cell => "a.pdf,,,,,,{cell}\n").join(""))
+  expect scores.map(score => score.is_pinned) == [true, true, true, false, false, false, false]
+}
+
+test "every other answer is reported, along with the other mistakes" {
+  expect reasons_for("{header_with_pins}a.pdf,,,,,,Maybe\nb.pdf,,,,,,yes\n,,,,,,y es\n") == [
+    `line 2: pinned is "Maybe", and not yes, no or blank`,
+    "line 4: no file is named",
+    `line 4: pinned is "y es", and not yes, no or blank`,
+  ]
 }
 
 test "a damaged catalog is read or refused" (position: u16, replacement: Char) {

@@ -6,6 +6,7 @@ import ./labels { Heading }
 import ./link_names
 
 pub const header = "file,title,composer,instruments,period,difficulty\n"
+pub const header_with_pins = "file,title,composer,instruments,period,difficulty,pinned\n"
 
 // Each group is a number of scores and the cells that they share, as in (3, "Bach,Organ,Baroque,").
 // The scores are titled Piece 1, Piece 2 and so on.
