@@ -9,6 +9,7 @@ import ./divisions { Limit }
 import ./indexes { IndexMemory }
 import ./link_names { LinkName }
 import ./marks { Marks }
+import ./pins
 import ./shelf_paths { Entry, has_folders_first, is_directly_in, is_prefix }
 import ./tree { Contents, Divisions, Folder }
 import ./ways { Way, Ways }
@@ -31,7 +32,8 @@ pub fn Memory.is_sound(self) -> Bool {
 pub data Plan {
   stock: ProofOnly<List<Card>>,
   contents: Contents,
-  entries: List<Entry>,
+  pinned: List<Entry>,   // the links that are added to the top folder
+  entries: List<Entry>,  // those of the tree, and then the pinned links
   score_count: Size,
   memory: Memory,
   redivided: List<Text>,  // the paths of the folders whose divisions had too many entries
@@ -60,7 +62,7 @@ pub fn check_ways(chosen: Ways, scores: [Score], limit: Limit) {
 }
 
 // The ways in stay as they were, unless `by` gives others. They have to pass `check_ways`. No link
-// gets one of the `reserved` names.
+// gets one of the `reserved` names. Fails if the pinned links don't fit in the top folder.
 pub fn make(
   scores: [Score],
   was: Memory,
@@ -71,50 +73,66 @@ pub fn make(
   require (by else was.ways).size <= max_entries
 
   // A score is found by what its row says, under each of its instruments.
-  claim every score in scores {
-    every instrument in cards.ways_to(score) {
-      any card in result.stock {
-        cards.is_card_of(card, score, instrument) and tree.leads_to(result.contents, card)
+  claim if succeeds {
+    every score in scores {
+      every instrument in cards.ways_to(score) {
+        any card in result.stock {
+          cards.is_card_of(card, score, instrument) and tree.leads_to(result.contents, card)
+        }
       }
     }
   }
 
   // Every link is to a score in the catalog, and it's that score's row that fits the labels.
-  claim every card in result.stock { cards.is_from(card, scores) }
-  claim every link: Card {
-    if tree.has_link(result.contents, link) { result.stock.has(link) }
+  claim if succeeds {
+    (every card in result.stock { cards.is_from(card, scores) }) and every link: Card {
+      if tree.has_link(result.contents, link) { result.stock.has(link) }
+    }
   }
 
-  claim tree.is_truthful(result.contents, [])
-  claim tree.is_within(result.contents, max_entries)
-  claim tree.is_well_named(result.contents)
+  claim if succeeds { tree.is_truthful(result.contents, []) }
+  claim if succeeds { tree.is_within(result.contents, max_entries) }
+  claim if succeeds { tree.is_well_named(result.contents) }
 
-  // The entries are that tree, and the rules hold of their paths too.
-  claim every entry: Entry {
-    result.entries.has(entry) == tree.lists(result.contents, "", entry)
+  // The entries are that tree and the pinned links, and the rules hold of their paths too.
+  claim if succeeds {
+    every entry: Entry {
+      result.entries.has(entry)
+        == (tree.lists(result.contents, "", entry) or result.pinned.has(entry))
+    }
   }
 
-  claim result.entries.all_distinct(entry => entry.path) and has_folders_first(result.entries, "")
-  claim every file: Text {
-    result.entries.any(entry => entry.file == file) == scores.any(score => score.file == file)
+  claim if succeeds {
+    result.entries.all_distinct(entry => entry.path) and has_folders_first(result.entries, "")
+  }
+
+  claim if succeeds {
+    every file: Text {
+      result.entries.any(entry => entry.file == file) == scores.any(score => score.file == file)
+    }
   }
 
   claim every prefix: Text {
-    if is_prefix(prefix) {
+    if succeeds and is_prefix(prefix) {
       result.entries.count(entry => is_directly_in(entry.path, prefix)) <= max_entries
     }
   }
 
   // Each way is laid out from its own memory, whatever the others are. The claims on
   // `branches.make` and `indexes.make` say which divisions stay, and which are marked.
-  claim result.memory.max_entries == max_entries and result.memory.ways == (by else was.ways)
-  claim has_its_ways(
-    result.contents,
-    Marks { redivided: result.redivided, split: result.split },
-    result.stock,
-    was,
-    result.memory,
-  )
+  claim if succeeds {
+    result.memory.max_entries == max_entries and result.memory.ways == (by else was.ways)
+  }
+
+  claim if succeeds {
+    has_its_ways(
+      result.contents,
+      Marks { redivided: result.redivided, split: result.split },
+      result.stock,
+      was,
+      result.memory,
+    )
+  }
 
   names = link_names.name_links(scores, was.links, reserved)
   var memory = Memory { max_entries, ways: by else was.ways }
@@ -144,10 +162,12 @@ pub fn make(
     )
   }
 
+  pinned = pins.links_for(contents, scores, names, max_entries)
   Plan {
     stock: proof_only(stock),
     contents,
-    entries,
+    pinned,
+    entries: entries + pinned,
     score_count: scores.size,
     memory,
     redivided: marked.redivided,
