@@ -17,13 +17,13 @@ import ./ways { Mistake, Way, Ways }
 // tree and the links that would change. The ways in are instrument, composer, period, difficulty
 // and mixed, which divides each branch as suits it best.
 data Options {
-  catalog: cli.File,    // a CSV file: file, title, composer, instruments, period, difficulty
-  scores: cli.File,     // the folder that the catalog's files are in
-  shelf: cli.File,      // the folder for the tree of links
-  by: Text?,            // the ways in, with commas between (default: as last time, or mixed)
+  catalog: cli.File,  // a CSV file: file, title, composer, instruments, period, difficulty, pinned
+  scores: cli.File,  // the folder that the catalog's files are in
+  shelf: cli.File,  // the folder for the tree of links
+  by: Text?,  // the ways in, with commas between (default: as last time, or mixed)
   max_entries: Limit?,  // the most entries in a folder (default: as last time, or 20)
-  links: Bool,          // show the links in the preview's tree, as well as the folders
-  apply: Bool,          // make the changes
+  links: Bool,  // show the links in the preview's tree, as well as the folders
+  apply: Bool,  // make the changes
 }
 
 Options is cli.Cli {

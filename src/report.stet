@@ -10,24 +10,36 @@ import ./ways { Ways }
 
 // Draws the folders, each with the number of scores below it.
 pub fn drawing(shelf_name: Str, plan: Plan, shows_links: Bool) -> List<Text> {
-  ["{shelf_name} ({plan.score_count})"] + branches(plan.contents, "", shows_links)
+  pinned: List<Text> = if shows_links { plan.pinned.map(link => link.path) } else { [] }
+  ["{shelf_name} ({plan.score_count})"] + branches(plan.contents, "", shows_links, pinned)
 }
 
-fn branches(contents: Contents, indent: Str, shows_links: Bool) -> List<Text> {
-  var lines = List<Text>()
+// `pinned` has the names of the links to draw after the folders.
+fn branches(contents: Contents, indent: Str, shows_links: Bool, pinned: [Text] = []) -> List<Text> {
   match contents {
     :links(cards) => if shows_links {
-      for at, card in cards {
-        lines.push(
-          "{indent}{if at == cards.size - 1 { "└──" } else { "├──" }} {card.link.spelling}"
-        )
+      leaves(cards.map(card => card.link.spelling), indent)
+    } else {
+      []
+    }
+    :folders(folders) => {
+      var lines = List<Text>()
+      for at, folder in folders.sorted_by(each => display_order(each.label)) {
+        is_last = at == folders.size - 1 and pinned.is_empty()
+        (twig, stem) = if is_last { ("└──", "    ") } else { ("├──", "│   ") }
+        lines.push("{indent}{twig} {folder.name} ({folder.score_count})")
+        lines.append(branches(folder.contents, indent + stem, shows_links))
       }
+
+      lines + leaves(pinned, indent)
     }
-    :folders(folders) => for at, folder in folders.sorted_by(each => display_order(each.label)) {
-      (twig, stem) = if at == folders.size - 1 { ("└──", "    ") } else { ("├──", "│   ") }
-      lines.push("{indent}{twig} {folder.name} ({folder.score_count})")
-      lines.append(branches(folder.contents, indent + stem, shows_links))
-    }
+  }
+}
+
+fn leaves(names: [Text], indent: Str) -> List<Text> {
+  var lines = List<Text>()
+  for at, name in names {
+    lines.push("{indent}{if at == names.size - 1 { "└──" } else { "├──" }} {name}")
   }
 
   lines

@@ -1,0 +1,196 @@
+// The owner's examples of pinning scores, and others, run by the real main.
+import io
+import server/scenarios { CommandResult, main_host, run_command, write_file }
+import ./main
+import ./samples { header_with_pins }
+
+const preview_command = "catalog.csv scores shelf"
+const apply_command = "{preview_command} --apply"
+
+// Writes the catalog, and a score file for each of its rows.
+fn stock_up(rows: Str) {
+  write_file("catalog.csv", header_with_pins + rows)
+  for row in rows.lines() {
+    file = row.cut(',').0
+    write_file("scores/{file}", "music of {file}")
+  }
+}
+
+fn with_stock(rows: Str, scene: fn()) {
+  scenarios.run(main.main, autostart: false, () => {
+    stock_up(rows)
+    scene()
+  })
+}
+
+fn refused(message: Str) -> CommandResult {
+  CommandResult { exit_code: 1, stderr: "shelves: {message}\n" }
+}
+
+const first_stock = """
+  air.pdf,Air,Bach,Violin,Baroque,2,No
+  bourree.pdf,Bourree,Bach,Violin,Baroque,2,
+  duet.pdf,Duet,Bach,Violin;Cello,Baroque,2,yes
+  gigue.pdf,Gigue,Bach,Cello,Baroque,2,
+  minuet.pdf,Minuet,Bach,Violin,Baroque,2,
+  prelude.pdf,Prelude,Bach,Cello,Baroque,2, YES 
+
+  """
+
+const first_changes = """
+  + Duet - Bach.pdf -> duet.pdf
+  + Instrument - Cello/
+  + Instrument - Cello/Duet - Bach.pdf -> duet.pdf
+  + Instrument - Cello/Gigue - Bach.pdf -> gigue.pdf
+  + Instrument - Cello/Prelude - Bach.pdf -> prelude.pdf
+  + Instrument - Violin/
+  + Instrument - Violin/Air - Bach.pdf -> air.pdf
+  + Instrument - Violin/Bourree - Bach.pdf -> bourree.pdf
+  + Instrument - Violin/Duet - Bach.pdf -> duet.pdf
+  + Instrument - Violin/Minuet - Bach.pdf -> minuet.pdf
+  + Prelude - Bach.pdf -> prelude.pdf
+  """
+
+test "pinned links are drawn after the folders, and are made like any others" with scenarios {
+  drawing = """
+    shelf (6)
+    ├── Instrument - Cello (3)
+    │   ├── Duet - Bach.pdf
+    │   ├── Gigue - Bach.pdf
+    │   └── Prelude - Bach.pdf
+    ├── Instrument - Violin (4)
+    │   ├── Air - Bach.pdf
+    │   ├── Bourree - Bach.pdf
+    │   ├── Duet - Bach.pdf
+    │   └── Minuet - Bach.pdf
+    ├── Duet - Bach.pdf
+    └── Prelude - Bach.pdf
+    """
+  summary =
+    "Would add 9 links and 2 folders, and remove 0 links and 0 folders. To do that, add --apply."
+  with_stock(first_stock, () => {
+    expect run_command("{preview_command} -n 5 --links")
+      == CommandResult { stdout: "{drawing}\n\n{first_changes}\n\n{summary}\n" }
+    expect run_command("{apply_command} -n 5") == CommandResult {
+      stdout: "{first_changes}\n\nAdded 9 links and 2 folders, and removed 0 links and 0 folders.\n",
+    }
+
+    expect main_host().run_function(() => io.read_text("shelf/Duet - Bach.pdf"))
+      == "music of duet.pdf"
+  })
+}
+
+const later_stock = """
+  air.pdf,Air,Bach,Violin,Baroque,2,yes
+  bourree.pdf,Bourree,Bach,Violin,Baroque,2,
+  duet.pdf,Duet,Bach,Violin;Cello,Baroque,2,no
+  gigue.pdf,Gigue,Bach,Cello,Baroque,2,
+  minuet.pdf,Minuet,Bach,Violin,Baroque,2,
+
+  """
+
+test "a pinned link goes when its score is unpinned or leaves the catalog" with scenarios {
+  expected = """
+    - Duet - Bach.pdf -> duet.pdf
+    - Instrument - Cello/Prelude - Bach.pdf -> prelude.pdf
+    - Prelude - Bach.pdf -> prelude.pdf
+    + Air - Bach.pdf -> air.pdf
+
+    Added 1 link and 0 folders, and removed 3 links and 0 folders.
+
+    """
+  with_stock(first_stock, () => {
+    expect run_command("{apply_command} -n 5").exit_code == 0
+    stock_up(later_stock)
+    expect run_command(apply_command) == CommandResult { stdout: expected }
+  })
+}
+
+test "an answer other than yes or no changes nothing" with scenarios {
+  unchanged = """
+    shelf (5)
+    ├── Instrument - Cello (2)
+    └── Instrument - Violin (4)
+
+    No links need to change.
+
+    """
+  with_stock(first_stock, () => {
+    expect run_command("{apply_command} -n 5").exit_code == 0
+    stock_up(later_stock)
+    expect run_command(apply_command).exit_code == 0
+
+    gigue = "Gigue,Bach,Cello,Baroque,2,"
+    stock_up(later_stock.replace(",yes", ",").replace(",no", ",").replace(gigue, "{gigue}maybe"))
+    expect run_command(apply_command)
+      == refused(`line 5: pinned is "maybe", and not yes, no or blank`)
+
+    stock_up(later_stock)
+    expect run_command(preview_command) == CommandResult { stdout: unchanged }
+  })
+}
+
+test "an undivided top folder's link stays there when the ways change" with scenarios {
+  rows = """
+    air.pdf,Air,Bach,Violin,Baroque,2,
+    romance.pdf,Romance,Elgar,Violin,Romantic,4,yes
+    """
+  undivided = """
+    + Air - Bach.pdf -> air.pdf
+    + Romance - Elgar.pdf -> romance.pdf
+
+    Added 2 links and 0 folders, and removed 0 links and 0 folders.
+
+    """
+  with_two_ways = """
+    ! the ways in change from mixed to composer,mixed
+    - Air - Bach.pdf -> air.pdf
+    + By composer/
+    + By composer/Composer - Bach/
+    + By composer/Composer - Bach/Air - Bach.pdf -> air.pdf
+    + By composer/Composer - Elgar/
+    + By composer/Composer - Elgar/Romance - Elgar.pdf -> romance.pdf
+    + Mixed/
+    + Mixed/Air - Bach.pdf -> air.pdf
+    + Mixed/Romance - Elgar.pdf -> romance.pdf
+
+    Added 4 links and 4 folders, and removed 1 link and 0 folders.
+
+    """
+  with_stock(rows, () => {
+    expect run_command(apply_command) == CommandResult { stdout: undivided }
+    expect run_command("{apply_command} --by composer,mixed")
+      == CommandResult { stdout: with_two_ways }
+  })
+}
+
+test "pinned links have the numbers and the order that links have in any folder" with scenarios {
+  rows = """
+    ten.pdf,Study No. 10,Sor,Guitar,Classical,3,yes
+    two.pdf,Study No. 2,Sor,Guitar,Classical,2,
+    urtext.pdf,Study No. 2,Sor,Guitar,Classical,2,yes
+    """
+  expected = """
+    shelf (3)
+    ├── Instrument - Guitar (3)
+    │   ├── Study No. 2 - Sor.pdf
+    │   ├── Study No. 2 - Sor (2).pdf
+    │   └── Study No. 10 - Sor.pdf
+    ├── Study No. 2 - Sor (2).pdf
+    └── Study No. 10 - Sor.pdf
+
+    + Instrument - Guitar/
+    + Instrument - Guitar/Study No. 10 - Sor.pdf -> ten.pdf
+    + Instrument - Guitar/Study No. 2 - Sor (2).pdf -> urtext.pdf
+    + Instrument - Guitar/Study No. 2 - Sor.pdf -> two.pdf
+    + Study No. 10 - Sor.pdf -> ten.pdf
+    + Study No. 2 - Sor (2).pdf -> urtext.pdf
+
+    Would add 5 links and 1 folder, and remove 0 links and 0 folders. To do that, add --apply.
+
+    """
+  with_stock(rows, () => {
+    expect run_command("{preview_command} --by instrument --links")
+      == CommandResult { stdout: expected }
+  })
+}
