@@ -194,3 +194,26 @@ test "pinned links have the numbers and the order that links have in any folder"
       == CommandResult { stdout: expected }
   })
 }
+
+fn no_room(limit: Int, entries: Str) -> CommandResult {
+  advice = "Pin fewer, change --by, or raise --max-entries"
+  refused("the top folder would have over {limit} entries: {entries}. {advice}")
+}
+
+test "no shelf is made if the pinned links don't fit" with scenarios {
+  with_stock(first_stock, () => {
+    expect run_command("{each(preview_command, apply_command)} --by instrument -n 3")
+      == no_room(3, "2 folders and 2 pinned scores")
+    expect not main_host().run_function(() => io.exists("shelf"))
+  })
+}
+
+test "stock that crowds the pinned links out is refused until the limit is raised" with scenarios {
+  with_stock(first_stock, () => {
+    expect run_command("{apply_command} --by instrument -n 4").exit_code == 0
+    stock_up("{first_stock}solo.pdf,Solo,Bach,Oboe,Baroque,2,\n")
+    expect run_command(apply_command) == no_room(4, "3 folders and 2 pinned scores")
+    expect run_command("{apply_command} -n 5").stdout
+      .ends_with("Added 1 link and 1 folder, and removed 0 links and 0 folders.\n")
+  })
+}

@@ -79,9 +79,7 @@ fn apply(options: Options, by: Ways?) -> Text {
   // A missing shelf can't be locked, and isn't made for a run that's refused. So the catalog is
   // read early then, which will do if no other run gets to the shelf first.
   early = if io.exists(options.shelf.path()) { none } else { some(read_scores(options)) }
-  if early is some(listed) and by is some(chosen) {
-    plan.check_ways(chosen, listed, options.max_entries else Memory {}.max_entries)
-  }
+  if early is some(listed) { check_new_shelf(listed, options.max_entries, by) }
 
   existing = shelf.open_to_change(options.shelf.path(), options.scores.path())
   scores = if early is some(first) and existing.is_new { first } else { read_scores(options) }
@@ -91,6 +89,14 @@ fn apply(options: Options, by: Ways?) -> Text {
     report.change_list(existing.ways(), planned, needed),
     [report.summary(needed, is_applied: true)],
   ])
+}
+
+fn check_new_shelf(scores: [Score], max_entries: Limit?, by: Ways?) {
+  limit = max_entries else Memory {}.max_entries
+  if by is some(chosen) { plan.check_ways(chosen, scores, limit) }
+
+  // It takes a whole plan to tell whether the pinned links fit.
+  if scores.any(score => score.is_pinned) { _ = plan.make(scores, Memory {}, limit, by) }
 }
 
 fn work_out(
