@@ -1,6 +1,6 @@
 // The owner's examples of pinning scores, and others, run by the real main.
 import io
-import server/scenarios { CommandResult, main_host, run_command, write_file }
+import server/scenarios { CommandResult, main_host, read_file, run_command, write_file }
 import ./main
 import ./samples { header_with_pins }
 
@@ -215,5 +215,21 @@ test "stock that crowds the pinned links out is refused until the limit is raise
     expect run_command(apply_command) == no_room(4, "3 folders and 2 pinned scores")
     expect run_command("{apply_command} -n 5").stdout
       .ends_with("Added 1 link and 1 folder, and removed 0 links and 0 folders.\n")
+  })
+}
+
+test "a browser's file in a pinned link's way is kept, and no link is renamed" with scenarios {
+  path: Path = "shelf/{each("Thumbs.db", "thumbs.DB")}"
+  with_stock("Thumbs.db,,,,,,no", () => {
+    expect run_command("{apply_command} --by composer").exit_code == 0
+    write_file("{path}", "view")
+    stock_up("Thumbs.db,,,,,,yes")
+    expect run_command(each(preview_command, apply_command))
+      == refused("shelf/Thumbs.db is in a pinned link's way. Move it off the shelf")
+    expect read_file("{path}") == "view"
+
+    main_host().run_function(() => io.remove(path))
+    expect run_command(apply_command).stdout
+      == "+ Thumbs.db -> Thumbs.db\n\nAdded 1 link and 0 folders, and removed 0 links and 0 folders.\n"
   })
 }

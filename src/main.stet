@@ -116,9 +116,13 @@ fn work_out(
   plan.check_ways(by else memory.ways, scores, limit)
   var planned = plan.make(scores, memory, limit, by)
 
-  // A score can be called Thumbs.db too, and it's the link that gives way.
-  if existing is some(found) and found.has_browser_file_in_way(planned.entries) {
-    planned = plan.make(scores, memory, limit, by, reserved: browser_files.names)
+  // A score can be called Thumbs.db too, and it's the link that gives way. But pinning mustn't
+  // rename a score's links, so `Shelf.check` refuses a pinned link that's blocked.
+  if existing is some(found) {
+    blocked = planned.entries.filter(entry => found.has_browser_file_in_way(entry))
+    if blocked.any(link => not planned.pinned.has(link)) {
+      planned = plan.make(scores, memory, limit, by, reserved: browser_files.names)
+    }
   }
 
   shelf.check_depth(planned.entries)

@@ -117,17 +117,17 @@ pub fn check_depth(entries: [Entry]) {
 }
 
 // This ignores case, as some disks do.
-pub fn Shelf.has_browser_file_in_way(self, wanted: [Entry]) -> Bool {
-  wanted.any(entry => {
-    browser_files.is_named(entry.path)
-      and not @entries.has(entry)
-      and @left_by_browsers.any(path => path.equals_no_case_ascii(entry.path))
-  })
+pub fn Shelf.has_browser_file_in_way(self, wanted: Entry) -> Bool {
+  browser_files.is_named(wanted.path)
+    and not @entries.has(wanted)
+    and @left_by_browsers.any(path => path.equals_no_case_ascii(wanted.path))
 }
 
 // Refuses changes that couldn't be finished, or that would take a score for a browser's file.
 pub fn Shelf.check(self, changes: Changes, scores: [Score]) {
-  var reasons = List<Text>()
+  var reasons = changes.additions
+    .filter(entry => @has_browser_file_in_way(entry))
+    .map(link => "{@folder.name_of(link.path)} is in a pinned link's way. Move it off the shelf")
   going = Set.of(changes.removals().map(entry => entry.path))
   on_shelf = scores.filter_map(score => @places.path_on_shelf(score.file))
   for path in Set.of(@hidden + on_shelf) {
