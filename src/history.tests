@@ -29,11 +29,15 @@ fn Shop.edit_catalog(edit self, change: Edit) {
   }
 }
 
+fn Shop.files_at(self, picks: Picks) -> List<Text> {
+  if @listed.is_empty() { return [] }
+  picks.map(pick => @listed[Int(pick) % @listed.size].file)
+}
+
 // Each score file holds its own name, so opening a link shows where it really leads.
-fn browse() -> List<Entry> {
+fn browse(shelf: Path = "shelf") -> List<Entry> {
   main_host().run_function(() => {
-    if not io.exists("shelf") { return [] }
-    shelf: Path = "shelf"
+    if not io.exists(shelf) { return [] }
     visible = io.walk(shelf, _ => true).filter(found => {
       found.name != ".shelves.json" and not found.name.ends_with("/Thumbs.db")
     })
@@ -119,8 +123,30 @@ fn run_week(rows: [Row], limit: Int, old_ways: [Text], ways: [Text], options: St
   )
 }
 
-// Each week may have `picks`, which choose new ways in.
-fn check_weeks(first_limit: SmallLimit, weeks: [Week], picks: [Picks] = []) {
+// The twin is a second shelf with the same history, but for its pins. It has to match the first,
+// which has had its run this week, with just the pinned links added.
+fn run_twin(rows: [Row], pinned: [Text], limit: Int, options: Str) {
+  write_file("pinned.csv", model.catalog_with_pins(rows, pinned))
+  before = browse("twin")
+  expected = model.with_pins(browse(), pinned)
+  preview = run_command("pinned.csv scores twin --links{options}")
+  applied = run_command("pinned.csv scores twin --apply{options}")
+  after = browse("twin")
+  if expected.count(entry => model.parent_of(entry.path) == "") > limit {
+    expect applied.exit_code == 1 and preview == applied and after == before
+    expect run_command("catalog.csv scores twin --apply{options}").exit_code == 0
+  } else {
+    expect applied.exit_code == 0 and Set.of(after) == Set.of(expected)
+    changes = change_lines("-", before, after) + change_lines("+", after, before)
+    expect printed_changes(preview.stdout) == changes and printed_changes(applied.stdout) == changes
+    expect drawn_paths(preview.stdout).sorted() == counted_paths(after).sorted()
+  }
+
+  expect scenarios.read_file("twin/.shelves.json") == scenarios.read_file("shelf/.shelves.json")
+}
+
+// Each week may have `picks`, which choose new ways in, and `pins`, which choose rows to pin.
+fn check_weeks(first_limit: SmallLimit, weeks: [Week], picks: [Picks] = [], pins: [Picks] = []) {
   scenarios.run(main.main, autostart: false, () => {
     main_host().run_function(() => io.make_folders("scores"))
     var shop = Shop {}, limit: Int = first_limit, ways: List<Text> = ["mixed"]
@@ -144,6 +170,9 @@ fn check_weeks(first_limit: SmallLimit, weeks: [Week], picks: [Picks] = []) {
       ways.truncate(limit)
       if ways != old_ways { options.add(" --by {ways.join(",")}") }
       run_week(shop.listed, limit, old_ways, ways, options, edited)
+      if pins.get(number) is some(picked) {
+        run_twin(shop.listed, shop.files_at(picked), limit, options)
+      }
     }
 
     for row in shop.listed + shop.sold_out {
@@ -162,4 +191,14 @@ test "it does so too as the ways change" (limit: SmallLimit, weeks: [Week; 3], p
     with scenarios {
   set_time_limit(120s)
   check_weeks(limit, weeks, picks)
+}
+
+test "pins add their own links and change nothing else, or are refused for lack of room" (
+  limit: SmallLimit,
+  weeks: [Week; 3],
+  picks: [Picks; 3],
+  pins: [Picks; 3],
+) with scenarios {
+  set_time_limit(120s)
+  check_weeks(limit, weeks, picks, pins)
 }

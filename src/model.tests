@@ -60,13 +60,28 @@ pub fn rows_of(batches: [Batch], prefix: Str = "") -> List<Row> {
   rows
 }
 
+fn Row.cells(self) -> Text {
+  "{@file},{@title},{@composer},{@instruments.join(";")},{@period},{@difficulty}"
+}
+
 pub fn catalog_of(rows: [Row]) -> Text {
-  samples.header
-    + rows
-      .map(row => {
-        "{row.file},{row.title},{row.composer},{row.instruments.join(";")},{row.period},{row.difficulty}\n"
-      })
-      .join("")
+  samples.header + rows.map(row => "{row.cells()}\n").join("")
+}
+
+// `pinned` has the files of the scores to pin.
+pub fn catalog_with_pins(rows: [Row], pinned: [Text]) -> Text {
+  lines = rows.map(row => "{row.cells()},{if pinned.has(row.file) { "yes" } else { "no" }}\n")
+  samples.header_with_pins + lines.join("")
+}
+
+// Copies each pinned score's link to the top folder, unless it's there already.
+pub fn with_pins(entries: [Entry], pinned: [Text]) -> List<Entry> {
+  var shelved: List<Entry> = entries
+  for link in entries.filter(entry => pinned.any(file => entry.file == file)) {
+    shelved.push_unique(Entry { ..link, path: link.path.cut_last('/').1 else link.path })
+  }
+
+  shelved
 }
 
 pub fn parent_of(path: Str) -> Str {
