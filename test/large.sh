@@ -1,5 +1,6 @@
 #!/bin/sh
-# Shelves 20,000 scores on a real disk, adds 2,000 more, lowers the limit, and adds every way in.
+# Shelves 20,000 scores on a real disk, adds 2,000 more, lowers the limit, adds every way in, and
+# pins two scores.
 set -eu
 export LC_ALL=C
 
@@ -65,3 +66,16 @@ done
 # Each composer has just one folder.
 sed 1d catalog.csv | cut -d, -f3 | sort -u | sed 's/^/Composer - /' > composers
 find 'shelf/By composer' -name 'Composer - *' -printf '%f\n' | sort | cmp - composers
+
+# Pinning adds links to the top folder while it has room, and touches no other link.
+pin_every() {
+  awk -v step="$1" '{ print $0 "," (NR == 1 ? "pinned" : (NR - 1) % step ? "" : "yes") }' catalog.csv > pinned.csv
+  "$PROGRAM" pinned.csv scores shelf --apply > out 2> err
+}
+
+list_links > before
+pin_every 10000
+if pin_every 1; then echo "every score was pinned"; exit 1; fi
+grep -q '5 folders and 22,\?000 pinned scores' err
+changed=$(list_links | comm -3 before - | sed 's|^\tshelf/[^/]*\t||' | sort | xargs)
+[ "$changed" = '../scores/10000.pdf ../scores/20000.pdf' ]
