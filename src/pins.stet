@@ -1,10 +1,12 @@
 // A pinned score has one more link, in the top folder. These links are added to a tree that's
 // already laid out, so that they can't move or rename any other.
+part proofs/pins
+
 import unicode
 import ./catalog { Refusal, Score }
 import ./divisions { Limit }
 import ./link_names { LinkName }
-import ./shelf_paths { Entry, check_names }
+import ./shelf_paths { Entry, check_names, has_folders_first, is_directly_in, is_name, is_prefix }
 import ./tree { Contents, Folder }
 
 // Returns the links that go beside the top folder's folders, in the order of their names. An
@@ -12,10 +14,36 @@ import ./tree { Contents, Folder }
 pub fn links_for(top: Contents, scores: [Score], names: [LinkName], limit: Limit) -> List<Entry> {
   require scores.size == names.size
 
+  // A run is only refused if a link has no room, or has a folder's name.
+  claim fails == (top is :folders(beside) and are_crowded_out(scores, names, beside, limit))
+
+  // Each pinned score gets one link, with its own name, and no other score does.
+  claim if succeeds {
+    result.size == if top is :folders(_) { scores.count(score => score.is_pinned) } else { 0 }
+  }
+
+  claim if succeeds and top is :folders(_) {
+    every at, score in scores {
+      if score.is_pinned { result.has(link_to(score, names[at])) }
+    }
+  }
+
+  claim if succeeds {
+    every link in result {
+      any at, score in scores { score.is_pinned and link == link_to(score, names[at]) }
+    }
+  }
+
+  claim if succeeds { fit_beside(result, top, limit) }
+
   :folders(folders) = top else return []
   var links = List<Entry>()
   for at, score in scores {
-    if score.is_pinned { links.push(Entry { path: names[at].text, file: score.file }) }
+    invariant every earlier, done in scores[..at] {
+      if done.is_pinned { links.has(link_to(done, names[earlier])) }
+    }
+
+    if score.is_pinned { links.push(link_to(score, names[at])) }
   }
 
   check_fit(links, folders, limit)
@@ -24,9 +52,14 @@ pub fn links_for(top: Contents, scores: [Score], names: [LinkName], limit: Limit
   links
 }
 
+fn link_to(score: Score, name: LinkName) -> Entry { Entry { path: name.text, file: score.file } }
+
 // Nothing may give way to a pinned link, so the run is refused if one has no room, or if its name
 // is taken. This ignores case, as some disks do.
 fn check_fit(links: [Entry], folders: [Folder], limit: Limit) {
+  claim fails
+    == (folders.size + links.size > limit or any link in links { is_taken(link.path, folders) })
+
   if folders.size + links.size > limit {
     pinned = links.size.with_noun("pinned score", "pinned scores")
     entries = "{folders.size.with_noun("folder", "folders")} and {pinned}"

@@ -118,6 +118,27 @@ pub fn make(
     }
   }
 
+  // A pinned score has a link in the top folder, and no other score gets an extra one. The claims
+  // on `pins.links_for` say just when they're refused.
+  claim if fails {
+    any score in scores { score.is_pinned }
+  }
+
+  claim if succeeds {
+    every score in scores {
+      if score.is_pinned {
+        any entry in result.entries { entry.file == score.file and is_directly_in(entry.path, "") }
+      }
+    }
+  }
+
+  claim if succeeds {
+    every link in result.pinned {
+      is_directly_in(link.path, "")
+        and any score in scores { score.is_pinned and link.file == score.file }
+    }
+  }
+
   // Each way is laid out from its own memory, whatever the others are. The claims on
   // `branches.make` and `indexes.make` say which divisions stay, and which are marked.
   claim if succeeds {
@@ -163,6 +184,16 @@ pub fn make(
   }
 
   pinned = pins.links_for(contents, scores, names, max_entries)
+  proof pins.paths_stay_in_order(contents, entries, pinned, max_entries)
+  prove every score in scores {
+    any entry in entries { entry.file == score.file }
+  }
+
+  prove if contents is :links(_) {
+    every entry in entries { is_directly_in(entry.path, "") }
+  }
+
+  prove every link in pinned { is_directly_in(link.path, "") }
   Plan {
     stock: proof_only(stock),
     contents,
