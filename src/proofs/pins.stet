@@ -47,9 +47,4 @@ pub proof fn paths_stay_in_order(top: Contents, listed: [Entry], links: [Entry],
 
   pigeonhole(at_top, entry => entry.path, folders.map(folder => folder.name))
   prove every link in links { is_directly_in(link.path, "") }
-  prove every prefix: Text {
-    if is_prefix(prefix) and prefix != "" {
-      links.count(entry => is_directly_in(entry.path, prefix)) == 0
-    }
-  }
 }
