@@ -9,8 +9,8 @@ have ways in by one attribute, where staff can look up any composer or instrumen
     shelves CATALOG SCORES SHELF [--by LIST] [--max-entries N] [--links] [--apply]
 
 - CATALOG is a UTF-8 CSV file with the columns `file`, `composer`, `instruments`, `period` and
-  `difficulty`, and optionally `title`. Only `file` has to be filled in. Put `;` or `,` between
-  instruments.
+  `difficulty`, and optionally `title` and `pinned`. Only `file` has to be filled in. Put `;` or `,`
+  between instruments.
 - SCORES is the folder that those files are in. It's only ever read.
 - SHELF is the folder for the tree. The first time, it has to be new or empty. The files that
   Windows and macOS leave when you browse (`.DS_Store`, `Thumbs.db` and `desktop.ini`) don't count,
@@ -36,6 +36,22 @@ forgotten, so to redo a poor tree, apply a run without it and then ask for it ag
 
 In the mixed way, rare composers go under "Other composers". When that's full it's divided inside
 itself, and over time this can get very deep. A way by composer avoids it.
+
+## Pinning scores
+
+Put `yes` in the `pinned` column to give a score one more link, directly in the top folder, with the
+same name as its others. `no` or a blank doesn't pin it. Capitals and surrounding spaces don't
+matter, and anything else refuses the run. There's just one such link, whatever the ways in, and an
+undivided top folder has it already. Pinning or unpinning never moves or renames another link.
+
+Pinned links count toward `--max-entries`, and the top folder's folders don't make room for them. If
+they don't fit, even because new stock needs another folder there, the run is refused and changes
+nothing. You can pin fewer, or raise the limit, which moves nothing on an existing shelf. A new shelf
+may use a higher limit for more folders, so apply it without pins first. With several ways in, the
+top folder has just a folder for each, and the rest of its room is always free for pins.
+
+A run is also refused if a pinned link needs the name of a folder beside it, or of a file such as
+`Thumbs.db` that's there.
 
 ## Try it
 
@@ -95,14 +111,19 @@ That preview begins:
 
 ## What's proved, and what's only tested
 
-Proved of the plan, for any scores and any earlier divisions, provided that planning finishes:
+Proved of the plan, for any scores and any earlier divisions, provided that planning finishes and
+isn't refused:
 
 - In every way, every score is reached through labels that fit its row's composer, period and
   difficulty, and by each of its instruments.
 - Every link is to a score in the catalog, whose row fits each label on the link's path. For a duet,
   one of its instruments fits them all.
-- No folder has more entries than the limit.
-- The paths that are listed are exactly that tree's, and none comes twice.
+- No folder has more entries than the limit, counting pinned links.
+- The paths that are listed are exactly that tree's and the pinned links', and none comes twice.
+- Every pinned score has a link directly in the top folder. One is added for each if that folder is
+  divided, and none otherwise. No other score gets one.
+- Pinned links are refused just if they'd put the top folder over the limit, or one has the name of a
+  folder there. A plan with nothing pinned is never refused for those reasons.
 - A way's tree, and what's remembered of it, depend only on the scores, their links' names, the
   limit and its own memory. So adding or dropping another way doesn't change its divisions.
 - In a way by an attribute, each value in stock has a folder, directly in the way or its ranges,
@@ -158,9 +179,11 @@ Only tested:
 - That a folder's name, as staff would read it, says what its label does, and that no two names
   differ only in case.
 - That a link has its score's title, and keeps its name from run to run.
+- That a pinned link has the same name as the score's others, that pinning changes no other link and
+  nothing that's remembered, and that no shelf is made if the pinned links don't fit.
 - Reading the shelf and its memory back, and using the limit that it remembers.
-- Which names are a browser's, that such files don't stop a run, and that a score with such a name
-  is never removed.
+- Which names are a browser's, that such files only stop a run if they're in a pinned link's way,
+  and that a score with such a name is never removed.
 - That a full range is split, and how it's cut. That the folder above is only marked if it had no
   room, and that a new shelf has no splits.
 - That a value has no second folder and keeps its spelling, and that "Unknown" is directly in its way.
@@ -181,5 +204,6 @@ Only tested:
 
 A catalog of 100,000 scores took 2 to 5 seconds to preview and 4 to 8 to apply, in about 350 MB.
 A run that splits a range took about a second more. With all five ways, it took about 8 seconds to
-preview and 15 to apply, in about 1 GB.
+preview and 15 to apply, in about 1 GB. If scores are pinned, the run that makes a shelf's folder
+plans it twice, which adds about the time of a preview.
 NOTES.md has the finer rules.
