@@ -111,56 +111,58 @@ That preview begins:
 
 ## What's proved, and what's only tested
 
+A run plans the tree, lists the changes that the shelf needs, and then applies them.
+
 Proved of the plan, for any scores and any earlier divisions, provided that planning finishes and
 isn't refused:
 
 - In every way, every score is reached through labels that fit its row's composer, period and
   difficulty, and by each of its instruments.
 - Every link is to a score in the catalog, whose row fits each label on the link's path. For a duet,
-  one of its instruments fits them all.
+  one of its instruments fits them all. A range of titles goes by the link's name.
 - No folder has more entries than the limit, counting pinned links.
-- The paths that are listed are exactly that tree's and the pinned links', and none comes twice.
-- Every pinned score has a link directly in the top folder. One is added for each if that folder is
-  divided, and none otherwise. No other score gets one.
-- Pinned links are refused just if they'd put the top folder over the limit, or one has the name of a
-  folder there. A plan with nothing pinned is never refused for those reasons.
+- The planned paths are just the tree's folders and links, and the pinned links. None comes twice.
+- Every pinned score has a link directly in the top folder. That's one extra link if the folder is
+  divided, and its usual link if not. No other score gets an extra one.
+- The plan refuses pinned links when they'd put the top folder over the limit, or one has the name
+  of a folder there, and at no other time.
 - A way's tree, and what's remembered of it, depend only on the scores, their links' names, the
   limit and its own memory. So adding or dropping another way doesn't change its divisions.
 - In a way by an attribute, each value in stock has a folder, directly in the way or its ranges,
-  with all of the value's scores and no others. What's inside it depends only on those scores, the
-  limit and the value's own divisions, whatever happens to the ranges.
+  with all of the value's scores and no others. What's inside it depends only on those scores, their
+  links' names, the limit and the value's own divisions, whatever happens to the ranges.
 
-Proved of each branch, where a branch is the mixed way, the inside of a value's folder, or a way's
-ranges with each value as one score:
+Proved of the plan from one run to the next. This holds in the mixed way, inside a value's folder,
+and of a way's ranges, where each value counts as one score:
 
-- A range is only split if it, or a folder inside it, would have too many entries. The folder that
-  it was in keeps all its other ranges, or is marked with `!` too, or is inside one that is.
-- Every other folder's old division stays, unless the folder's stock would give it too many entries,
-  or it's inside one that's split or had no room for a split. It keeps its attribute and its ranges
-  or named values, and a value that has been under "Other" is neither named nor forgotten. Of these
-  divisions, the ones to be marked are just those that don't stay.
-- The division that each folder uses is remembered under that folder's path, and a folder that's out
-  of stock keeps the one that it had, with the same exceptions.
-- The next run leaves a score in each folder that it was in, unless that folder is split or one
-  above it is marked. It may be further down inside that folder. That's for a score whose row and
-  link name haven't changed.
+- A range is only split if it, or a folder inside it, would have too many entries. The folder above
+  keeps its other ranges, unless that folder or one further up is marked with `!` too.
+- What's inside a folder that's split, or that had no room for a split, may be divided afresh. Any
+  other folder keeps its division unless that would give it too many entries, and is marked just if
+  its division changes.
+- A division that's kept has the same attribute, and all of its ranges or named values. A value that
+  has been under "Other" stays there.
+- Each folder's division is remembered for the next run. A folder that's out of stock keeps its
+  division too, by the same rules.
+- If a score's row and link name haven't changed, it stays in each folder that it was in, unless that
+  folder is split or one above it is marked. It may be further down inside that folder.
 
-Proved of the changes:
+Proved of the list of changes, provided that reading the shelf gives each path once, and a folder
+before what it holds:
 
-- They add just the paths that are missing, and remove just those that aren't wanted.
-- A folder is made before what goes in it, and emptied before it goes. Only what's in the way of a
-  new name is listed to go first, and no new link is removed afterward. These take it that the disk
-  is listed with each path once, and a folder before what it holds.
+- It adds just the paths that are missing, and removes just those that aren't wanted.
+- It makes a folder before what goes in it, and empties a folder before it goes.
+- It adds before it removes, except for what has the name of something new, or is inside that. It
+  never removes a link that it has added.
 
 Proved of the command:
 
 - A preview writes nothing.
 - Applying saves no file but the shelf's `.shelves.json`, and renames nothing. It only removes what
-  it has just seen to be a link, a folder, or a plain file with a browser's name. Such a file has to
-  be inside a folder that's going.
+  it has just seen to be a link, a folder, or a plain file with a browser's name, such as `Thumbs.db`.
 - Applying makes no path that's too long for Linux to open, if the shelf's own is at most 255 bytes.
-- Applying saves the plan's memory first, and then asks the disk for the changes that were worked
-  out, and no others but for those files. If it succeeds, it has been through them all.
+- Applying saves `.shelves.json` first. Then it only touches the paths in the list of changes, and
+  browsers' files in folders that are going. If it succeeds, it has been through the whole list.
 
 Checked as it runs:
 
@@ -195,7 +197,10 @@ Only tested:
   that's dropped.
 - That a series stays shallow. 2,500 hymns, ten at a time, lie at most four folders deep.
 - That a link's target leads to its score's file, and that a link which can't be made stops the run.
-- That a score which moves can be found throughout.
+- That applying follows the list's order. That's what keeps a new link from being removed, and lets
+  staff find a score throughout its move.
+- That a browser's file is only removed along with its folder. The proofs would also allow removing
+  one that has taken the place of a link that's going.
 - That a run doesn't undo one that had a newer catalog.
 - That planning always finishes, and that its choices are good ones. The proofs would allow nearly
   empty folders, and a tree that's far deeper than it needs to be.
