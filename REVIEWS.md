@@ -36,3 +36,70 @@ Two other gaps are as earlier tickets settled them:
 - "Other composers" gets deep. With three new composers a run, four scores each and all else alike,
   it's 16 folders deep at 1,200 scores, and 63 at 4,800.
 - A catalog that's cut short at the end of a row is taken as less stock, and the other links go.
+
+## 2027-01-07, of 792769c
+
+Three bugs found. None loses a score, or puts a folder over the limit.
+
+### Bugs, worst first
+The rows below have the columns `file,title,composer,instruments,period,difficulty`.
+
+1. **Familiar folders can go with no `!` mark.** Apply the first four of these rows with `-n 3`, and
+   then all six. "Titles G to Z" now holds "Instrument - Cello" and "Instrument - Violin".
+
+       1.pdf,Air,Bach,Violin,,
+       2.pdf,Bourree,Bach,Violin,,
+       3.pdf,Gigue,Bach,Violin,,
+       4.pdf,Minuet,Bach,Violin,,
+       5.pdf,Prelude,Bach,Cello,,
+       6.pdf,Sarabande,Bach,Cello,,
+
+   Replace the last three with these, and preview or apply:
+
+       7.pdf,Trio,Bach,Cello;Flute;Oboe,,
+       8.pdf,Waltz,Bach,,,
+
+   - Right: "Titles G to Z" would have four folders, so its division may change, but the report has
+     to mark it. That's rule 4 in NOTES.md, which the owner asked for in a ticket.
+   - Seen: both instrument folders go, and the Gigue moves up into "Titles G to Z". There are `-` and
+     `+` lines, but no `!` line.
+   - At the default limit: apply Study 1 to 21 for piano. Add Symphony 1 to 10, each for the same 19
+     other instruments, and apply. Drop Study 14 to 21, and apply. Then add a harp to the symphonies.
+     All 20 folders in "Titles Study 11 to Z" go, with no `!` line.
+   - A rarer case, in a way by an attribute: apply four scores with the difficulties `?`, `#1`,
+     `Easy` and `Hard`, with `-n 3 --by difficulty`. Add two with `-` and `#2`. "Difficulty - ?" moves
+     from "Difficulties # to D" to a new "Difficulties # to before #", with no `!` line.
+2. **Correcting a spelling can swap the numbers of two editions.** Apply
+   `1.pdf,Humoresque,Dvorak,,,`. Put `2.pdf,Humoresque,Dvorak,,,` above it, and apply, so that 2.pdf
+   is "Humoresque - Dvorak (2).pdf". Then change both composers to `Dvořák`.
+   - Right: 2.pdf is still (2). NOTES.md says that namesakes "keep their numbers while they're in
+     the catalog". Staff have only the number to tell the editions apart.
+   - Seen: "Humoresque - Dvořák (2).pdf" opens 1.pdf, and "Humoresque - Dvořák.pdf" opens 2.pdf.
+   - A change of capitals does it too, with no row out of order. Apply three of "Air" by `BACH`, drop
+     the first and apply, and then write `Bach`. The one that was (3) becomes (2).
+3. **A small, valid catalog is refused if a cell has several lines with semicolons.**
+
+       file,title,composer,instruments,period,difficulty,contents
+       1.pdf,Album,Bach,Piano,,,"Minuet; BWV 114
+       March; BWV 122
+       Musette; BWV 126"
+
+   - Right: one link, "Album - Bach.pdf", as it gives with colons in that cell. It's valid CSV with
+     all of the columns.
+   - Seen: it exits with 1, saying "the catalog has no column called file", and the same of the other
+     four.
+   - Commas in such a cell do the same to a catalog that's separated by semicolons or tabs. One cell
+     of 30 lines got catalogs of up to 17 scores refused, but none larger.
+
+### What I tried
+- 5,000 random shelves, for up to ten runs each on a real disk. Rows were corrected, shuffled, sold
+  out and restocked, and the limit changed. They had up to six instruments, any of four separators,
+  and names that sort alike, are only punctuation, are in other scripts or look like a range's. A
+  separate checker compared the marks, the tree's numbers and the values' folders with the disk, and
+  checked that a repeated run changes nothing. It found bugs 1 and 3, and nothing else.
+- Scores that are links into the shelf or out of SCORES. A SHELF that's empty text, a file, a
+  dangling link, or the folder above the one that I ran in. The permissions of what's made.
+- A memory that can't be saved, a full standard output, the largest limit, a catalog joined to
+  itself, and one with only CR between its lines.
+- 10,000 scores for 25 instruments each, and 100,000 as the limit fell from 2,000 to 20 and 3. No
+  run took over about 8 seconds.
