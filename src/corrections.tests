@@ -1,0 +1,71 @@
+// The owner's examples of correcting the catalog, and others, run by the real main.
+import server/scenarios { CommandResult, run_command, write_file }
+import ./main
+import ./samples { header }
+
+// Applies a catalog whose rows have just a file, a title and a composer.
+fn shelve(rows: [Str]) -> CommandResult {
+  write_file("catalog.csv", header + rows.map(row => "{row},,,\n").join(""))
+  for row in rows { write_file("scores/{row.cut(',').0}", "score\n") }
+  run_command("catalog.csv scores shelf --apply")
+}
+
+test "editions keep their numbers when their spelling is corrected" with scenarios {
+  misspelled = """
+    + Air - BACH (2).pdf -> a2.pdf
+    + Air - BACH (3).pdf -> a3.pdf
+    + Air - BACH.pdf -> a1.pdf
+    + Gige - Bach (2).pdf -> g2.pdf
+    + Gige - Bach.pdf -> g1.pdf
+    + Gigue - Bach.pdf -> g3.pdf
+    + Humoresque - Dvorak (2).pdf -> h2.pdf
+    + Humoresque - Dvorak.pdf -> h1.pdf
+
+    Added 8 links and 0 folders, and removed 0 links and 0 folders.
+
+    """
+  corrected = """
+    - Air - BACH (2).pdf -> a2.pdf
+    - Air - BACH (3).pdf -> a3.pdf
+    - Air - BACH.pdf -> a1.pdf
+    - Gige - Bach (2).pdf -> g2.pdf
+    - Gige - Bach.pdf -> g1.pdf
+    - Humoresque - Dvorak (2).pdf -> h2.pdf
+    - Humoresque - Dvorak.pdf -> h1.pdf
+    + Air (Urtext) - Bach.pdf -> a2.pdf
+    + Air - Bach (3).pdf -> a3.pdf
+    + Gigue - Bach (2).pdf -> g2.pdf
+    + Gigue - Bach (3).pdf -> g1.pdf
+    + Humoresque - Dvořák (2).pdf -> h2.pdf
+    + Humoresque - Dvořák (3).pdf -> h3.pdf
+    + Humoresque - Dvořák.pdf -> h1.pdf
+
+    Added 7 links and 0 folders, and removed 7 links and 0 folders.
+
+    """
+  scenarios.run(main.main, autostart: false, () => {
+    first = shelve([
+      "a1.pdf,Air,BACH",
+      "a2.pdf,Air,BACH",
+      "a3.pdf,Air,BACH",
+      "g1.pdf,Gige,Bach",
+      "g2.pdf,Gige,Bach",
+      "g3.pdf,Gigue,Bach",
+      "h1.pdf,Humoresque,Dvorak",
+      "h2.pdf,Humoresque,Dvorak",
+    ])
+    expect first == CommandResult { stdout: misspelled }
+
+    second = shelve([
+      "a2.pdf,Air (Urtext),Bach",
+      "a3.pdf,Air,Bach",
+      "g1.pdf,Gigue,Bach",
+      "g2.pdf,Gigue,Bach",
+      "g3.pdf,Gigue,Bach",
+      "h3.pdf,Humoresque,Dvořák",
+      "h2.pdf,Humoresque,Dvořák",
+      "h1.pdf,Humoresque,Dvořák",
+    ])
+    expect second == CommandResult { stdout: corrected }
+  })
+}
