@@ -44,3 +44,85 @@ test "any titles give names that a disk can hold and tell apart" (
   expect Set.of(links.map(link => unicode.name_key(link))).size == scores.size
   expect links.all(link => 1 <= link.size <= 255 and not link.has('/') and link[0] != '.')
 }
+
+fn by_file(scores: [Score], links: [LinkName]) -> Map<Text, LinkName> {
+  var familiar = Map<Text, LinkName>()
+  for at, each in scores { familiar[each.file] = links[at] }
+  familiar
+}
+
+test "namesakes that are corrected together keep their numbers, whatever they're called" (
+  was: (Text, Text),
+  now: (Text, Text),
+) {
+  extension = each(".pdf", "")
+  before = List.filled_by(4, at => score("{at}{extension}", names.tidy(was.0), names.tidy(was.1)))
+  after = [3, 1].map(at => score(before[at].file, names.tidy(now.0), names.tidy(now.1)))
+  expect name_links(after, by_file(before, name_links(before))).map(link => link.number) == [4, 2]
+}
+
+// Each work has three spellings of its title and composer, which sort alike.
+const works: List<List<(Text, Text)>> = [
+  [("Humoresque", "Dvorak"), ("Humoresque", "Dvořák"), ("HUMORESQUE", "Dvorak")],
+  [("Humoresque", "Dvorjak"), ("Humoresque!", "Dvorjak"), ("Humoresque", "DVORJAK")],
+  [("Air (2)", "Bach"), ("Air 2", "Bach"), ("Air 02", "Bach")],
+]
+
+type Pick = Int where 0 <= it < 3
+
+data Name { work: Pick, spelling: Pick }
+
+// A score's name in two runs, in either of which it may be out of stock. The rows of the second are
+// sorted by `place`.
+data Edition { was: Name?, now: Name?, place: u8 }
+
+fn Name.score(self, id: Int) -> Score {
+  (title, composer) = works[@work][@spelling]
+  score("{id}.pdf", title, composer)
+}
+
+// What became of a score that's in the second run.
+data Outcome { old_work: Pick?, old_number: Int?, work: Pick, number: Int }
+
+fn outcomes_of(editions: [Edition]) -> List<Outcome> {
+  ids = List.filled_by(editions.size, id => id)
+  before = ids.filter_map(id => (try editions[id].was).score(id))
+  familiar = by_file(before, name_links(before))
+  rows = ids.sorted_by(id => editions[id].place).filter_map(id => (id, try editions[id].now))
+  links = name_links(rows.map(((id, name)) => name.score(id)), familiar)
+  List.filled_by(rows.size, at => {
+    (id, name) = rows[at]
+    Outcome {
+      old_work: editions[id].was?.work,
+      old_number: familiar.get(name.score(id).file)?.number,
+      work: name.work,
+      number: links[at].number,
+    }
+  })
+}
+
+test "each score has the number that it's owed, or else the lowest that's free" (
+  editions: List<Edition>,
+) {
+  outcomes = outcomes_of(editions)
+  respelled = outcomes.filter(each => each.old_work == each.work)
+  moved = outcomes.filter(each => each.old_work is some(work) and work != each.work)
+  moved_together = moved.filter(each => {
+    moved.any(
+      other => other != each and other.old_work == each.old_work and other.work == each.work
+    )
+  })
+
+  var owed = List<Outcome>(), given = Set<(Pick, Int?)>()
+  for each in respelled + moved_together {
+    if given.add((each.work, each.old_number)) { owed.push(each) }
+  }
+
+  for each in owed { expect each.number == each.old_number }
+  for each in outcomes.filter(other => not owed.has(other)) {
+    for lower in 1..each.number { expect given.has((each.work, some(lower))) }
+    expect given.add((each.work, some(each.number)))
+  }
+
+  expect given.size == outcomes.size
+}
