@@ -26,6 +26,8 @@
 9. Pinning or unpinning a score never moves or renames any other link, including the score's usual
    ones.
 10. A catalog with nothing pinned gives the same shelf and report as one with no `pinned` column.
+11. Namesakes that I correct together keep their numbers, except where two scores want the same name
+    and number.
 
 ## Pinned scores
 - A pinned score has exactly one link directly in the top folder, with the same name as its others,
@@ -88,6 +90,7 @@
 - A link is called "Title - Composer.pdf", and a blank title is taken from the file's name.
   Namesakes get (2), (3) and so on, and keep their numbers while they're in the catalog. A name
   isn't kept for a score that's out of stock, and a catalog with only its header empties every way.
+- Scores are namesakes if their links' names would sort alike with no numbers. No number counts as 1.
 - In a name, a slash becomes a look-alike, and the middle of a very long text is left out. A range
   always shows both of its ends.
 - Links are relative. If the shelf or the scores move on their own, the next run mends the links.

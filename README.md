@@ -37,6 +37,17 @@ forgotten, so to redo a poor tree, apply a run without it and then ask for it ag
 In the mixed way, rare composers go under "Other composers". When that's full it's divided inside
 itself, and over time this can get very deep. A way by composer avoids it.
 
+## Correcting the catalog
+
+Scores with the same title and composer are namesakes, and their links are told apart by (2), (3)
+and so on. **Correct namesakes in one run,** so that each number still opens the same edition.
+
+When a title or composer changes, the score keeps its number if its new name sorts like its old one,
+as with Dvorak and Dvořák. It also does if one of its namesakes is renamed in the same run, and
+they're still namesakes. If two scores want the same name and number, one whose name sorts as before
+gets it, or else the earlier row. Every other score, renamed or new, then gets the lowest free
+number, in row order. So "Air" (2), retitled "Air (Urtext)", loses its number.
+
 ## Pinning scores
 
 Put `yes` in the `pinned` column to give a score one more link, directly in the top folder, with the

@@ -26,10 +26,19 @@ fn link_name(score: Score, number: Int) -> LinkName {
     text.add(" - {names.shorten(score.composer, max_composer_bytes)}")
   }
 
-  if number != 1 { text.add(" ({number})") }
-  extension = names.stem_and_extension(score.file).1
+  LinkName { text: text + ending(score.file, number), number }
+}
+
+// What follows the title and the composer, as in " (2).pdf".
+fn ending(file: Str, number: Int) -> Text {
+  var text: Text = if number == 1 { "" } else { " ({number})" }
+  extension = names.stem_and_extension(file).1
   if not extension.is_empty() { text.add(".{extension}") }
-  LinkName { text, number }
+  text
+}
+
+fn LinkName.without_number(self, file: Str) -> Text {
+  @text.trim_suffix(ending(file, @number)) + ending(file, 1)
 }
 
 // Gives each score a name with a sort key of its own, so that a range of titles can part any two.
@@ -41,11 +50,18 @@ pub fn name_links(
   reserved: [Text] = [],
 ) -> List<LinkName> {
   var kept = Map<Text, LinkName>(), taken = Set.of(reserved.map(name => sort_key(name)))
+  var renamings = List<Renaming>()
   for score in scores {
     link = familiar.get(score.file) else continue
-    if link == link_name(score, link.number) and taken.add(link.sort_key()) {
+    if link != link_name(score, link.number) {
+      renamings.push(Renaming.of(score, link))
+    } else if taken.add(link.sort_key()) {
       kept[score.file] = link
     }
+  }
+
+  for renaming in owed_their_numbers(renamings) {
+    if taken.add(renaming.wanted.sort_key()) { kept[renaming.file] = renaming.wanted }
   }
 
   var last_numbers = Map<Text, Int>()
@@ -56,4 +72,30 @@ pub fn name_links(
     while not taken.add(link_name(score, number).sort_key()) { number += 1 }
     link_name(score, number)
   })
+}
+
+// A score whose title or composer has changed.
+data Renaming {
+  file: Text,
+  wanted: LinkName,    // its new name, with its old number
+  keys: (Text, Text),  // the sort keys of its old and new names, with no number
+  sorts_as_before: Bool,
+}
+
+fn Renaming.of(score: Score, was: LinkName) -> Renaming {
+  wanted = link_name(score, was.number)
+  keys = (sort_key(was.without_number(score.file)), link_name(score, 1).sort_key())
+
+  // With no extension, "J.S.Bach" only sorts like "J. S. Bach" while a number follows it.
+  sorts_as_before = keys.0 == keys.1 or was.sort_key() == wanted.sort_key()
+  Renaming { file: score.file, wanted, keys, sorts_as_before }
+}
+
+// Returns those that sort as before, and then those that were renamed along with a namesake. If two
+// want the same name, it goes to the first.
+fn owed_their_numbers(renamings: [Renaming]) -> List<Renaming> {
+  var counts = Map<(Text, Text), Int>()
+  for each in renamings { counts.increment(each.keys) }
+  renamings.filter(each => each.sorts_as_before)
+    + renamings.filter(each => not each.sorts_as_before and counts.get(each.keys) != 1)
 }

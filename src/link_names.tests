@@ -28,6 +28,12 @@ test "a score keeps its name when a namesake comes or goes" {
   expect name_links([score("2.pdf", "Air")], familiar)[0].text == "Air (2).pdf"
 }
 
+test "a score keeps its number if its name sorts as before, with the number or without" {
+  (file, was, now) = each(("2", "J.S.Bach", "J. S. Bach"), ("2.pdf", "?", ""))
+  familiar = by_file([score(file, "Air", was)], [link_name(score(file, "Air", was), 2)])
+  expect name_links([score(file, "Air", now)], familiar)[0].number == 2
+}
+
 test "no link is hidden" {
   expect texts([score("1", ".."), score("2", "... and Dance")]) == ["Untitled", "and Dance"]
 }
