@@ -165,3 +165,68 @@ test "a range that never had a folder is split with no mark" with scenarios {
     ]
   })
 }
+
+// Replaces the catalog.
+fn stock_up(rows: [Str]) {
+  write_file("catalog.csv", header + rows.join("\n"))
+  for row in rows { write_file("scores/{row.cut(',').0}", "score\n") }
+}
+
+fn marks_in(run: CommandResult) -> List<Text> {
+  run.stdout.lines().filter(line => line.starts_with("!")).map(line => copy line)
+}
+
+const undivided = """
+  ! Titles G to Z/ is divided anew, as it would have over 3 entries
+  - Titles G to Z/Instrument - Cello/
+  - Titles G to Z/Instrument - Cello/Prelude - Bach.pdf -> 5.pdf
+  - Titles G to Z/Instrument - Cello/Sarabande - Bach.pdf -> 6.pdf
+  - Titles G to Z/Instrument - Violin/
+  - Titles G to Z/Instrument - Violin/Gigue - Bach.pdf -> 3.pdf
+  - Titles G to Z/Instrument - Violin/Minuet - Bach.pdf -> 4.pdf
+  + Titles G to Z/Gigue - Bach.pdf -> 3.pdf
+  + Titles G to Z/Trio - Bach.pdf -> 7.pdf
+  + Titles G to Z/Waltz - Bach.pdf -> 8.pdf
+  """
+
+test "a range that stays but loses its folders is marked as divided anew" with scenarios {
+  scenarios.run(main.main, autostart: false, () => {
+    rows = [
+      "1.pdf,Air,Bach,Violin,,",
+      "2.pdf,Bourree,Bach,Violin,,",
+      "3.pdf,Gigue,Bach,Violin,,",
+      "4.pdf,Minuet,Bach,Violin,,",
+      "5.pdf,Prelude,Bach,Cello,,",
+      "6.pdf,Sarabande,Bach,Cello,,",
+      "7.pdf,Trio,Bach,Cello;Flute;Oboe,,",
+      "8.pdf,Waltz,Bach,,,",
+    ]
+
+    stock_up(rows[..4])
+    expect run_command("{apply_command} -n 3").exit_code == 0
+    stock_up(rows[..6])
+    expect marks_in(run_command(apply_command)).is_empty()
+
+    stock_up(rows[..3] + rows[6..])
+    tree = "shelf (5)\n├── Titles A to F (2)\n└── Titles G to Z (3)"
+    offer =
+      "Would add 3 links and 0 folders, and remove 4 links and 2 folders. To do that, add --apply."
+    expect run_command("catalog.csv scores shelf")
+      == CommandResult { stdout: "{tree}\n\n{undivided}\n\n{offer}\n" }
+    expect run_command(apply_command) == CommandResult {
+      stdout: "{undivided}\n\nAdded 3 links and 0 folders, and removed 4 links and 2 folders.\n",
+    }
+  })
+}
+
+test "a range is marked as split even if one of its parts has its name" with scenarios {
+  scenarios.run(main.main, autostart: false, () => {
+    rows = ["1,A,,,,?", "2,B,,,,#1", "3,C,,,,Easy", "4,D,,,,Hard", "5,E,,,,-", "6,F,,,,#2"]
+    stock_up(rows[..4])
+    expect run_command("{apply_command} -n 3 --by difficulty").exit_code == 0
+    stock_up(rows)
+    run = run_command(each("catalog.csv scores shelf", apply_command))
+    expect run.stdout.contains("+ Difficulties # to before #/Difficulty - ?/\n")
+    expect marks_in(run) == ["! Difficulties # to D/ is split, as it would have over 3 entries"]
+  })
+}
