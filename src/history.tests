@@ -2,7 +2,7 @@
 import io
 import server/scenarios { main_host, run_command, write_file }
 import ./main
-import ./model { Batch, Row, SmallLimit }
+import ./model { Batch, Row, SmallLimit, marked_folders }
 import ./shelf_paths { Entry }
 import ./ways_model { Shelved }
 
@@ -60,15 +60,6 @@ fn printed_changes(output: Str) -> List<Text> {
   output.lines()
     .filter(line => line.starts_with("- ") or line.starts_with("+ "))
     .map(line => copy line)
-}
-
-// The folders that the report says are "divided anew", or "split".
-fn marked_folders(output: Str, outcome: Str) -> List<Text> {
-  output.lines().filter_map(line => {
-    notice = (try line.strip_prefix("! ")).cut_text(", as it would have over ").0
-    folder = try notice.strip_suffix(" is {outcome}")
-    if folder == "the top folder" { "" } else { copy folder.trim_suffix("/") }
-  })
 }
 
 // Reads a drawing that shows links back as paths. A folder's ends in its number of scores.

@@ -123,6 +123,15 @@ pub fn check_rules(rows: [Row], entries: [Entry], limit: Int) {
   }
 }
 
+// The folders that the report says are "divided anew", or "split".
+pub fn marked_folders(output: Str, outcome: Str) -> List<Text> {
+  output.lines().filter_map(line => {
+    notice = (try line.strip_prefix("! ")).cut_text(", as it would have over ").0
+    folder = try notice.strip_suffix(" is {outcome}")
+    if folder == "the top folder" { "" } else { copy folder.trim_suffix("/") }
+  })
+}
+
 // A link that's still in stock is where it was, or deeper if its folder filled up, unless a folder
 // above it was reported as divided anew or split.
 pub fn check_nothing_moved(before: [Entry], after: [Entry], marked: [Text]) {
@@ -132,7 +141,8 @@ pub fn check_nothing_moved(before: [Entry], after: [Entry], marked: [Text]) {
     if marked.any(path => path == "" or link.path.starts_with("{path}/")) { continue }
     folder = parent_of(link.path)
     name = link.path[folder.size..]
-    expect successors.any(entry => entry.path.starts_with(folder) and entry.path.ends_with(name))
+    prefix = if folder == "" { "" } else { "{folder}/" }
+    expect successors.any(entry => entry.path.starts_with(prefix) and entry.path.ends_with(name))
   }
 }
 
