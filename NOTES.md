@@ -28,6 +28,8 @@
 10. A catalog with nothing pinned gives the same shelf and report as one with no `pinned` column.
 11. Namesakes that I correct together keep their numbers, except where two scores want the same name
     and number.
+12. A score whose row and link name haven't changed never leaves a folder unless a `!` line marks
+    that folder or one above it, or says that the ways change.
 
 ## Pinned scores
 - A pinned score has exactly one link directly in the top folder, with the same name as its others,
@@ -73,6 +75,9 @@
   the same kind, those take its place in the folder above. It's marked as split, if it had a folder.
   Any other division goes inside it. So do ranges, on a new shelf or in a folder that's divided
   anew.
+- A range that's split into several is marked as split, even if one of them has its old name. One
+  that has too few scores to cut, and stays without its division, is marked as divided anew. If a
+  folder above has no room and puts a range together again where it was, only that folder is marked.
 - If the ranges that replace a full one are over the limit too, they're divided inside themselves.
   But from the fourth range down, it's the innermost ones that take its place.
 - A folder with no room for a split merges its ranges into a few wide ones, each about two thirds

@@ -3,6 +3,7 @@
 import ./cards { Card }
 import ./choice { Menu }
 import ./divisions { Limit }
+import ./labels { Label }
 import ./marks { Marks }
 import ./revision
 import ./shelf_paths { is_within_folder }
@@ -16,6 +17,7 @@ pub data Branch {
   divisions: Divisions,
   redivided: List<Text>,  // the paths of the folders whose divisions had too many entries
   splits: Splits,
+  rejoined: List<Text>,  // the split ranges that a folder above put together again
 }
 
 pub fn make(stock: [Card], was: Divisions, limit: Limit, menu: Menu = :any_division) -> Branch {
@@ -65,9 +67,17 @@ pub fn make(stock: [Card], was: Divisions, limit: Limit, menu: Menu = :any_divis
     contents = tree.arrange(stock, limit, edit divisions, menu)
   }
 
-  redivided = was.keys().filter(path => is_redivided(path, found, revised, divisions))
+  // A range can come out of a split whole. Either a folder above merged its parts again, or it had
+  // too few scores to cut and only lost its division. Names can't tell, as two ranges may share
+  // one.
+  whole = found.split.keys().filter(path => label_at(path, was) == label_at(path, divisions))
+  rejoined = whole.filter(path => found.has_change_above(path))
+  uncut = Set.of(whole.filter(path => not found.has_change_above(path)))
+  redivided =
+    was.keys().filter(path => uncut.has(path) or is_redivided(path, found, revised, divisions))
+  prove every path in uncut { found.split.has(path) }
   prove every path, _ in was {
-    redivided.has(path) == is_redivided(path, found, revised, divisions)
+    found.split.has(path) or redivided.has(path) == is_redivided(path, found, revised, divisions)
   }
 
   prove every path, _ in found.divisions { was.has(path) }
@@ -84,10 +94,25 @@ pub fn make(stock: [Card], was: Divisions, limit: Limit, menu: Menu = :any_divis
     divisions,
     redivided,
     splits: found,
+    rejoined,
   }
 }
 
-pub fn Branch.marks(self) -> Marks { Marks { redivided: @redivided, split: @splits.split.keys() } }
+pub fn Branch.marks(self) -> Marks {
+  redivided = Set.of(@redivided)
+  split = @splits.split.keys().filter(path => not redivided.has(path))
+  Marks { redivided: @redivided, split, rejoined: @rejoined }
+}
+
+fn label_at(path: Str, divisions: Divisions) -> Label? {
+  (above, name) = if path.cut_last('/') is (folder, some(last)) {
+    (folder, last)
+  } else {
+    ("", path)
+  }
+
+  (try divisions.get(above)).labels().first_where(label => label.folder_name() == name)
+}
 
 // `revised` has the divisions that the tree was arranged by, and `now` those that it ended up with.
 fn is_redivided(path: Str, found: Splits, revised: Divisions, now: Divisions) -> Bool {

@@ -230,3 +230,14 @@ test "a range is marked as split even if one of its parts has its name" with sce
     expect marks_in(run) == ["! Difficulties # to D/ is split, as it would have over 3 entries"]
   })
 }
+
+test "a range whose parts are merged again has no mark of its own" with scenarios {
+  scenarios.run(main.main, autostart: false, () => {
+    deliver(["Air", "Bourree", "Courante"], "_,Bach,Piano")
+    expect run_command("{apply_command} -n 2").exit_code == 0
+    deliver(["Duet"], "_,Bach,Piano")
+    run = run_command(apply_command)
+    expect run.stdout.contains("+ Titles B to Z/Titles C to Z/\n")
+    expect marks_in(run) == ["! the top folder is divided anew, as it would have over 2 entries"]
+  })
+}

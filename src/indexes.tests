@@ -76,7 +76,10 @@ test "an index is marked when it first needs ranges, when one is split, and when
     ("ABCD", Marks { redivided: [""] }),
     ("ABCDE", Marks {}),
     ("ABCDEF", Marks { split: ["Composers C to Z"] }),
-    ("ABCDEFGH", Marks { redivided: [""], split: ["Composers E to Z"] }),
+    (
+      "ABCDEFGH",
+      Marks { redivided: [""], split: ["Composers E to Z"], rejoined: ["Composers E to Z"] },
+    ),
   ] {
     index = lettered(letters, 3, was)
     expect index.marks(was) == expected

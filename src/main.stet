@@ -55,7 +55,7 @@ fn preview(options: Options, by: Ways?) -> Text {
   (planned, needed) = work_out(existing, read_scores(options), options.max_entries, by)
   report.join([
     report.drawing(options.shelf.text(), planned, options.links),
-    report.change_list(existing?.ways(), planned, needed),
+    report.change_list(existing?.ways(), existing?.entries else [], planned, needed),
     [report.summary(needed, is_applied: false)],
   ])
 }
@@ -86,7 +86,7 @@ fn apply(options: Options, by: Ways?) -> Text {
   (planned, needed) = work_out(some(existing), scores, options.max_entries, by)
   existing.apply(planned.memory, needed)
   report.join([
-    report.change_list(existing.ways(), planned, needed),
+    report.change_list(existing.ways(), existing.entries, planned, needed),
     [report.summary(needed, is_applied: true)],
   ])
 }

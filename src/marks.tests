@@ -47,7 +47,7 @@ fn check_waves(seed: u64, way: Str) {
     if week % 3 == 2 { rows.retain(_ => rng.below(2) == 0) }
     for at in 0..rng.below(7) { rows.push(random_row(edit rng, "{week}-{at}.pdf", week)) }
     planned = plan.make(catalog.parse(model.catalog_of(rows)), memory, limit, ways.parse(way))
-    lines = report.change_list(none, planned, changes.between(before, planned.entries))
+    lines = report.change_list(none, before, planned, changes.between(before, planned.entries))
     check_marks(before, planned.entries, lines.join("\n"))
     memory = planned.memory
     before = planned.entries

@@ -38,6 +38,7 @@ pub data Plan {
   memory: Memory,
   redivided: List<Text>,  // the paths of the folders whose divisions had too many entries
   split: List<Text>,      // the paths of the ranges that give way
+  rejoined: List<Text>,   // those of them that a folder above put together again
 }
 
 // Refuses ways that no tree could fit within the limit.
@@ -148,7 +149,7 @@ pub fn make(
   claim if succeeds {
     has_its_ways(
       result.contents,
-      Marks { redivided: result.redivided, split: result.split },
+      Marks { redivided: result.redivided, split: result.split, rejoined: result.rejoined },
       result.stock,
       was,
       result.memory,
@@ -203,5 +204,6 @@ pub fn make(
     memory,
     redivided: marked.redivided,
     split: marked.split,
+    rejoined: marked.rejoined,
   }
 }

@@ -56,19 +56,25 @@ fn display_order(label: Label) -> (Bool, Text) {
   (label.is_vague(), key)
 }
 
-// A new shelf has no `old_ways`.
-pub fn change_list(old_ways: Ways?, plan: Plan, changes: Changes) -> List<Text> {
+// `present` has what was on the shelf before the changes. A new shelf has no `old_ways`.
+pub fn change_list(old_ways: Ways?, present: [Entry], plan: Plan, changes: Changes) -> List<Text> {
   removals = changes.removals().sorted_by(entry => entry.path[..])
-
-  // A range that had no stock has no folder to mark.
-  split = Set.of(plan.split)
-  split_folders = removals.filter(entry => split.has(entry.path))
   limit = plan.memory.max_entries
   ways_notice(old_ways, plan.memory.ways)
     + plan.redivided.map(path => notice(path, "divided anew", limit))
-    + split_folders.map(entry => notice(entry.path, "split", limit))
+    + split_folders(plan, present, removals).map(entry => notice(entry.path, "split", limit))
     + removals.map(entry => "- {describe(entry)}")
     + changes.additions.sorted_by(entry => entry.path[..]).map(entry => "+ {describe(entry)}")
+}
+
+// A range that had no stock has no folder to mark. One that's rejoined where it was needs no mark
+// but that of the folder above.
+fn split_folders(plan: Plan, present: [Entry], removals: [Entry]) -> List<Entry> {
+  (split, rejoined) = (Set.of(plan.split), Set.of(plan.rejoined))
+  moved = Set.of(removals.filter(entry => rejoined.has(entry.path)))
+  present
+    .filter(entry => split.has(entry.path) and (not rejoined.has(entry.path) or moved.has(entry)))
+    .sorted_by(entry => entry.path[..])
 }
 
 fn ways_notice(was: Ways?, now: Ways) -> List<Text> {

@@ -170,14 +170,18 @@ pub fn Splits.revise(self, was: Divisions) -> Divisions {
 
   var revised = Divisions()
   for path, familiar in was {
-    if @split.has(path) or is_inside_any(path, @split) or is_inside_any(path, @regrouped) {
-      continue
-    }
-
+    if @split.has(path) or @has_change_above(path) { continue }
     revised[path] = @divisions.get(path) else familiar
   }
 
   revised
+}
+
+// A folder above this one is split or regrouped.
+pub fn Splits.has_change_above(self, path: Str) -> Bool {
+  claim result == (is_inside(path, @split) or is_inside(path, @regrouped))
+
+  is_inside_any(path, @split) or is_inside_any(path, @regrouped)
 }
 
 spec fn is_inside(path: Str, folders: Set<Text>) -> Bool {
