@@ -57,6 +57,9 @@ pub fn make(stock: [Card], was: Divisions, limit: Limit, menu: Menu = :any_divis
       or (result.divisions.get(path) is some(now) and revision.stays(widened, now))
   }
 
+  // The report may leave a rejoined range unmarked, so a folder above it has to account for it.
+  claim every range in result.rejoined { result.splits.has_change_above(range) }
+
   var divisions = was
   var contents = tree.arrange(stock, limit, edit divisions, menu)
   spec draft = contents
@@ -99,6 +102,9 @@ pub fn make(stock: [Card], was: Divisions, limit: Limit, menu: Menu = :any_divis
 }
 
 pub fn Branch.marks(self) -> Marks {
+  claim result.redivided == @redivided and result.rejoined == @rejoined
+  claim every range in @splits.split { result.split.has(range) != @redivided.has(range) }
+
   redivided = Set.of(@redivided)
   split = @splits.split.keys().filter(path => not redivided.has(path))
   Marks { redivided: @redivided, split, rejoined: @rejoined }

@@ -70,6 +70,11 @@ pub fn change_list(old_ways: Ways?, present: [Entry], plan: Plan, changes: Chang
 // A range that had no stock has no folder to mark. One that's rejoined where it was needs no mark
 // but that of the folder above.
 fn split_folders(plan: Plan, present: [Entry], removals: [Entry]) -> List<Entry> {
+  claim every entry in result { present.has(entry) and plan.split.has(entry.path) }
+  claim every entry in present {
+    if plan.split.has(entry.path) and not plan.rejoined.has(entry.path) { result.has(entry) }
+  }
+
   (split, rejoined) = (Set.of(plan.split), Set.of(plan.rejoined))
   moved = Set.of(removals.filter(entry => rejoined.has(entry.path)))
   present
