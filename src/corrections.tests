@@ -4,10 +4,10 @@ import ./main
 import ./samples { header }
 
 // Applies a catalog whose rows have just a file, a title and a composer.
-fn shelve(rows: [Str]) -> CommandResult {
+fn shelve(rows: [Str], options: Str = "") -> CommandResult {
   write_file("catalog.csv", header + rows.map(row => "{row},,,\n").join(""))
   for row in rows { write_file("scores/{row.cut(',').0}", "score\n") }
-  run_command("catalog.csv scores shelf --apply")
+  run_command("catalog.csv scores shelf --apply {options}")
 }
 
 test "editions keep their numbers when their spelling is corrected" with scenarios {
@@ -67,5 +67,29 @@ test "editions keep their numbers when their spelling is corrected" with scenari
       "h1.pdf,Humoresque,Dvořák",
     ])
     expect second == CommandResult { stdout: corrected }
+  })
+}
+
+test "a composer has one folder, whatever invisible characters were pasted in" with scenarios {
+  expected = """
+    + Composer - Tchaikovsky/
+    + Composer - Tchaikovsky/Barcarolle - Tchaikovsky (2).pdf -> 2.pdf
+    + Composer - Tchaikovsky/Barcarolle - Tchaikovsky.pdf -> 1.pdf
+    + Composer - Tchaikovsky/Troika - Tchaikovsky.pdf -> 3.pdf
+    + Unknown composer/
+    + Unknown composer/Greensleeves.pdf -> 4.pdf
+
+    Added 4 links and 2 folders, and removed 0 links and 0 folders.
+
+    """
+  rows = [
+    "1.pdf,Barcarolle,Tchai\u{ad}kovsky",
+    "2.pdf,Barca\u{2060}rolle,Tchaikovsky",
+    "3.pdf,Troika,\u{feff}Tchaikovsky \u{200b}",
+    "4.pdf,Greensleeves,\u{200b}",
+  ]
+
+  scenarios.run(main.main, autostart: false, () => {
+    expect shelve(rows, "--by composer") == CommandResult { stdout: expected }
   })
 }
