@@ -84,3 +84,44 @@ test "a damaged catalog is read or refused" (position: u16, replacement: Char) {
 
   expect scores.all(score => not score.file.is_empty())
 }
+
+fn quoted(cell: Str) -> Text { "\"{cell.replace("\"", "\"\"")}\"" }
+
+const unseen: List<Char> = ['\u{ad}', '\u{200b}', '\u{2060}', '\u{feff}']
+
+// Each number picks one: a cell, a place in it, and a character to put there.
+data Paste { cell: u8, place: u8, char: u8 }
+
+fn with_pastes(cells: [Text], pastes: [Paste]) -> List<Text> {
+  var pasted: List<Text> = cells
+  for paste in pastes {
+    edit cell = pasted[Int(paste.cell) % cells.size]
+    at = cell.first_chars(Int(paste.place) % (cell.char_count() + 1)).size
+    cell.insert(at, "{unseen[Int(paste.char) % unseen.size]}")
+  }
+
+  pasted
+}
+
+// The cells go from the title to the difficulty.
+fn catalog_with(file: Str, cells: [Text]) -> Text {
+  "{header}{file},{cells.map(cell => quoted(cell)).join(",")}\n"
+}
+
+test "invisible characters never change how a row is read" (cells: [Text; 5], pastes: List<Paste>) {
+  expect parse(catalog_with("a.pdf", with_pastes(cells, pastes)))
+    == parse(catalog_with("a.pdf", cells))
+  expect parse(catalog_with("", with_pastes(["", "", "", "", ""], pastes))).is_empty()
+}
+
+test "a file's name keeps its invisible characters, and other cells keep their joiners" {
+  expect parse("{header}a\u{ad}\u{200b}b.pdf,,c\u{200c}\u{200d}d,,,\n") == [
+    Score {
+      line: 2,
+      file: "a\u{ad}\u{200b}b.pdf",
+      title: "a\u{ad}\u{200b}b",
+      composer: "c\u{200c}\u{200d}d",
+    },
+  ]
+  expect parse("{header}\u{ad},,,,,\n").map(score => score.file) == ["\u{ad}"]
+}

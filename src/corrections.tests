@@ -93,3 +93,25 @@ test "a composer has one folder, whatever invisible characters were pasted in" w
     expect shelve(rows, "--by composer") == CommandResult { stdout: expected }
   })
 }
+
+// What was saved while invisible characters still counted, with ~ for a soft hyphen.
+const old_memory = [
+  `{"max_entries":2,"ways":["composer","mixed"],"divisions":{"":{"attribute":"composer",`,
+  `"scheme":{"values":[{"id":"gr~ieg","spelling":"Gr~ieg"}]},"others":[]}},`,
+  `"indexes":[["composer",{"sections":{"gr~ieg":{"spelling":"Gr~ieg"}}}]],`,
+  `"links":{"2.pdf":{"text":"Air - Gr~ieg.pdf","number":1},`,
+  `"1.pdf":{"text":"Air - Gr~ieg (2).pdf","number":2}}}`,
+].join("")
+
+test "a shelf with invisible characters changes as if they had been corrected" with scenarios {
+  rows = ["1.pdf,Air,Gr\u{ad}ieg", "2.pdf,Air,Gr\u{ad}ieg"]
+  scenarios.run(main.main, autostart: false, () => {
+    write_file("shelf/.shelves.json", old_memory.replace("~", "\u{ad}"))
+    expect shelve(rows).stdout.lines().filter(line => line.ends_with(".pdf")) == [
+      "+ By composer/Composer - Grieg/Air - Grieg (2).pdf -> 1.pdf",
+      "+ By composer/Composer - Grieg/Air - Grieg.pdf -> 2.pdf",
+      "+ Mixed/Composer - Grieg/Air - Grieg (2).pdf -> 1.pdf",
+      "+ Mixed/Composer - Grieg/Air - Grieg.pdf -> 2.pdf",
+    ]
+  })
+}
