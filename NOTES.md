@@ -96,6 +96,7 @@
   Namesakes get (2), (3) and so on, and keep their numbers while they're in the catalog. A name
   isn't kept for a score that's out of stock, and a catalog with only its header empties every way.
 - Scores are namesakes if their links' names would sort alike with no numbers. No number counts as 1.
+- The `file` cell keeps its invisible characters, and so does a title that's taken from it.
 - In a name, a slash becomes a look-alike, and the middle of a very long text is left out. A range
   always shows both of its ends.
 - Links are relative. If the shelf or the scores move on their own, the next run mends the links.

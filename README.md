@@ -48,6 +48,12 @@ they're still namesakes. If two scores want the same name and number, one whose 
 gets it, or else the earlier row. Every other score, renamed or new, then gets the lowest free
 number, in row order. So "Air" (2), retitled "Air (Urtext)", loses its number.
 
+A title, composer, instrument, period or difficulty is read as if it had no soft hyphen (U+00AD),
+zero-width space (U+200B), word joiner (U+2060) or U+FEFF, and a cell with nothing else is blank. A
+shelf that has such names changes as if you had corrected those rows. Other characters still count,
+and capitals aren't matched by Turkish rules. So "Fazıl Say" and "FAZIL SAY" are two composers,
+until you spell them alike.
+
 ## Pinning scores
 
 Put `yes` in the `pinned` column to give a score one more link, directly in the top folder, with the

@@ -21,6 +21,11 @@ pub data Refusal { reasons: List<Text> }
 const required_columns: List<Text> = ["file", "composer", "instruments", "period", "difficulty"]
 const instrument_separators = ascii_set(";,")
 
+// These columns are read as if they had no soft hyphen, zero-width space, word joiner or U+FEFF.
+// That isn't part of `names.tidy`, which also judges the names that older shelves have saved.
+const descriptive_columns: List<Text> = ["title", "composer", "instruments", "period", "difficulty"]
+const invisible: List<Char> = ['\u{ad}', '\u{200b}', '\u{2060}', '\u{feff}']
+
 // Fails with every mistake that it finds, so that they can all be mended at once.
 pub fn parse(text: Str) -> List<Score> {
   read_rows(text) catch csv.ParseError(error) {
@@ -38,7 +43,7 @@ fn read_rows(text: Str) -> List<Score> {
 
   var scores = List<Score>()
   while reader.next() {
-    if reader.row.all(cell => cell.is_blank()) { continue }
+    if is_blank_row(reader) { continue }
     var score = read_score(reader)
     if score.file.is_empty() { reasons.push("line {score.line}: no file is named") }
     pinned = unicode.trim(reader.get("pinned") else "")
@@ -60,9 +65,27 @@ fn column_name(heading: Str) -> Text {
   if name == "instrument" { "instruments" } else { name }
 }
 
+fn as_read(column: Str, cell: Str) -> Text {
+  if cell.is_ascii() or not descriptive_columns.has(column) { return cell }
+  var visible = ""
+  for char in cell.chars {
+    if not invisible.has(char) { visible.push_char(char) }
+  }
+
+  visible
+}
+
+fn is_blank_row(reader: csv.Reader) -> Bool {
+  for at, cell in reader.row {
+    if not as_read(reader.names[at], cell).is_blank() { return false }
+  }
+
+  true
+}
+
 fn read_score(reader: csv.Reader) -> Score {
-  file = required_cell(reader, "file").trim()
-  title = names.tidy(reader.get("title") else "")
+  file: Text = required_cell(reader, "file").trim()
+  title = names.tidy(as_read("title", reader.get("title") else ""))
   Score {
     line: reader.line,
     file,
@@ -74,8 +97,8 @@ fn read_score(reader: csv.Reader) -> Score {
   }
 }
 
-fn required_cell(reader: csv.Reader, column: Str) -> Str {
-  reader.get(column) else panic("the header was checked")
+fn required_cell(reader: csv.Reader, column: Str) -> Text {
+  as_read(column, reader.get(column) else panic("the header was checked"))
 }
 
 // An instrument that's named twice, as in a duet for two violins, is listed once.
