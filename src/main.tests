@@ -95,6 +95,29 @@ test "a wrong command line or catalog is refused" with scenarios {
   })
 }
 
+test "a cell may have several lines with semicolons" with scenarios {
+  album = """
+    file,title,composer,instruments,period,difficulty,contents
+    1.pdf,Album,Bach,Piano,,,"Minuet; BWV 114
+    March; BWV 122
+    Musette; BWV 126"
+
+    """
+  expected = """
+    shelf (1)
+
+    + Album - Bach.pdf -> 1.pdf
+
+    Would add 1 link and 0 folders, and remove 0 links and 0 folders. To do that, add --apply.
+
+    """
+  with_tool(() => {
+    write_file("catalog.csv", album)
+    write_file("scores/1.pdf", "score\n")
+    expect run_command(preview_command) == CommandResult { stdout: expected }
+  })
+}
+
 test "no shelf is made for a catalog that's refused" with scenarios {
   with_tool(() => {
     write_file("catalog.csv", "{header}lost.pdf,,,,,\n")
