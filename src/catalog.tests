@@ -125,3 +125,28 @@ test "a file's name keeps its invisible characters, and other cells keep their j
   ]
   expect parse("{header}\u{ad},,,,,\n").map(score => score.file) == ["\u{ad}"]
 }
+
+const all_separators: List<Text> = [",", ";", "\t", "|"]
+const needed: List<Text> = ["file", "composer", "instruments", "period", "difficulty"]
+
+test "the header alone decides which columns there are" (
+  lines: List<List<Text>>,
+  left_out: List<u8>,
+  quotes_headings: Bool,
+) {
+  missing = needed.filter(column => left_out.any(pick => needed.get(pick % 10) == column))
+  present = needed.filter(column => not missing.has(column))
+  for separator in all_separators {
+    for other in all_separators.filter(each => each != separator) {
+      headings = present + ["contents{other} in order"]
+      top = headings.map(heading => if quotes_headings { quoted(heading) } else { heading })
+      row = present.map(column => "my {column}")
+        + [quoted(lines.map(words => words.join(other)).join("\n"))]
+      text = "{top.join(separator)}\n{row.join(separator)}\n"
+      expect reasons_for(text) == missing.map(column => "the catalog has no column called {column}")
+      if missing.is_empty() {
+        expect parse(text).map(score => score.period) == ["my period"]
+      }
+    }
+  }
+}
