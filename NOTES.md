@@ -30,6 +30,7 @@
     and number.
 12. A score whose row and link name haven't changed never leaves a folder unless a `!` line marks
     that folder or one above it, or says that the ways change.
+13. What the cells hold never changes how the catalog's columns are found.
 
 ## Pinned scores
 - A pinned score has exactly one link directly in the top folder, with the same name as its others,

@@ -10,7 +10,7 @@ have ways in by one attribute, where staff can look up any composer or instrumen
 
 - CATALOG is a UTF-8 CSV file with the columns `file`, `composer`, `instruments`, `period` and
   `difficulty`, and optionally `title` and `pinned`. Only `file` has to be filled in. Put `;` or `,`
-  between instruments.
+  between instruments. Cells are separated by commas, semicolons, tabs or bars, as the header is.
 - SCORES is the folder that those files are in. It's only ever read.
 - SHELF is the folder for the tree. The first time, it has to be new or empty. The files that
   Windows and macOS leave when you browse (`.DS_Store`, `Thumbs.db` and `desktop.ini`) don't count,

@@ -19,6 +19,7 @@ pub data Score {
 pub data Refusal { reasons: List<Text> }
 
 const required_columns: List<Text> = ["file", "composer", "instruments", "period", "difficulty"]
+const cell_separators: List<csv.Separator> = [',', ';', '\t', '|']
 const instrument_separators = ascii_set(";,")
 
 // These columns are read as if they had no soft hyphen, zero-width space, word joiner or U+FEFF.
@@ -34,7 +35,7 @@ pub fn parse(text: Str) -> List<Score> {
 }
 
 fn read_rows(text: Str) -> List<Score> {
-  var reader = csv.named_reader(text, csv.guess_separator(text))
+  var reader = csv.named_reader(text, separator_of(text))
   reader.rename_columns(column_name)
   var reasons = required_columns
     .filter(column => not reader.names.has(column))
@@ -58,6 +59,19 @@ fn read_rows(text: Str) -> List<Score> {
 
   if not reasons.is_empty() { fail Refusal { reasons } }
   scores
+}
+
+// Returns the separator that finds the most required columns in the header. No other row is read.
+fn separator_of(text: Str) -> csv.Separator {
+  ranked = cell_separators.filter_map(separator => {
+    var reader = csv.reader(text, separator)
+    _ = reader.next() catch csv.ParseError(_) { return none }
+    columns = reader.row.map(heading => column_name(heading))
+    (separator, required_columns.count(column => not columns.has(column)))
+  })
+
+  // If none can read the header, any will do to report why.
+  if ranked.min_by(((_, missing)) => missing) is some((best, _)) { best } else { ',' }
 }
 
 fn column_name(heading: Str) -> Text {
