@@ -195,16 +195,48 @@ test "pinned links have the numbers and the order that links have in any folder"
   })
 }
 
-fn no_room(limit: Int, entries: Str) -> CommandResult {
-  advice = "Pin fewer, change --by, or raise --max-entries"
+fn no_room(limit: Int, entries: Str, is_new: Bool = false) -> CommandResult {
+  var advice = "Pin fewer, change --by, or raise --max-entries"
+  if is_new {
+    advice.add(". For a new shelf, apply it without pins first, and then raise the limit")
+  }
+
   refused("the top folder would have over {limit} entries: {entries}. {advice}")
 }
 
 test "no shelf is made if the pinned links don't fit" with scenarios {
   with_stock(first_stock, () => {
     expect run_command("{each(preview_command, apply_command)} --by instrument -n 3")
-      == no_room(3, "2 folders and 2 pinned scores")
+      == no_room(3, "2 folders and 2 pinned scores", is_new: true)
     expect not main_host().run_function(() => io.exists("shelf"))
+  })
+}
+
+const studies = """
+  1.pdf,Study 1,Bach,Cello,,,yes
+  2.pdf,Study 2,Bach,Cello,,,
+  3.pdf,Study 3,Bach,Flute,,,
+  4.pdf,Study 4,Bach,Flute,,,
+  5.pdf,Study 5,Bach,Oboe,,,
+  6.pdf,Study 6,Bach,Oboe,,,
+  7.pdf,Study 7,Bach,Violin,,,
+  8.pdf,Study 8,Bach,Violin,,,
+  """
+
+test "the advice for a new shelf is to apply it without pins first" with scenarios {
+  with_stock(studies, () => {
+    if each(false, true) { write_file("shelf/Thumbs.db", "pictures") }
+    expect run_command("{each(apply_command, preview_command)} -n 4")
+      == no_room(4, "4 folders and 1 pinned score", is_new: true)
+  })
+}
+
+test "a shelf that was applied with no stock isn't new" with scenarios {
+  with_stock(studies, () => {
+    stock_up("")
+    expect run_command(apply_command).exit_code == 0
+    stock_up(studies)
+    expect run_command("{apply_command} -n 4") == no_room(4, "4 folders and 1 pinned score")
   })
 }
 
