@@ -125,7 +125,14 @@ fn run_twin(rows: [Row], pinned: [Text], limit: Int, options: Str) {
   after = browse("twin")
   if expected.count(entry => model.parent_of(entry.path) == "") > limit {
     expect applied.exit_code == 1 and preview == applied and after == before
+    is_new = scenarios.read_file("twin/.shelves.json") is none
+    expect applied.stderr.contains("apply it without pins first") == is_new
     expect run_command("catalog.csv scores twin --apply{options}").exit_code == 0
+
+    // That advice works.
+    if is_new {
+      expect run_command("pinned.csv scores twin -n {limit + pinned.size}").exit_code == 0
+    }
   } else {
     expect applied.exit_code == 0 and Set.of(after) == Set.of(expected)
     changes = change_lines("-", before, after) + change_lines("+", after, before)
