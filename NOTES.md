@@ -1,12 +1,9 @@
 # Notes
 
 ## Open questions about the spec
-- **What if the pinned links don't fit in the top folder?** Its folders can take up the whole limit
-  by themselves. Going over would break rule 3, and making room would break rule 9, so the run is
-  refused. That's so too if it's new stock, a lower limit or other ways that leave no room. Should
-  pinned links be let off the limit, or those that don't fit be left out with a warning?
-- **What if a pinned link's name is taken in the top folder,** by a folder or a browser file, in any
-  capitals? Numbering it would rename the score's other links, so the run is refused.
+- **Should a run that finishes another's job print that one's `!` marks?** A run that's cut short has
+  saved its new divisions, but printed no report. The next one moves the remaining links with no
+  marks, which rules 4 and 12 don't strictly allow. The marks would have to be saved with the shelf.
 
 ## Rules that must always hold
 1. I can reach every score in the catalog by opening folders, through each of the ways in.
@@ -37,6 +34,11 @@
   whatever the ways in. If the top folder is undivided, that's its usual link.
 - A pinned link is an entry of the top folder, and counts toward its limit. No division leaves room
   for one, or changes because of one.
+- A run is refused if its pinned links don't fit, even if it's new stock, a lower limit or other ways
+  that leave no room. Only a shelf that no run has been applied to is told to apply without pins
+  first.
+- A run is refused if a pinned link's name is taken in the top folder, by a folder or a browser file,
+  in any capitals.
 - It's listed and counted in the changes like any other link, and isn't counted again in the tree's
   numbers.
 

@@ -96,7 +96,9 @@ fn check_new_shelf(scores: [Score], max_entries: Limit?, by: Ways?) {
   if by is some(chosen) { plan.check_ways(chosen, scores, limit) }
 
   // It takes a whole plan to tell whether the pinned links fit.
-  if scores.any(score => score.is_pinned) { _ = plan.make(scores, Memory {}, limit, by) }
+  if scores.any(score => score.is_pinned) {
+    _ = plan.make(scores, Memory {}, limit, by, is_new_shelf: true)
+  }
 }
 
 fn work_out(
@@ -114,14 +116,15 @@ fn work_out(
   memory = existing?.memory else Memory {}
   limit = max_entries else memory.max_entries
   plan.check_ways(by else memory.ways, scores, limit)
-  var planned = plan.make(scores, memory, limit, by)
+  is_new_shelf = existing?.is_new else true
+  var planned = plan.make(scores, memory, limit, by, is_new_shelf: is_new_shelf)
 
   // A score can be called Thumbs.db too, and it's the link that gives way. But pinning mustn't
   // rename a score's links, so `Shelf.check` refuses a pinned link that's blocked.
   if existing is some(found) {
     blocked = planned.entries.filter(entry => found.has_browser_file_in_way(entry))
     if blocked.any(link => not planned.pinned.has(link)) {
-      planned = plan.make(scores, memory, limit, by, reserved: browser_files.names)
+      planned = plan.make(scores, memory, limit, by, browser_files.names, is_new_shelf)
     }
   }
 

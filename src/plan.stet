@@ -63,13 +63,15 @@ pub fn check_ways(chosen: Ways, scores: [Score], limit: Limit) {
 }
 
 // The ways in stay as they were, unless `by` gives others. They have to pass `check_ways`. No link
-// gets one of the `reserved` names. Fails if the pinned links don't fit in the top folder.
+// gets one of the `reserved` names. Fails if the pinned links don't fit in the top folder, with
+// advice that depends on `is_new_shelf`.
 pub fn make(
   scores: [Score],
   was: Memory,
   max_entries: Limit,
   by: Ways? = none,
   reserved: [Text] = [],
+  is_new_shelf: Bool = false,
 ) -> Plan {
   require (by else was.ways).size <= max_entries
 
@@ -184,7 +186,7 @@ pub fn make(
     )
   }
 
-  pinned = pins.links_for(contents, scores, names, max_entries)
+  pinned = pins.links_for(contents, scores, names, max_entries, is_new_shelf)
   proof pins.paths_stay_in_order(contents, entries, pinned, max_entries)
   prove every score in scores {
     any entry in entries { entry.file == score.file }
