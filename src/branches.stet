@@ -3,7 +3,6 @@
 import ./cards { Card }
 import ./choice { Menu }
 import ./divisions { Limit }
-import ./labels { Label }
 import ./marks { Marks }
 import ./revision
 import ./shelf_paths { is_within_folder }
@@ -71,9 +70,8 @@ pub fn make(stock: [Card], was: Divisions, limit: Limit, menu: Menu = :any_divis
   }
 
   // A range can come out of a split whole. Either a folder above merged its parts again, or it had
-  // too few scores to cut and only lost its division. Names can't tell, as two ranges may share
-  // one.
-  whole = found.split.keys().filter(path => label_at(path, was) == label_at(path, divisions))
+  // too few scores to cut and only lost its division.
+  whole = found.left_whole_by(divisions)
   rejoined = whole.filter(path => found.has_change_above(path))
   uncut = Set.of(whole.filter(path => not found.has_change_above(path)))
   redivided =
@@ -108,16 +106,6 @@ pub fn Branch.marks(self) -> Marks {
   redivided = Set.of(@redivided)
   split = @splits.split.keys().filter(path => not redivided.has(path))
   Marks { redivided: @redivided, split, rejoined: @rejoined }
-}
-
-fn label_at(path: Str, divisions: Divisions) -> Label? {
-  (above, name) = if path.cut_last('/') is (folder, some(last)) {
-    (folder, last)
-  } else {
-    ("", path)
-  }
-
-  (try divisions.get(above)).labels().first_where(label => label.folder_name() == name)
 }
 
 // `revised` has the divisions that the tree was arranged by, and `now` those that it ended up with.

@@ -15,7 +15,10 @@ pub data Splits {
   split: Set<Text> = Set(),      // the paths of the ranges that give way
   divisions: Divisions = Map(),  // the new divisions of the folders that they were in
   regrouped: Set<Text> = Set(),  // the paths of those of them that had no room
+  places: List<Place> = [],      // where each split range was
 }
+
+pub data Place { above: Text, range: Label }
 
 // The divisions before and after the draft was arranged.
 pub data Draft { was: read Divisions, now: read Divisions, limit: Limit }
@@ -128,6 +131,7 @@ fn Splits.record(
     invariant at == 0 or any label in familiar.all_labels() { is_split(label, path, @split) }
 
     @split.add(path_of(range.label, path))
+    @places.push(Place { above: path, range: range.label })
     division = division.replacing(range.label, range.successors)
   }
 
@@ -175,6 +179,19 @@ pub fn Splits.revise(self, was: Divisions) -> Divisions {
   }
 
   revised
+}
+
+// Returns the paths of the split ranges that these divisions still have. This goes by their labels,
+// since a smaller range can have the same name.
+pub fn Splits.left_whole_by(self, now: Divisions) -> List<Text> {
+  claim every path in result { @split.has(path) }
+
+  whole = @places.filter(place => {
+    now.get(place.above) is some(division) and division.labels().has(place.range)
+  })
+
+  paths = Set.of(whole.map(place => path_of(place.range, place.above)))
+  @split.keys().filter(path => paths.has(path))
 }
 
 // A folder above this one is split or regrouped.
