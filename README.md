@@ -150,7 +150,8 @@ isn't refused:
   links' names, the limit and the value's own divisions, whatever happens to the ranges.
 
 Proved of the plan from one run to the next. This holds in the mixed way, inside a value's folder,
-and of a way's ranges, where each value counts as one score:
+and of a way's ranges, where each value counts as one score. Here a range counts as split even if it
+comes out whole, because it was too small to cut or its parts were merged again:
 
 - A range is only split if it, or a folder inside it, would have too many entries. The folder above
   keeps its other ranges, unless that folder or one further up is marked with `!` too.
@@ -192,14 +193,16 @@ Checked as it runs:
 
 Only tested:
 
-- Reading the catalog, and finding its files.
+- Reading the catalog, with its separator and invisible characters, and finding its files.
 - Which spellings count as the same value, and the alphabetical order. The proofs share these with
   the code.
 - That a folder's name, as staff would read it, says what its label does, and that no two names
   differ only in case.
-- That a link has its score's title, and keeps its name from run to run.
+- That a link has its score's title, and keeps its name from run to run. Which numbers are kept
+  through a correction.
 - That a pinned link has the same name as the score's others, that pinning changes no other link and
-  nothing that's remembered, and that no shelf is made if the pinned links don't fit.
+  nothing that's remembered, and that no shelf is made if the pinned links don't fit. The advice
+  that's given then.
 - Reading the shelf and its memory back, and using the limit that it remembers.
 - Which names are a browser's, that such files only stop a run if they're in a pinned link's way,
   and that a score with such a name is never removed.
@@ -209,7 +212,8 @@ Only tested:
 - That a way's ranges are those that titles would get, that it's marked when it first needs them,
   and that 500 composers lie at most three ranges deep.
 - That a branch's marks reach the report with the right paths, in a way by an attribute or among
-  several ways.
+  several ways. That no unchanged score leaves a folder without a printed `!` line for it or one
+  above it, and whether a range that keeps its name is called split or divided anew.
 - Reading `--by`, refusing ways that can't fit, reporting a change of ways, and forgetting a way
   that's dropped.
 - That a series stays shallow. 2,500 hymns, ten at a time, lie at most four folders deep.
