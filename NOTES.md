@@ -39,8 +39,8 @@
   first.
 - A run is refused if a pinned link's name is taken in the top folder, by a folder or a browser file,
   in any capitals.
-- It's listed and counted in the changes like any other link, and isn't counted again in the tree's
-  numbers.
+- A pinned link is listed and counted in the changes like any other, and isn't counted again in the
+  tree's numbers.
 
 ## The ways in
 - A run with more ways than the limit is refused, whether they're given or remembered. Their names
