@@ -1,63 +1,47 @@
 # Notes
 
-## Open questions about the spec
-- **Should a run that finishes another's job print that one's `!` marks?** A run that's cut short has
-  saved its new divisions, but printed no report. The next one moves the remaining links with no
-  marks, which rules 4 and 12 don't strictly allow. The marks would have to be saved with the shelf.
-
 ## Rules that must always hold
 1. I can reach every score in the catalog by opening folders, through each of the ways in.
 2. A score fits the label of every folder that I opened to reach it.
 3. No folder shows me more entries than the number that I chose.
-4. A folder that I know keeps its name and the scores that still belong there, unless it or a folder
-   above it would have had too many entries, and the report marks that one. If I change the ways in,
-   a way may move whole or be dropped, and the report says that they change.
+4. A folder that I know keeps its name, its division and each score whose row and link name haven't
+   changed, unless it or a folder above it would have had too many entries, and a `!` line marks
+   that one. A value's own divisions only change for a folder of its own. If I change the ways in, a
+   `!` line says so, and a way may move whole or be dropped, but that never changes another's
+   divisions. The one exception is a run that finishes the job of one that was cut short, which
+   doesn't print that one's `!` lines.
 5. Nothing in my scores' folder is ever moved, changed or removed. Links aside, the only files that
    are removed from the shelf are a file browser's, from a folder that has to go.
 6. A preview changes nothing, and shows the changes that applying it would make.
 7. In a way by an attribute, each value in stock has exactly one folder, directly in the way or its
    ranges. That holds all of the value's scores, and no others.
-8. Adding or dropping a way never changes the divisions of another. A way's or a value's own
-   divisions change only where a folder of its own would have had too many entries, and the report
-   marks that.
-9. Pinning or unpinning a score never moves or renames any other link, including the score's usual
+8. Pinning or unpinning a score never moves or renames any other link, including the score's usual
    ones.
-10. A catalog with nothing pinned gives the same shelf and report as one with no `pinned` column.
-11. Namesakes that I correct together keep their numbers, except where two scores want the same name
-    and number.
-12. A score whose row and link name haven't changed never leaves a folder unless a `!` line marks
-    that folder or one above it, or says that the ways change.
-13. What the cells hold never changes how the catalog's columns are found.
+9. Namesakes that I correct together keep their numbers, except where two scores want the same name
+   and number.
+10. What the cells hold never changes how the catalog's columns are found.
 
 ## Pinned scores
-- A pinned score has exactly one link directly in the top folder, with the same name as its others,
-  whatever the ways in. If the top folder is undivided, that's its usual link.
-- A pinned link is an entry of the top folder, and counts toward its limit. No division leaves room
-  for one, or changes because of one.
-- A run is refused if its pinned links don't fit, even if it's new stock, a lower limit or other ways
-  that leave no room. Only a shelf that no run has been applied to is told to apply without pins
-  first.
-- A run is refused if a pinned link's name is taken in the top folder, by a folder or a browser file,
-  in any capitals.
+- When the pinned links don't fit, only a shelf that no run has been applied to is told to apply
+  without pins first.
+- A pinned link's name is taken if a folder or a browser file beside it has it in any capitals.
 - A pinned link is listed and counted in the changes like any other, and isn't counted again in the
   tree's numbers.
 
 ## The ways in
-- A run with more ways than the limit is refused, whether they're given or remembered. Their names
-  are in lower case, with no spaces around the commas.
-- A score's link has the same name in every way. A way that's dropped is forgotten.
+- A run with more ways than the limit is refused even if they're only remembered. Their names are in
+  lower case, with no spaces around the commas.
+- A score's link has the same name in every way.
 - The first `!` line says when an existing shelf's ways change. A way that's new has no marks.
 - If a folder moves in the run that marks it, a range that's split is named where it was, as in the
   `-` lines. A folder that's divided anew is named where it now is.
 - The folders of several ways stay when the catalog is empty. No other folder is ever empty.
-- In a way by an attribute, no value goes under "Other", and "Unknown" is directly in the way's
-  folder. A value's folder keeps the spelling that it first had, even after being out of stock.
-- If those folders are over the limit, the values go inside ranges. These follow the rules below for
-  ranges of titles, with each value as one score, and "Unknown" as one entry of the way's folder. A
-  way that first needs ranges is marked as divided anew. 500 composers at the default limit lie at
-  most three ranges deep.
-- No range can part values that sort alike, so a run with more of them than the limit is refused. A
-  range beside them may be nearly empty, if there's no other place to cut.
+- In a way by an attribute, "Unknown" is directly in the way's folder. A value's folder keeps the
+  spelling that it first had, even after being out of stock.
+- The ranges that hold a way's values follow the rules below for ranges of titles, with each value
+  as one score, and "Unknown" as one entry of the way's folder. A way that first needs ranges is
+  marked as divided anew.
+- A range beside values that sort alike may be nearly empty, if there's no other place to cut.
 - A value's folder, or "Unknown", has its own divisions, and takes them along when the ranges above
   it change. The rules below apply inside it, and in the mixed way.
 
@@ -73,7 +57,7 @@
 - A new value may get a folder if no score moves. One that has been under "Other" stays there,
   however much it grows.
 - A division with too many entries merges its smallest folders, and is only replaced if that leaves
-  it useless. The report marks it with `!`. What was inside a merged folder is divided afresh.
+  it useless. It's marked as divided anew. What was inside a merged folder is divided afresh.
 - If new stock or a lower limit puts a range over the limit, and it would be divided into ranges of
   the same kind, those take its place in the folder above. It's marked as split, if it had a folder.
   Any other division goes inside it. So do ranges, on a new shelf or in a folder that's divided
@@ -96,8 +80,10 @@
   D'Indy comes before Debussy. "A to Sc" takes in all that begins with Sc, and # stands for what
   comes before A. Ranges of titles go by the link's name.
 - A link is called "Title - Composer.pdf", and a blank title is taken from the file's name.
-  Namesakes get (2), (3) and so on, and keep their numbers while they're in the catalog. A name
-  isn't kept for a score that's out of stock, and a catalog with only its header empties every way.
+  Namesakes keep their numbers while they're in the catalog, but a name isn't kept for a score
+  that's out of stock.
+- A catalog that's cut short at the end of a row is taken as less stock, and one with only its
+  header empties every way.
 - Scores are namesakes if their links' names would sort alike with no numbers. No number counts as 1.
 - The `file` cell keeps its invisible characters, and so does a title that's taken from it.
 - In a name, a slash becomes a look-alike, and the middle of a very long text is left out. A range
@@ -111,14 +97,12 @@
 - The shelf's links and folders belong to the command, so any that staff add are removed. Any other
   file there stops the run until it's moved. A hidden one isn't an entry, and only stops the run if
   its folder has to go.
-- A browser file is a plain file named `.DS_Store`, `Thumbs.db` or `desktop.ini`, in any capitals.
-  It isn't an entry, isn't in the report, and doesn't keep a new shelf from counting as empty. It's
-  removed only with its folder. It only stops a run if a new pinned link needs its name, and any
-  other new link that does is numbered instead. If the shelf is inside SCORES, one that the catalog
-  lists is a score, and stops the run if its folder has to go.
+- A browser file is a plain file with one of the three names in README.md, in any capitals. It isn't
+  an entry, and isn't in the report. A new link that needs its name is numbered instead, unless it's
+  a pinned link. If the shelf is inside SCORES, one that the catalog lists is a score, and stops the
+  run if its folder has to go.
 - New links are made before old ones go, unless they need the same name. So while a run is under
-  way, or after one was cut short, a folder may be over the limit. The run that finishes the job
-  doesn't repeat its `!` marks.
+  way, or after one was cut short, a folder may be over the limit.
 - A `.shelves.json` that can't be read stops the run. So does one that was edited so that a folder's
   name would be false, or the same as another's.
 - Runs on the same shelf take turns, and one that has to wait uses the catalog as it is when its turn

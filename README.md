@@ -24,10 +24,10 @@ have ways in by one attribute, where staff can look up any composer or instrumen
 - Without `--apply`, the command only previews the tree and the link changes. `--links` draws the
   links in that tree too.
 
-It exits with 0 on success, 1 if it refused or failed, and 2 for a wrong command line. If a run is
-cut short, run it again. The report marks with `!` each folder that's split or divided anew. If a
-branch would be too deep for its scores to be opened, the run is refused, and you can build a shelf
-in a new folder.
+It exits with 0 on success, 1 if it refused or failed, and 2 for a wrong command line. The report
+marks with `!` each folder that's split or divided anew. If a run is cut short, run it again. That
+finishes the job, but doesn't print the first run's `!` marks. If a branch would be too deep for its
+scores to be opened, the run is refused, and you can build a shelf in a new folder.
 
 In a way by an attribute, every value has its own folder, inside alphabetical ranges if there are
 too many. Values that sort alike, such as Dvořák and Dvorak, share a range, so a run with more of
