@@ -1,31 +1,10 @@
 // The owner's examples of pinning scores, and others, run by the real main.
 import io
 import server/scenarios { CommandResult, main_host, read_file, run_command, write_file }
-import ./main
+import ./commands {
+  apply_command, exists, open_link, preview_command, refused, stock_up, with_stock,
+}
 import ./samples { header_with_pins }
-
-const preview_command = "catalog.csv scores shelf"
-const apply_command = "{preview_command} --apply"
-
-// Writes the catalog, and a score file for each of its rows.
-fn stock_up(rows: Str) {
-  write_file("catalog.csv", header_with_pins + rows)
-  for row in rows.lines() {
-    file = row.cut(',').0
-    write_file("scores/{file}", "music of {file}")
-  }
-}
-
-fn with_stock(rows: Str, scene: fn()) {
-  scenarios.run(main.main, autostart: false, () => {
-    stock_up(rows)
-    scene()
-  })
-}
-
-fn refused(message: Str) -> CommandResult {
-  CommandResult { exit_code: 1, stderr: "shelves: {message}\n" }
-}
 
 const first_stock = """
   air.pdf,Air,Bach,Violin,Baroque,2,No
@@ -68,15 +47,14 @@ test "pinned links are drawn after the folders, and are made like any others" wi
     """
   summary =
     "Would add 9 links and 2 folders, and remove 0 links and 0 folders. To do that, add --apply."
-  with_stock(first_stock, () => {
+  with_stock(first_stock, header_with_pins, () => {
     expect run_command("{preview_command} -n 5 --links")
       == CommandResult { stdout: "{drawing}\n\n{first_changes}\n\n{summary}\n" }
     expect run_command("{apply_command} -n 5") == CommandResult {
       stdout: "{first_changes}\n\nAdded 9 links and 2 folders, and removed 0 links and 0 folders.\n",
     }
 
-    expect main_host().run_function(() => io.read_text("shelf/Duet - Bach.pdf"))
-      == "music of duet.pdf"
+    expect open_link("shelf/Duet - Bach.pdf") == "music of duet.pdf"
   })
 }
 
@@ -99,9 +77,9 @@ test "a pinned link goes when its score is unpinned or leaves the catalog" with 
     Added 1 link and 0 folders, and removed 3 links and 0 folders.
 
     """
-  with_stock(first_stock, () => {
+  with_stock(first_stock, header_with_pins, () => {
     expect run_command("{apply_command} -n 5").exit_code == 0
-    stock_up(later_stock)
+    stock_up(later_stock, header_with_pins)
     expect run_command(apply_command) == CommandResult { stdout: expected }
   })
 }
@@ -115,17 +93,18 @@ test "an answer other than yes or no changes nothing" with scenarios {
     No links need to change.
 
     """
-  with_stock(first_stock, () => {
+  with_stock(first_stock, header_with_pins, () => {
     expect run_command("{apply_command} -n 5").exit_code == 0
-    stock_up(later_stock)
+    stock_up(later_stock, header_with_pins)
     expect run_command(apply_command).exit_code == 0
 
     gigue = "Gigue,Bach,Cello,Baroque,2,"
-    stock_up(later_stock.replace(",yes", ",").replace(",no", ",").replace(gigue, "{gigue}maybe"))
+    unpinned = later_stock.replace(",yes", ",").replace(",no", ",")
+    stock_up(unpinned.replace(gigue, "{gigue}maybe"), header_with_pins)
     expect run_command(apply_command)
-      == refused(`line 5: pinned is "maybe", and not yes, no or blank`)
+      == refused([`line 5: pinned is "maybe", and not yes, no or blank`])
 
-    stock_up(later_stock)
+    stock_up(later_stock, header_with_pins)
     expect run_command(preview_command) == CommandResult { stdout: unchanged }
   })
 }
@@ -157,7 +136,7 @@ test "an undivided top folder's link stays there when the ways change" with scen
     Added 4 links and 4 folders, and removed 1 link and 0 folders.
 
     """
-  with_stock(rows, () => {
+  with_stock(rows, header_with_pins, () => {
     expect run_command(apply_command) == CommandResult { stdout: undivided }
     expect run_command("{apply_command} --by composer,mixed")
       == CommandResult { stdout: with_two_ways }
@@ -189,7 +168,7 @@ test "pinned links have the numbers and the order that links have in any folder"
     Would add 5 links and 1 folder, and remove 0 links and 0 folders. To do that, add --apply.
 
     """
-  with_stock(rows, () => {
+  with_stock(rows, header_with_pins, () => {
     expect run_command("{preview_command} --by instrument --links")
       == CommandResult { stdout: expected }
   })
@@ -201,14 +180,14 @@ fn no_room(limit: Int, entries: Str, is_new: Bool = false) -> CommandResult {
     advice.add(". For a new shelf, apply it without pins first, and then raise the limit")
   }
 
-  refused("the top folder would have over {limit} entries: {entries}. {advice}")
+  refused(["the top folder would have over {limit} entries: {entries}. {advice}"])
 }
 
 test "no shelf is made if the pinned links don't fit" with scenarios {
-  with_stock(first_stock, () => {
+  with_stock(first_stock, header_with_pins, () => {
     expect run_command("{each(preview_command, apply_command)} --by instrument -n 3")
       == no_room(3, "2 folders and 2 pinned scores", is_new: true)
-    expect not main_host().run_function(() => io.exists("shelf"))
+    expect not exists("shelf")
   })
 }
 
@@ -224,7 +203,7 @@ const studies = """
   """
 
 test "the advice for a new shelf is to apply it without pins first" with scenarios {
-  with_stock(studies, () => {
+  with_stock(studies, header_with_pins, () => {
     if each(false, true) { write_file("shelf/Thumbs.db", "pictures") }
     expect run_command("{each(apply_command, preview_command)} -n 4")
       == no_room(4, "4 folders and 1 pinned score", is_new: true)
@@ -232,18 +211,18 @@ test "the advice for a new shelf is to apply it without pins first" with scenari
 }
 
 test "a shelf that was applied with no stock isn't new" with scenarios {
-  with_stock(studies, () => {
-    stock_up("")
+  with_stock(studies, header_with_pins, () => {
+    stock_up("", header_with_pins)
     expect run_command(apply_command).exit_code == 0
-    stock_up(studies)
+    stock_up(studies, header_with_pins)
     expect run_command("{apply_command} -n 4") == no_room(4, "4 folders and 1 pinned score")
   })
 }
 
 test "stock that crowds the pinned links out is refused until the limit is raised" with scenarios {
-  with_stock(first_stock, () => {
+  with_stock(first_stock, header_with_pins, () => {
     expect run_command("{apply_command} --by instrument -n 4").exit_code == 0
-    stock_up("{first_stock}solo.pdf,Solo,Bach,Oboe,Baroque,2,\n")
+    stock_up("{first_stock}solo.pdf,Solo,Bach,Oboe,Baroque,2,\n", header_with_pins)
     expect run_command(apply_command) == no_room(4, "3 folders and 2 pinned scores")
     expect run_command("{apply_command} -n 5").stdout
       .ends_with("Added 1 link and 1 folder, and removed 0 links and 0 folders.\n")
@@ -252,12 +231,12 @@ test "stock that crowds the pinned links out is refused until the limit is raise
 
 test "a browser's file in a pinned link's way is kept, and no link is renamed" with scenarios {
   path: Path = "shelf/{each("Thumbs.db", "thumbs.DB")}"
-  with_stock("Thumbs.db,,,,,,no", () => {
+  with_stock("Thumbs.db,,,,,,no", header_with_pins, () => {
     expect run_command("{apply_command} --by composer").exit_code == 0
     write_file("{path}", "view")
-    stock_up("Thumbs.db,,,,,,yes")
+    stock_up("Thumbs.db,,,,,,yes", header_with_pins)
     expect run_command(each(preview_command, apply_command))
-      == refused("shelf/Thumbs.db is in a pinned link's way. Move it off the shelf")
+      == refused(["shelf/Thumbs.db is in a pinned link's way. Move it off the shelf"])
     expect read_file("{path}") == "view"
 
     main_host().run_function(() => io.remove(path))

@@ -1,6 +1,4 @@
-import ./samples { header_with_pins }
-
-const header = "file,title,composer,instruments,period,difficulty\n"
+import ./samples { header, header_with_pins }
 
 fn reasons_for(text: Str) -> List<Text> {
   _ = parse(text) catch refusal { return refusal.reasons }

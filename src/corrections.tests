@@ -1,14 +1,9 @@
 // The owner's examples of correcting the catalog, and others, run by the real main.
 import server/scenarios { CommandResult, run_command, write_file }
-import ./main
-import ./samples { header }
+import ./commands { apply_command, stock_up, with_stock, with_tool }
 
-// Applies a catalog whose rows have just a file, a title and a composer.
-fn shelve(rows: [Str], options: Str = "") -> CommandResult {
-  write_file("catalog.csv", header + rows.map(row => "{row},,,\n").join(""))
-  for row in rows { write_file("scores/{row.cut(',').0}", "score\n") }
-  run_command("catalog.csv scores shelf --apply {options}")
-}
+// Fills out rows that have just a file, a title and a composer.
+fn padded(rows: [Str]) -> Text { rows.map(row => "{row},,,\n").join("") }
 
 test "editions keep their numbers when their spelling is corrected" with scenarios {
   misspelled = """
@@ -43,8 +38,8 @@ test "editions keep their numbers when their spelling is corrected" with scenari
     Added 7 links and 0 folders, and removed 7 links and 0 folders.
 
     """
-  scenarios.run(main.main, autostart: false, () => {
-    first = shelve([
+  with_tool(() => {
+    stock_up(padded([
       "a1.pdf,Air,BACH",
       "a2.pdf,Air,BACH",
       "a3.pdf,Air,BACH",
@@ -53,10 +48,10 @@ test "editions keep their numbers when their spelling is corrected" with scenari
       "g3.pdf,Gigue,Bach",
       "h1.pdf,Humoresque,Dvorak",
       "h2.pdf,Humoresque,Dvorak",
-    ])
-    expect first == CommandResult { stdout: misspelled }
+    ]))
+    expect run_command(apply_command) == CommandResult { stdout: misspelled }
 
-    second = shelve([
+    stock_up(padded([
       "a2.pdf,Air (Urtext),Bach",
       "a3.pdf,Air,Bach",
       "g1.pdf,Gigue,Bach",
@@ -65,8 +60,8 @@ test "editions keep their numbers when their spelling is corrected" with scenari
       "h3.pdf,Humoresque,Dvořák",
       "h2.pdf,Humoresque,Dvořák",
       "h1.pdf,Humoresque,Dvořák",
-    ])
-    expect second == CommandResult { stdout: corrected }
+    ]))
+    expect run_command(apply_command) == CommandResult { stdout: corrected }
   })
 }
 
@@ -89,8 +84,8 @@ test "a composer has one folder, whatever invisible characters were pasted in" w
     "4.pdf,Greensleeves,\u{200b}",
   ]
 
-  scenarios.run(main.main, autostart: false, () => {
-    expect shelve(rows, "--by composer") == CommandResult { stdout: expected }
+  with_stock(padded(rows), () => {
+    expect run_command("{apply_command} --by composer") == CommandResult { stdout: expected }
   })
 }
 
@@ -105,9 +100,9 @@ const old_memory = [
 
 test "a shelf with invisible characters changes as if they had been corrected" with scenarios {
   rows = ["1.pdf,Air,Gr\u{ad}ieg", "2.pdf,Air,Gr\u{ad}ieg"]
-  scenarios.run(main.main, autostart: false, () => {
+  with_stock(padded(rows), () => {
     write_file("shelf/.shelves.json", old_memory.replace("~", "\u{ad}"))
-    expect shelve(rows).stdout.lines().filter(line => line.ends_with(".pdf")) == [
+    expect run_command(apply_command).stdout.lines().filter(line => line.ends_with(".pdf")) == [
       "+ By composer/Composer - Grieg/Air - Grieg (2).pdf -> 1.pdf",
       "+ By composer/Composer - Grieg/Air - Grieg.pdf -> 2.pdf",
       "+ Mixed/Composer - Grieg/Air - Grieg (2).pdf -> 1.pdf",

@@ -1,20 +1,13 @@
 // The owner's examples of a range that fills up, run by the real main.
 import server/scenarios { CommandResult, read_file, run_command, write_file }
-import ./main
+import ./commands { apply_command, marks_in, preview_command, refused, stock_up, with_tool }
 import ./samples { header }
-
-const apply_command = "catalog.csv scores shelf --apply"
 
 // Adds a score to the catalog for each name. `cells` has the rest of its row, with _ for the name.
 fn deliver(names: [Str], cells: Str) {
-  var catalog = read_file("catalog.csv") else header
-  for name in names {
-    file = "{name.lower_ascii()}.pdf"
-    write_file("scores/{file}", "score\n")
-    catalog.add("{file},{cells.replace("_", name)},Baroque,3\n")
-  }
-
-  write_file("catalog.csv", catalog)
+  listed = read_file("catalog.csv") else header
+  arrivals = names.map(name => "{name.lower_ascii()}.pdf,{cells.replace("_", name)},Baroque,3\n")
+  stock_up(listed.trim_prefix(header) + arrivals.join(""))
 }
 
 const first_titles = """
@@ -77,14 +70,14 @@ const by_instrument = """
   """
 
 test "a full range of titles is split, unless an instrument divides it better" with scenarios {
-  scenarios.run(main.main, autostart: false, () => {
+  with_tool(() => {
     deliver(["Air", "Bourree", "Courante", "Gigue", "Minuet"], "_,Bach,Piano")
     expect run_command("{apply_command} -n 4") == CommandResult { stdout: first_titles }
 
     deliver(["Prelude", "Rondo", "Sarabande"], "_,Bach,Piano")
     offer =
       "Would add 6 links and 2 folders, and remove 3 links and 1 folder. To do that, add --apply."
-    expect run_command("catalog.csv scores shelf --links")
+    expect run_command("{preview_command} --links")
       == CommandResult { stdout: "{split_tree}\n\n{split_titles}\n\n{offer}\n" }
 
     write_file("shelf/Titles C to Z/.DS_Store", "view\n")
@@ -103,10 +96,8 @@ test "a full range of titles is split, unless an instrument divides it better" w
     expect run_command(apply_command) == CommandResult { stdout: by_instrument }
 
     write_file("shelf/Titles C to O/Thumbs.db.txt", "ask about the Gigue\n")
-    expect run_command(apply_command) == CommandResult {
-      exit_code: 1,
-      stderr: "shelves: shelf/Titles C to O/Thumbs.db.txt isn't a link. Move it off the shelf\n",
-    }
+    expect run_command(apply_command)
+      == refused(["shelf/Titles C to O/Thumbs.db.txt isn't a link. Move it off the shelf"])
   })
 }
 
@@ -142,7 +133,7 @@ const split_composers = """
   """
 
 test "a full range of composers is split" with scenarios {
-  scenarios.run(main.main, autostart: false, () => {
+  with_tool(() => {
     write_file("shelf/Thumbs.db", "pictures\n")
     deliver(["Lully", "Purcell", "Rameau", "Telemann", "Vivaldi"], "Sonata,_,Piano")
     expect run_command("{apply_command} -n 4") == CommandResult { stdout: first_composers }
@@ -153,7 +144,7 @@ test "a full range of composers is split" with scenarios {
 }
 
 test "a range that never had a folder is split with no mark" with scenarios {
-  scenarios.run(main.main, autostart: false, () => {
+  with_tool(() => {
     deliver(["Air", "Bourree", "Courante", "Gigue", "Minuet"], "_,Bach,Piano")
     expect run_command("{apply_command} -n 4").exit_code == 0
     deliver(["1", "2", "3", "4", "5"], "_ Pieces,Bach,Piano")
@@ -164,16 +155,6 @@ test "a range that never had a folder is split with no mark" with scenarios {
       "Added 5 links and 2 folders, and removed 0 links and 0 folders.",
     ]
   })
-}
-
-// Replaces the catalog.
-fn stock_up(rows: [Str]) {
-  write_file("catalog.csv", header + rows.join("\n"))
-  for row in rows { write_file("scores/{row.cut(',').0}", "score\n") }
-}
-
-fn marks_in(run: CommandResult) -> List<Text> {
-  run.stdout.lines().filter(line => line.starts_with("!")).map(line => copy line)
 }
 
 const undivided = """
@@ -190,7 +171,7 @@ const undivided = """
   """
 
 test "a range that stays but loses its folders is marked as divided anew" with scenarios {
-  scenarios.run(main.main, autostart: false, () => {
+  with_tool(() => {
     rows = [
       "1.pdf,Air,Bach,Violin,,",
       "2.pdf,Bourree,Bach,Violin,,",
@@ -202,16 +183,16 @@ test "a range that stays but loses its folders is marked as divided anew" with s
       "8.pdf,Waltz,Bach,,,",
     ]
 
-    stock_up(rows[..4])
+    stock_up(rows[..4].join("\n"))
     expect run_command("{apply_command} -n 3").exit_code == 0
-    stock_up(rows[..6])
+    stock_up(rows[..6].join("\n"))
     expect marks_in(run_command(apply_command)).is_empty()
 
-    stock_up(rows[..3] + rows[6..])
+    stock_up((rows[..3] + rows[6..]).join("\n"))
     tree = "shelf (5)\n├── Titles A to F (2)\n└── Titles G to Z (3)"
     offer =
       "Would add 3 links and 0 folders, and remove 4 links and 2 folders. To do that, add --apply."
-    expect run_command("catalog.csv scores shelf")
+    expect run_command(preview_command)
       == CommandResult { stdout: "{tree}\n\n{undivided}\n\n{offer}\n" }
     expect run_command(apply_command) == CommandResult {
       stdout: "{undivided}\n\nAdded 3 links and 0 folders, and removed 4 links and 2 folders.\n",
@@ -220,19 +201,19 @@ test "a range that stays but loses its folders is marked as divided anew" with s
 }
 
 test "a range is marked as split even if one of its parts has its name" with scenarios {
-  scenarios.run(main.main, autostart: false, () => {
+  with_tool(() => {
     rows = ["1,A,,,,?", "2,B,,,,#1", "3,C,,,,Easy", "4,D,,,,Hard", "5,E,,,,-", "6,F,,,,#2"]
-    stock_up(rows[..4])
+    stock_up(rows[..4].join("\n"))
     expect run_command("{apply_command} -n 3 --by difficulty").exit_code == 0
-    stock_up(rows)
-    run = run_command(each("catalog.csv scores shelf", apply_command))
+    stock_up(rows.join("\n"))
+    run = run_command(each(preview_command, apply_command))
     expect run.stdout.contains("+ Difficulties # to before #/Difficulty - ?/\n")
     expect marks_in(run) == ["! Difficulties # to D/ is split, as it would have over 3 entries"]
   })
 }
 
 test "a range whose parts are merged again has no mark of its own" with scenarios {
-  scenarios.run(main.main, autostart: false, () => {
+  with_tool(() => {
     deliver(["Air", "Bourree", "Courante"], "_,Bach,Piano")
     expect run_command("{apply_command} -n 2").exit_code == 0
     deliver(["Duet"], "_,Bach,Piano")

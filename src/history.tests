@@ -1,7 +1,7 @@
 // Runs the real main week after week, and judges it only by what it prints and what's on the disk.
 import io
 import server/scenarios { main_host, run_command, write_file }
-import ./main
+import ./commands { apply_command, marks_in, preview_command, with_tool }
 import ./model { Batch, Row, SmallLimit, marked_folders }
 import ./shelf_paths { Entry }
 import ./ways_model { Shelved }
@@ -88,10 +88,10 @@ fn run_week(rows: [Row], limit: Int, old_ways: [Text], ways: [Text], options: St
   before = browse()
   browsed = before.filter(entry => entry.file is none)
   for folder in browsed { write_file("shelf/{folder.path}/Thumbs.db", "pictures") }
-  preview = run_command("catalog.csv scores shelf --links{options}")
+  preview = run_command("{preview_command} --links{options}")
   expect preview.exit_code == 0 and browse() == before
 
-  applied = run_command("catalog.csv scores shelf --apply{options}")
+  applied = run_command("{apply_command}{options}")
   after = browse()
   expect applied.exit_code == 0
   ways_model.check_rules(rows, Shelved { ways, entries: after }, limit)
@@ -103,8 +103,7 @@ fn run_week(rows: [Row], limit: Int, old_ways: [Text], ways: [Text], options: St
   expect printed_changes(preview.stdout) == changes and printed_changes(applied.stdout) == changes
   expect drawn_paths(preview.stdout).sorted() == counted_paths(after).sorted()
 
-  expect applied.stdout.lines().filter(line => line.starts_with("!"))
-    == preview.stdout.lines().filter(line => line.starts_with("!"))
+  expect marks_in(applied) == marks_in(preview)
   unedited = before.filter(entry => not edited.any(file => entry.file == file))
   ways_model.check_nothing_moved(
     Shelved { ways: old_ways, entries: unedited },
@@ -145,7 +144,7 @@ fn run_twin(rows: [Row], pinned: [Text], limit: Int, options: Str) {
 
 // Each week may have `picks`, which choose new ways in, and `pins`, which choose rows to pin.
 fn check_weeks(first_limit: SmallLimit, weeks: [Week], picks: [Picks] = [], pins: [Picks] = []) {
-  scenarios.run(main.main, autostart: false, () => {
+  with_tool(() => {
     main_host().run_function(() => io.make_folders("scores"))
     var shop = Shop {}, limit: Int = first_limit, ways: List<Text> = ["mixed"]
     for number, week in weeks {

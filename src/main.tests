@@ -5,6 +5,9 @@ import sim
 import server/scenarios {
   CommandResult, check_concurrent, main_host, read_file, run_command, start_command, write_file,
 }
+import ./commands {
+  apply_command, exists, marks_in, open_link, preview_command, refused, stock_up, with_stock,
+}
 import ./samples { header }
 
 const stock = """
@@ -13,32 +16,6 @@ const stock = """
   jig.pdf,Jig,Bach,Cello,Baroque,2
 
   """
-
-const preview_command = "catalog.csv scores shelf"
-const apply_command = "{preview_command} --apply"
-
-// Writes the catalog, and a score file for each of its rows.
-fn stock_up(rows: Str) {
-  write_file("catalog.csv", header + rows)
-  for row in rows.lines() {
-    file = row.cut(',').0
-    write_file("scores/{file}", "music of {file}")
-  }
-}
-
-fn with_tool(scene: fn()) {
-  scenarios.run(main, autostart: false, () => {
-    stock_up(stock)
-    scene()
-  })
-}
-
-// `read_file` doesn't follow links.
-fn open_link(path: Path) -> Text { main_host().run_function(() => io.read_text(path)) }
-
-fn refused(messages: [Str]) -> CommandResult {
-  CommandResult { exit_code: 1, stderr: messages.map(message => "shelves: {message}\n").join("") }
-}
 
 test "a preview shows the tree and the link changes" with scenarios {
   expected = """
@@ -56,7 +33,7 @@ test "a preview shows the tree and the link changes" with scenarios {
     Would add 4 links and 2 folders, and remove 0 links and 0 folders. To do that, add --apply.
 
     """
-  with_tool(() => {
+  with_stock(stock, () => {
     expect run_command("{preview_command} --max-entries 2") == CommandResult { stdout: expected }
     expect run_command("{preview_command} -n 2 --links").stdout
       .contains("│   └── Jig - Bach.pdf\n└── Instrument - Violin (2)\n    ├── Air - Bach.pdf\n")
@@ -64,7 +41,7 @@ test "a preview shows the tree and the link changes" with scenarios {
 }
 
 test "every row whose link would lead nowhere is reported" with scenarios {
-  with_tool(() => {
+  with_stock(stock, () => {
     rows = ["air.pdf", "./air.pdf", "lost.pdf", "duos", "../catalog.csv", "/etc/passwd"]
     write_file("catalog.csv", header + rows.map(file => "{file},,,,,\n").join(""))
     expect run_command(preview_command) == refused([
@@ -78,7 +55,7 @@ test "every row whose link would lead nowhere is reported" with scenarios {
 }
 
 test "a file's links stay as they are, however its path is spelled" with scenarios {
-  with_tool(() => {
+  with_stock(stock, () => {
     expect run_command(apply_command).exit_code == 0
     write_file("catalog.csv", header + stock.replace("duos/", each("./duos/", "duos//", "duos/./")))
     expect run_command(apply_command) == CommandResult { stdout: "No links need to change.\n" }
@@ -86,7 +63,7 @@ test "a file's links stay as they are, however its path is spelled" with scenari
 }
 
 test "a wrong command line or catalog is refused" with scenarios {
-  with_tool(() => {
+  with_stock(stock, () => {
     expect run_command("{preview_command} -n 1").exit_code == 2
     expect run_command("x scores shelf") == refused(["\"x\": no such file or folder"])
     expect run_command("catalog.csv x shelf") == refused(["\"x\": no such file or folder"])
@@ -111,7 +88,7 @@ test "a cell may have several lines with semicolons" with scenarios {
     Would add 1 link and 0 folders, and remove 0 links and 0 folders. To do that, add --apply.
 
     """
-  with_tool(() => {
+  with_stock(stock, () => {
     write_file("catalog.csv", album)
     write_file("scores/1.pdf", "score\n")
     expect run_command(preview_command) == CommandResult { stdout: expected }
@@ -119,15 +96,15 @@ test "a cell may have several lines with semicolons" with scenarios {
 }
 
 test "no shelf is made for a catalog that's refused" with scenarios {
-  with_tool(() => {
+  with_stock(stock, () => {
     write_file("catalog.csv", "{header}lost.pdf,,,,,\n")
     expect run_command(apply_command) == refused(["line 2: lost.pdf: no such file"])
-    expect not main_host().run_function(() => io.exists("shelf"))
+    expect not exists("shelf")
   })
 }
 
 test "applying makes the links that were previewed, and they lead to the scores" with scenarios {
-  with_tool(() => {
+  with_stock(stock, () => {
     previewed = run_command("{preview_command} -n 2").stdout.split_text("\n\n")[1]
     expect read_file("shelf/.shelves.json") is none
     expect run_command("{apply_command} -n 2") == CommandResult {
@@ -148,7 +125,7 @@ test "new stock is filed under the familiar division, with the same limit" with 
     Added 1 link and 0 folders, and removed 1 link and 0 folders.
 
     """
-  with_tool(() => {
+  with_stock(stock, () => {
     expect run_command("{apply_command} -n 2").exit_code == 0
     stock_up(stock.replace("air.pdf,Air,Bach", "waltz.pdf,Waltz,Elgar"))
     expect run_command(apply_command) == CommandResult { stdout: expected }
@@ -157,7 +134,7 @@ test "new stock is filed under the familiar division, with the same limit" with 
 }
 
 test "a division that breaks the limit is named" with scenarios {
-  with_tool(() => {
+  with_stock(stock, () => {
     expect run_command("{apply_command} -n 2").exit_code == 0
     stock_up("{stock}reel.pdf,Reel,Bach,Harp,Baroque,2\n")
     expect run_command(preview_command).stdout
@@ -166,19 +143,19 @@ test "a division that breaks the limit is named" with scenarios {
 }
 
 test "a division further down is named by its path" with scenarios {
-  with_tool(() => {
+  with_stock(stock, () => {
     rows = "{stock}reel.pdf,Reel,Elgar,Cello,Baroque,2\n"
     expect run_command("{apply_command} -n 2").exit_code == 0
     stock_up(rows)
     expect run_command(apply_command).stdout.contains("+ Instrument - Cello/Composer - Elgar/\n")
     stock_up("{rows}waltz.pdf,Waltz,Liszt,Cello,Baroque,2\n")
-    expect run_command(preview_command).stdout.lines().filter(line => line.starts_with("!"))
+    expect marks_in(run_command(preview_command))
       == ["! Instrument - Cello/ is divided anew, as it would have over 2 entries"]
   })
 }
 
 test "a folder that isn't a shelf is left alone" with scenarios {
-  with_tool(() => {
+  with_stock(stock, () => {
     main_host().run_function(() => io.make_folders("shelf/photos"))
     expect run_command(apply_command)
       == refused(["shelf isn't a shelf, and isn't empty. Choose a new folder"])
@@ -190,7 +167,7 @@ test "a folder that isn't a shelf is left alone" with scenarios {
 }
 
 test "a file that staff left on the shelf stops the run, and is kept" with scenarios {
-  with_tool(() => {
+  with_stock(stock, () => {
     expect run_command("{apply_command} -n 2").exit_code == 0
     write_file("shelf/Instrument - Cello/notes.txt", "bowings")
     stock_up("")
@@ -206,7 +183,7 @@ test "a file that staff left on the shelf stops the run, and is kept" with scena
 
 test "a hidden file is ignored until its folder has to go" with scenarios {
   hidden = "shelf/Instrument - Cello/{each(".notes", "._.DS_Store")}"
-  with_tool(() => {
+  with_stock(stock, () => {
     expect run_command("{apply_command} -n 2").exit_code == 0
     write_file(hidden, "icons")
     expect run_command(apply_command) == CommandResult { stdout: "No links need to change.\n" }
@@ -233,7 +210,7 @@ test "a browser's file isn't an entry, and goes only with its folder" with scena
 
     """
   staying = ["shelf", "shelf/Instrument - Violin", "scores", "scores/duos"]
-  with_tool(() => {
+  with_stock(stock, () => {
     expect run_command("{apply_command} -n 2").exit_code == 0
     for folder in staying { write_file("{folder}/{name}", "view") }
     write_file("shelf/Instrument - Cello/{name}", "view")
@@ -243,14 +220,14 @@ test "a browser's file isn't an entry, and goes only with its folder" with scena
     expect run_command(preview_command).exit_code == 0
     expect read_file("shelf/Instrument - Cello/{name}") == "view"
     expect run_command(apply_command) == CommandResult { stdout: expected }
-    expect not main_host().run_function(() => io.exists("shelf/Instrument - Cello"))
+    expect not exists("shelf/Instrument - Cello")
     for folder in staying { expect read_file("{folder}/{name}") == "view" }
   })
 }
 
 test "a run that's refused keeps a browser's file" with scenarios {
   path = "shelf/Instrument - Cello/{any_browser_file()}"
-  with_tool(() => {
+  with_stock(stock, () => {
     expect run_command("{apply_command} -n 2").exit_code == 0
     write_file(path, "view")
     write_file("shelf/Instrument - Violin/{each(".notes", "Thumbs.db.txt")}", "bowings")
@@ -262,7 +239,7 @@ test "a run that's refused keeps a browser's file" with scenarios {
 
 test "a folder with only a browser's file counts as empty" with scenarios {
   path = "shelf/{any_browser_file()}"
-  with_tool(() => {
+  with_stock(stock, () => {
     write_file(path, "view")
     expect run_command(preview_command).exit_code == 0 and run_command(apply_command).exit_code == 0
     expect read_file(path) == "view"
@@ -270,7 +247,7 @@ test "a folder with only a browser's file counts as empty" with scenarios {
 }
 
 test "a link or a folder isn't a browser's file, whatever its name" with scenarios {
-  with_tool(() => {
+  with_stock(stock, () => {
     expect run_command("{apply_command} -n 2").exit_code == 0
     main_host().run_function(() => {
       io.make_folders("other/Thumbs.db")
@@ -289,7 +266,7 @@ test "a link or a folder isn't a browser's file, whatever its name" with scenari
 }
 
 test "a link may have the name of a browser's file, unless one is in its way" with scenarios {
-  with_tool(() => {
+  with_stock(stock, () => {
     stock_up("Thumbs.db,,,,,\n")
     write_file("shelf/desktop.ini", "view")
     expect run_command(apply_command).stdout.starts_with("+ Thumbs.db -> Thumbs.db\n")
@@ -307,7 +284,7 @@ test "a link may have the name of a browser's file, unless one is in its way" wi
 test "a score on the shelf isn't taken for a browser's file" with scenarios {
   command = "catalog.csv scores scores/shelf --apply -n 2"
   file = "shelf/Instrument - Cello/{any_browser_file()}"
-  with_tool(() => {
+  with_stock(stock, () => {
     expect run_command(command).exit_code == 0
     stock_up("{file},Reel,Bach,Violin,Baroque,2\n")
     expect run_command(command)
@@ -318,7 +295,7 @@ test "a score on the shelf isn't taken for a browser's file" with scenarios {
 
 test "the shelf may be among the scores, but no score may be on the shelf" with scenarios {
   command = "catalog.csv scores scores/shelf --apply"
-  with_tool(() => {
+  with_stock(stock, () => {
     expect run_command(command).exit_code == 0
     expect open_link("scores/shelf/Air - Bach.pdf") == "music of air.pdf"
     main_host().run_function(() => {
@@ -334,7 +311,7 @@ test "the shelf may be among the scores, but no score may be on the shelf" with 
 }
 
 test "a score may be a link to another, if the shelf is elsewhere" with scenarios {
-  with_tool(() => {
+  with_stock(stock, () => {
     main_host().run_function(() => file_details.make_symlink("air.pdf", "scores/alias.pdf"))
     write_file("catalog.csv", "{header}alias.pdf,,,,,\n")
     expect run_command(apply_command).exit_code == 0
@@ -343,7 +320,7 @@ test "a score may be a link to another, if the shelf is elsewhere" with scenario
 }
 
 test "a link that was removed or replaced is mended, and none is followed" with scenarios {
-  with_tool(() => {
+  with_stock(stock, () => {
     expect run_command("{apply_command} -n 2").exit_code == 0
     main_host().run_function(() => {
       io.remove_tree("shelf/Instrument - Cello")
@@ -358,7 +335,7 @@ test "a link that was removed or replaced is mended, and none is followed" with 
 
 test "a link that names its score but can't open it is mended" with scenarios {
   link: Path = "shelf/Air - Bach.pdf"
-  with_tool(() => {
+  with_stock(stock, () => {
     expect run_command(apply_command).exit_code == 0
     main_host().run_function(() => {
       io.remove(link)
@@ -371,7 +348,7 @@ test "a link that names its score but can't open it is mended" with scenarios {
 }
 
 test "a damaged memory isn't taken for an empty one" with scenarios {
-  with_tool(() => {
+  with_stock(stock, () => {
     write_file("shelf/.shelves.json", each("", `{"max_entries":1}`))
     result = run_command(apply_command)
     expect result.exit_code == 1
@@ -388,7 +365,7 @@ test "a memory that would give false or clashing names is refused" with scenario
     `"ranges":["a","a"]`,
     `"ranges":["M"]`,
   )
-  with_tool(() => {
+  with_stock(stock, () => {
     write_file(
       "shelf/.shelves.json",
       `{"divisions":{"":{"attribute":"composer","scheme":{` + scheme + "}}}}",
@@ -410,7 +387,7 @@ test "a memory whose ways have been altered is refused" with scenarios {
     index.replace("_", `"ranges":{"":{"attribute":"composer","scheme":{"ranges":["M"]}}}`),
     index.replace("_", `"ranges":{"":{"attribute":"composer","scheme":{"values":[]}}}`),
   )
-  with_tool(() => {
+  with_stock(stock, () => {
     write_file("shelf/.shelves.json", "\{{saved}}")
     result = run_command(apply_command)
     expect result.exit_code == 1
@@ -430,7 +407,7 @@ table Concurrent | arguments: Str {
 
 test "two runs at once act as if one ran after the other" (first: Concurrent, second: Concurrent)
     with scenarios {
-  with_tool(() => {
+  with_stock(stock, () => {
     write_file("other.csv", header + stock.lines()[0])
     check_concurrent(first.arguments, second.arguments, reads: ["{preview_command} --links"])
   })
@@ -439,7 +416,7 @@ test "two runs at once act as if one ran after the other" (first: Concurrent, se
 const new_row = "waltz.pdf,Waltz,Elgar,Violin,Romantic,4\n"
 
 test "a run that has to wait for its turn shelves the stock that came meanwhile" with scenarios {
-  with_tool(() => {
+  with_stock(stock, () => {
     expect run_command(apply_command).exit_code == 0
     lock = main_host().run_function(() => io.lock("shelf/"))
     waiting = start_command(apply_command)
@@ -474,7 +451,7 @@ fn run_as_stock_arrives(command: Str, operation: Int) -> (CommandResult, Bool) {
 const more_than_any_run_makes = 100
 
 test "no run undoes the work of one that had a newer catalog, or offers to" with scenarios {
-  with_tool(() => {
+  with_stock(stock, () => {
     is_first_run = each(true, false)
     if not is_first_run { expect run_command(apply_command).exit_code == 0 }
     operation = each(1..=more_than_any_run_makes)
@@ -489,7 +466,7 @@ test "no run undoes the work of one that had a newer catalog, or offers to" with
 }
 
 test "a reader that goes away ends the run quietly, once the changes are made" with scenarios {
-  with_tool(() => {
+  with_stock(stock, () => {
     process = start_command(apply_command)
     process.close_output()
     expect process.wait_for_exit(1m) == 141 and process.stderr() == ""

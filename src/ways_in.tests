@@ -1,11 +1,8 @@
 // The owner's examples of choosing the ways in, and others, run by the real main.
-import io
-import server/scenarios { CommandResult, main_host, run_command, write_file }
-import ./main
-import ./samples { header }
-
-const preview_command = "catalog.csv scores shelf"
-const apply_command = "{preview_command} --apply"
+import server/scenarios { CommandResult, run_command, write_file }
+import ./commands {
+  apply_command, exists, marks_in, preview_command, refused, stock_up, with_stock, with_tool,
+}
 
 const rows = """
   air.pdf,Air,Bach,Violin,Baroque,2
@@ -20,16 +17,11 @@ const rows = """
   consolation.pdf,Consolation,Liszt,Piano,Romantic,6
   """
 
-// Writes a catalog of the rows whose files are named, and those files.
-fn stock_up(names: Str) {
-  var catalog: Text = header
-  for name in names.words() {
-    row = rows.lines().first_where(line => line.starts_with(name)) else panic("no such row")
-    catalog.add("{row}\n")
-    write_file("scores/{name}.pdf", "score\n")
-  }
-
-  write_file("catalog.csv", catalog)
+// Picks the rows whose files are named.
+fn rows_for(names: Str) -> Text {
+  names.words()
+    .map(name => rows.lines().first_where(line => line.starts_with(name)) else panic("no such row"))
+    .join("\n")
 }
 
 const two_ways = """
@@ -75,8 +67,7 @@ const two_ways = """
   """
 
 test "each way has a folder, and each value has one inside that" with scenarios {
-  scenarios.run(main.main, autostart: false, () => {
-    stock_up("air duet romance greensleeves")
+  with_stock(rows_for("air duet romance greensleeves"), () => {
     expect run_command("{preview_command} --by instrument,composer --links")
       == CommandResult { stdout: two_ways }
   })
@@ -232,21 +223,20 @@ const split_range = """
   """
 
 test "ways are added, dropped and remembered, and their values go into ranges" with scenarios {
-  scenarios.run(main.main, autostart: false, () => {
-    stock_up("air duet gigue prelude")
+  with_stock(rows_for("air duet gigue prelude"), () => {
     expect run_command("{apply_command} -n 3") == CommandResult { stdout: mixed_alone }
 
-    stock_up("air duet gigue prelude romance")
+    stock_up(rows_for("air duet gigue prelude romance"))
     expect run_command("{apply_command} --by mixed,composer")
       == CommandResult { stdout: composer_added }
 
-    stock_up("air duet gigue romance")
+    stock_up(rows_for("air duet gigue romance"))
     expect run_command("{apply_command} --by composer") == CommandResult { stdout: mixed_dropped }
 
-    stock_up("air duet gigue romance waltz gnossienne")
+    stock_up(rows_for("air duet gigue romance waltz gnossienne"))
     expect run_command(apply_command) == CommandResult { stdout: first_ranges }
 
-    stock_up("air duet gigue romance waltz gnossienne pavane consolation")
+    stock_up(rows_for("air duet gigue romance waltz gnossienne pavane consolation"))
     expect run_command(preview_command) == CommandResult { stdout: split_range }
 
     expect run_command("{apply_command} --by composer,instrument,period,mixed")
@@ -257,18 +247,14 @@ test "ways are added, dropped and remembered, and their values go into ranges" w
 
 fn too_many_ways(count: Int, limit: Int) -> CommandResult {
   problem = "there are too many ways in: {count}, for a folder of {limit} entries"
-  CommandResult {
-    exit_code: 1,
-    stderr: "shelves: {problem}. Change --by, or raise --max-entries\n",
-  }
+  refused(["{problem}. Change --by, or raise --max-entries"])
 }
 
 test "too many ways make no shelf, and are refused even if they're only remembered" with scenarios {
   command = "{apply_command} --by composer,period,mixed"
-  scenarios.run(main.main, autostart: false, () => {
-    stock_up("air")
+  with_stock(rows_for("air"), () => {
     expect run_command("{command} -n 2") == too_many_ways(3, limit: 2)
-    expect not main_host().run_function(() => io.exists("shelf"))
+    expect not exists("shelf")
     expect run_command("{command} -n 3").exit_code == 0
     expect run_command("{apply_command} -n 2") == too_many_ways(3, limit: 2)
   })
@@ -284,7 +270,7 @@ test "a wrong list is a wrong command line" with scenarios {
     ("", "the list is empty. {choices}"),
   ]
 
-  scenarios.run(main.main, autostart: false, () => {
+  with_tool(() => {
     for (list, message) in cases {
       expect run_command("{preview_command} --by={list}")
         == CommandResult { exit_code: 2, stderr: "shelves: --by: {message} (see --help)\n" }
@@ -293,8 +279,7 @@ test "a wrong list is a wrong command line" with scenarios {
 }
 
 test "only a change to an existing shelf's ways is marked, even if no link changes" with scenarios {
-  scenarios.run(main.main, autostart: false, () => {
-    stock_up("air duet gigue prelude")
+  with_stock(rows_for("air duet gigue prelude"), () => {
     write_file("shelf/Thumbs.db", "pictures")
     expect not run_command("{preview_command} --by instrument -n 3").stdout.contains("!")
     expect run_command("{apply_command} --by instrument -n 3")
@@ -306,12 +291,10 @@ test "only a change to an existing shelf's ways is marked, even if no link chang
 }
 
 test "the marks in a way that moves come after the change of ways" with scenarios {
-  scenarios.run(main.main, autostart: false, () => {
-    stock_up("air romance waltz")
+  with_stock(rows_for("air romance waltz"), () => {
     expect run_command("{apply_command} --by composer -n 2").exit_code == 0
-    stock_up("air romance waltz gnossienne")
-    output = run_command("{preview_command} --by mixed,composer").stdout
-    expect output.lines().filter(line => line.starts_with("!")) == [
+    stock_up(rows_for("air romance waltz gnossienne"))
+    expect marks_in(run_command("{preview_command} --by mixed,composer")) == [
       "! the ways in change from composer to composer,mixed",
       "! By composer/ is divided anew, as it would have over 2 entries",
       "! Composers C to Z/ is split, as it would have over 2 entries",
@@ -321,8 +304,7 @@ test "the marks in a way that moves come after the change of ways" with scenario
 
 test "a shelf from before there were ways keeps its divisions as the mixed way" with scenarios {
   division = `{"attribute":"title","scheme":{"ranges":["a","c","{"]},"others":[]}`
-  scenarios.run(main.main, autostart: false, () => {
-    stock_up("air")
+  with_stock(rows_for("air"), () => {
     write_file(
       "shelf/.shelves.json",
       `{"max_entries":3,"divisions":{"":` + division + `},"links":{}}`,
