@@ -1,7 +1,7 @@
 // Delivers a series a little at a time.
-import ./catalog
 import ./model { Row }
-import ./plan { Memory, Plan }
+import ./plan { Memory }
+import ./sample_plans { plan_for }
 import ./shelf_paths { Entry }
 
 type Order = rising | falling | outward | inward | scattered
@@ -46,10 +46,6 @@ fn first_stock(series: Series) -> List<Row> {
 // Only ranges count, as a series may lie inside a folder such as "Instrument - Organ".
 fn depth(entries: [Entry]) -> Int {
   entries.map(entry => entry.path.count("Titles ") + entry.path.count("Composers ")).max() else 0
-}
-
-fn plan_for(rows: [Row], was: Memory, limit: Int) -> Plan {
-  plan.make(catalog.parse(model.catalog_of(rows)), was, limit)
 }
 
 fn check_series(series: Series) {

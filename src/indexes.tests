@@ -1,21 +1,20 @@
+import ./sample_plans { folders_in }
 import ./samples { cards_of }
 
 fn by_composer(groups: [(Int, Str)], limit: Limit, was: IndexMemory = IndexMemory {}) -> Index {
   make(:composer, cards_of(groups), was, limit)
 }
 
-fn folders(index: Index) -> List<Text> {
-  index.contents.entries().filter(entry => entry.file is none).map(entry => entry.path)
-}
+fn Index.folders(self) -> List<Text> { folders_in(@contents.entries()) }
 
 test "every value has a folder, however few scores there are" {
-  expect folders(by_composer([(1, "Bach,,,"), (1, "BACH,,,"), (1, "Liszt,,,"), (1, ",,,")], 20))
+  expect by_composer([(1, "Bach,,,"), (1, "BACH,,,"), (1, "Liszt,,,"), (1, ",,,")], 20).folders()
     == ["Unknown composer", "Composer - Bach", "Composer - Liszt"]
-  expect folders(by_composer([], 20)).is_empty()
+  expect by_composer([], 20).folders().is_empty()
 }
 
 test "the blanks take an entry, and stay beside the ranges" {
-  expect folders(by_composer([(1, "Bach,,,"), (1, "Liszt,,,"), (1, ",,,")], 2)) == [
+  expect by_composer([(1, "Bach,,,"), (1, "Liszt,,,"), (1, ",,,")], 2).folders() == [
     "Composers A to Z",
     "Composers A to Z/Composer - Bach",
     "Composers A to Z/Composer - Liszt",
@@ -33,27 +32,28 @@ test "ranges are cut by values, and count a duet once" {
 test "a value's folder moves with divisions that it would no longer be given" {
   first = by_composer([(2, "Bach,Oboe,,"), (2, "Bach,Harp,,")], 3)
   groups = [(1, "Bach,Oboe,,"), (1, "Chopin,,,"), (1, "Elgar,,,"), (1, "Satie,,,")]
-  expect folders(by_composer(groups, 3, first.memory))
+  expect by_composer(groups, 3, first.memory)
+    .folders()
     .has("Composers A to D/Composer - Bach/Instrument - Oboe")
 }
 
 test "a value keeps its spelling and its divisions while it's out of stock" {
   first = by_composer([(2, "Bach,Oboe,,"), (2, "Bach,Harp,,")], 3)
   second = by_composer([(1, "Liszt,,,")], 3, first.memory)
-  expect folders(second) == ["Composer - Liszt"]
-  expect folders(by_composer([(1, "BACH,Oboe,,")], 3, second.memory))
+  expect second.folders() == ["Composer - Liszt"]
+  expect by_composer([(1, "BACH,Oboe,,")], 3, second.memory).folders()
     == ["Composer - Bach", "Composer - Bach/Instrument - Oboe"]
 }
 
 test "ranges stay when the values dwindle" {
   first = by_composer([(1, "Bach,,,"), (1, "Chopin,,,"), (1, "Elgar,,,"), (1, "Satie,,,")], 3)
-  expect folders(by_composer([(1, "Liszt,,,")], 3, first.memory))
+  expect by_composer([(1, "Liszt,,,")], 3, first.memory).folders()
     == ["Composers E to Z", "Composers E to Z/Composer - Liszt"]
 }
 
 test "values that sort alike keep separate folders, in one range" {
   groups = [(1, "Dvořák,,,"), (1, "Dvorak,,,"), (1, "Dvorák,,,"), (1, "Elgar,,,")]
-  expect folders(by_composer(groups, 3)) == [
+  expect by_composer(groups, 3).folders() == [
     "Composers A to D",
     "Composers A to D/Composer - Dvorak",
     "Composers A to D/Composer - Dvorák",
@@ -90,7 +90,7 @@ test "an index is marked when it first needs ranges, when one is split, and when
 test "ranges that leave no room for the first blank are merged" {
   was = lettered("ABCDEF", 3, IndexMemory {}).memory
   index = lettered("ABCDEF", 3, was, "1.pdf,Air,,,,\n")
-  expect folders(index).filter(path => not path.has('/'))
+  expect index.folders().filter(path => not path.has('/'))
     == ["Composers A to D", "Composers E to Z", "Unknown composer"]
   expect index.marks(was) == Marks { redivided: [""] }
 }

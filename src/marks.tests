@@ -1,12 +1,11 @@
 // Judges the `!` lines as they're printed, while stock arrives and sells out in waves.
 import random
-import ./catalog
 import ./changes
 import ./model { Row, marked_folders, parent_of }
 import ./plan { Memory }
 import ./report
+import ./sample_plans { plan_for }
 import ./shelf_paths { Entry }
-import ./ways
 
 // Several of these sort before A, where different ranges can have the same name.
 const words: List<Text> = ["?", "-", "#", "#1", "#2", "3", "Air", "Bo", "Easy", "Hard", "Zoo", "Я"]
@@ -46,7 +45,7 @@ fn check_waves(seed: u64, way: Str) {
   for week in 0..12 {
     if week % 3 == 2 { rows.retain(_ => rng.below(2) == 0) }
     for at in 0..rng.below(7) { rows.push(random_row(edit rng, "{week}-{at}.pdf", week)) }
-    planned = plan.make(catalog.parse(model.catalog_of(rows)), memory, limit, ways.parse(way))
+    planned = plan_for(rows, memory, limit, way)
     lines = report.change_list(none, before, planned, changes.between(before, planned.entries))
     check_marks(before, planned.entries, lines.join("\n"))
     memory = planned.memory

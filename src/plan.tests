@@ -2,6 +2,7 @@ import random
 import ./catalog
 import ./model { Batch, Row, SmallLimit }
 import ./names
+import ./sample_plans { folders_in, plan_catalog, plan_for }
 import ./samples
 import ./shelf_paths { Entry }
 
@@ -9,10 +10,6 @@ import ./shelf_paths { Entry }
 data Week { arrivals: Delivery, sold_out: List<u8>, new_limit: SmallLimit? }
 
 type Delivery = List<Batch> where it.size <= 12
-
-fn plan_for(rows: [Row], was: Memory, limit: Limit) -> Plan {
-  make(catalog.parse(model.catalog_of(rows)), was, limit)
-}
 
 // Runs the weeks, and checks every rule after each.
 fn check_history(first_limit: Limit, weeks: [Week]) {
@@ -124,22 +121,19 @@ test "raising the limit changes nothing" (batches: List<Batch>, limit: SmallLimi
   expect plan_for(rows, first.memory, 1000).entries == first.entries
 }
 
-fn folders_for(groups: [(Int, Str)], was: Memory, by: Ways) -> (List<Text>, Memory) {
-  plan = make(catalog.parse(samples.catalog_of(groups)), was, 3, by)
-  (plan.entries.filter(entry => entry.file is none).map(entry => entry.path), plan.memory)
-}
-
 test "a way that stays keeps its divisions, and one that's dropped is forgotten" {
-  (_, both) = folders_for([(2, "A,Oboe,,"), (2, "A,Harp,,")], Memory {}, [:composer, :mixed])
-  dwindled = [(1, "A,Oboe,,")]
+  stock = samples.catalog_of([(2, "A,Oboe,,"), (2, "A,Harp,,")])
+  both = plan_catalog(stock, Memory {}, 3, "composer,mixed")
+  expect both.memory.ways == [:composer, :mixed]
+  dwindled = samples.catalog_of([(1, "A,Oboe,,")])
 
-  (alone, only_mixed) = folders_for(dwindled, both, [:mixed])
-  expect alone == ["Instrument - Oboe"]
-  expect folders_for(dwindled, only_mixed, both.ways).0
+  only_mixed = plan_catalog(dwindled, both.memory, 3, "mixed")
+  expect folders_in(only_mixed.entries) == ["Instrument - Oboe"]
+  expect folders_in(plan_catalog(dwindled, only_mixed.memory, 3, "composer,mixed").entries)
     == ["By composer", "By composer/Composer - A", "Mixed", "Mixed/Instrument - Oboe"]
 
-  (_, only_composer) = folders_for(dwindled, both, [:composer])
-  expect folders_for(dwindled, only_composer, both.ways).0 == [
+  only_composer = plan_catalog(dwindled, both.memory, 3, "composer")
+  expect folders_in(plan_catalog(dwindled, only_composer.memory, 3, "composer,mixed").entries) == [
     "By composer",
     "By composer/Composer - A",
     "By composer/Composer - A/Instrument - Oboe",
@@ -148,7 +142,8 @@ test "a way that stays keeps its divisions, and one that's dropped is forgotten"
 }
 
 test "each of several ways has a folder, even with no stock" {
-  expect folders_for([], Memory {}, [:composer, :mixed]).0 == ["By composer", "Mixed"]
+  expect folders_in(plan_for([], Memory {}, 3, "composer,mixed").entries)
+    == ["By composer", "Mixed"]
 }
 
 test "more ways than the limit are refused" {

@@ -4,13 +4,9 @@ import random
 import ./catalog { Refusal, Score }
 import ./model { Row, SmallLimit }
 import ./names
-import ./plan { Memory, Plan }
-import ./ways
+import ./plan { Memory }
+import ./sample_plans { folders_in, plan_for }
 import ./ways_model { Shelved }
-
-fn plan_for(rows: [Row], was: Memory, limit: Int, list: Str) -> Plan {
-  plan.make(catalog.parse(model.catalog_of(rows)), was, limit, ways.parse(list))
-}
 
 fn row(file: Str, title: Str, composer: Str) -> Row {
   Row { file, title, composer, instruments: [], period: "", difficulty: "" }
@@ -22,10 +18,6 @@ fn word(edit rng: random.Rng, letters: Str, size: Size) -> Text {
 
 fn as_titles(paths: [Text]) -> List<Text> {
   paths.filter(path => not path.contains(" - ")).map(path => path.replace("Composers", "Titles"))
-}
-
-fn folders(planned: Plan) -> List<Text> {
-  planned.entries.filter(entry => entry.file is none).map(entry => entry.path)
 }
 
 test "values get the same ranges and marks as titles would" (seed: u64, limits: [SmallLimit; 2]) {
@@ -43,7 +35,7 @@ test "values get the same ranges and marks as titles would" (seed: u64, limits: 
     by_composer = plan_for(rows, composers, limit, "composer")
 
     is_first = titles.divisions.size == 0 and by_title.memory.divisions.size > 0
-    expect as_titles(folders(by_composer)) == folders(by_title)
+    expect as_titles(folders_in(by_composer.entries)) == folders_in(by_title.entries)
     expect as_titles(by_composer.split) == by_title.split
     expect as_titles(by_composer.redivided) == if is_first { [""] } else { by_title.redivided }
     titles = by_title.memory

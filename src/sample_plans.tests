@@ -1,0 +1,20 @@
+// Plans shelves for the tests of other modules, with no disk.
+import ./catalog
+import ./divisions { Limit }
+import ./model { Row }
+import ./plan { Memory, Plan }
+import ./shelf_paths { Entry }
+import ./ways
+
+// `by` lists the ways in, as --by does.
+pub fn plan_catalog(text: Str, was: Memory, limit: Limit, by: Str = "mixed") -> Plan {
+  plan.make(catalog.parse(text), was, limit, ways.parse(by))
+}
+
+pub fn plan_for(rows: [Row], was: Memory, limit: Limit, by: Str = "mixed") -> Plan {
+  plan_catalog(model.catalog_of(rows), was, limit, by)
+}
+
+pub fn folders_in(entries: [Entry]) -> List<Text> {
+  entries.filter(entry => entry.file is none).map(entry => entry.path)
+}
