@@ -191,6 +191,15 @@ test "no shelf is made if the pinned links don't fit" with scenarios {
   })
 }
 
+test "no shelf is made if a pinned link has a folder's name" with scenarios {
+  with_stock("air.pdf,Air,Bach,Piano,,,\nmedley,MIXED,,Piano,,,yes", header_with_pins, () => {
+    expect run_command("{apply_command} --by composer,mixed") == refused([
+      `the pinned link "MIXED" has the name of a folder. Unpin it, or change its title`,
+    ])
+    expect not exists("shelf")
+  })
+}
+
 const studies = """
   1.pdf,Study 1,Bach,Cello,,,yes
   2.pdf,Study 2,Bach,Cello,,,

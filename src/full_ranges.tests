@@ -1,6 +1,8 @@
 // The owner's examples of a range that fills up, run by the real main.
 import server/scenarios { CommandResult, read_file, run_command, write_file }
-import ./commands { apply_command, marks_in, preview_command, refused, stock_up, with_tool }
+import ./commands {
+  apply_command, marks_in, preview_command, refused, stock_up, with_stock, with_tool,
+}
 import ./samples { header }
 
 // Adds a score to the catalog for each name. `cells` has the rest of its row, with _ for the name.
@@ -213,10 +215,45 @@ test "a range is marked as split even if one of its parts has its name" with sce
 }
 
 test "a range whose parts are merged again has no mark of its own" with scenarios {
-  with_tool(() => {
-    deliver(["Air", "Bourree", "Courante"], "_,Bach,Piano")
-    expect run_command("{apply_command} -n 2").exit_code == 0
-    deliver(["Duet"], "_,Bach,Piano")
+  applied = """
+    + Titles A/
+    + Titles A/Air - Bach.pdf -> 1.pdf
+    + Titles B to Z/
+    + Titles B to Z/Bourree - Bach.pdf -> 2.pdf
+    + Titles B to Z/Courante - Bach.pdf -> 3.pdf
+
+    Added 3 links and 2 folders, and removed 0 links and 0 folders.
+
+    """
+  previewed = """
+    shelf (4)
+    ├── Titles A (1)
+    └── Titles B to Z (3)
+        ├── Titles B (1)
+        └── Titles C to Z (2)
+
+    ! the top folder is divided anew, as it would have over 2 entries
+    - Titles B to Z/Bourree - Bach.pdf -> 2.pdf
+    - Titles B to Z/Courante - Bach.pdf -> 3.pdf
+    + Titles B to Z/Titles B/
+    + Titles B to Z/Titles B/Bourree - Bach.pdf -> 2.pdf
+    + Titles B to Z/Titles C to Z/
+    + Titles B to Z/Titles C to Z/Courante - Bach.pdf -> 3.pdf
+    + Titles B to Z/Titles C to Z/Duet - Bach.pdf -> 4.pdf
+
+    Would add 3 links and 2 folders, and remove 2 links and 0 folders. To do that, add --apply.
+
+    """
+  rows = """
+    1.pdf,Air,Bach,Piano,,
+    2.pdf,Bourree,Bach,Piano,,
+    3.pdf,Courante,Bach,Piano,,
+
+    """
+  with_stock(rows, () => {
+    expect run_command("{apply_command} -n 2") == CommandResult { stdout: applied }
+    stock_up("{rows}4.pdf,Duet,Bach,Piano,,\n")
+    expect run_command(preview_command) == CommandResult { stdout: previewed }
     run = run_command(apply_command)
     expect run.stdout.contains("+ Titles B to Z/Titles C to Z/\n")
     expect marks_in(run) == ["! the top folder is divided anew, as it would have over 2 entries"]

@@ -7,6 +7,7 @@ import server/scenarios {
 }
 import ./commands {
   apply_command, exists, marks_in, open_link, preview_command, refused, stock_up, with_stock,
+  with_tool,
 }
 import ./samples { header }
 
@@ -95,10 +96,46 @@ test "a cell may have several lines with semicolons" with scenarios {
   })
 }
 
+test "links are named and drawn in order, from a catalog with semicolons" with scenarios {
+  exported = """
+    File;Title;Composer;Instrument;Period;Difficulty
+    bach/bwv114.mxl;;Bach;Piano;;
+    ten.pdf;Study No. 10;Sor;Guitar;;
+    two.pdf;Study No. 2;Sor;Guitar;;
+    waltz.pdf;Waltz in 3/4;;Violin, Piano;;
+
+    """
+  expected = """
+    shelf (4)
+    ├── bwv114 - Bach.mxl
+    ├── Study No. 2 - Sor.pdf
+    ├── Study No. 10 - Sor.pdf
+    └── Waltz in 3\u{2215}4.pdf
+
+    + Study No. 10 - Sor.pdf -> ten.pdf
+    + Study No. 2 - Sor.pdf -> two.pdf
+    + Waltz in 3\u{2215}4.pdf -> waltz.pdf
+    + bwv114 - Bach.mxl -> bach/bwv114.mxl
+
+    Would add 4 links and 0 folders, and remove 0 links and 0 folders. To do that, add --apply.
+
+    """
+  with_tool(() => {
+    write_file("catalog.csv", exported)
+    for file in ["bach/bwv114.mxl", "ten.pdf", "two.pdf", "waltz.pdf"] {
+      write_file("scores/{file}", "score\n")
+    }
+
+    expect run_command("{preview_command} --links") == CommandResult { stdout: expected }
+  })
+}
+
 test "no shelf is made for a catalog that's refused" with scenarios {
   with_stock(stock, () => {
     write_file("catalog.csv", "{header}lost.pdf,,,,,\n")
     expect run_command(apply_command) == refused(["line 2: lost.pdf: no such file"])
+    write_file("catalog.csv", "{header}air.pdf,Air,Bach,Piano,,\nlost.pdf,Gigue,Bach,Piano,,\n")
+    expect run_command(apply_command) == refused(["line 3: lost.pdf: no such file"])
     expect not exists("shelf")
   })
 }
@@ -133,6 +170,70 @@ test "new stock is filed under the familiar division, with the same limit" with 
   })
 }
 
+test "a new composer may get a folder, but one that's under Other stays there" with scenarios {
+  rows = """
+    air.pdf,Air,Bach,Piano,,
+    gigue.pdf,Gigue,Bach,Piano,,
+    minuet.pdf,Minuet,Bach,Piano,,
+    prelude.pdf,Prelude,Bach,Piano,,
+    ballade.pdf,Ballade,Chopin,Piano,,
+    nocturne.pdf,Nocturne,Chopin,Piano,,
+    waltz.pdf,Waltz,Chopin,Piano,,
+    romance.pdf,Romance,Elgar,Piano,,
+    gnossienne.pdf,Gnossienne,Satie,Piano,,
+    greensleeves.pdf,Greensleeves,,Piano,,
+
+    """
+  applied = """
+    + Composer - Bach/
+    + Composer - Bach/Air - Bach.pdf -> air.pdf
+    + Composer - Bach/Gigue - Bach.pdf -> gigue.pdf
+    + Composer - Bach/Minuet - Bach.pdf -> minuet.pdf
+    + Composer - Bach/Prelude - Bach.pdf -> prelude.pdf
+    + Composer - Chopin/
+    + Composer - Chopin/Ballade - Chopin.pdf -> ballade.pdf
+    + Composer - Chopin/Nocturne - Chopin.pdf -> nocturne.pdf
+    + Composer - Chopin/Waltz - Chopin.pdf -> waltz.pdf
+    + Other composers/
+    + Other composers/Gnossienne - Satie.pdf -> gnossienne.pdf
+    + Other composers/Romance - Elgar.pdf -> romance.pdf
+    + Unknown composer/
+    + Unknown composer/Greensleeves.pdf -> greensleeves.pdf
+
+    Added 10 links and 4 folders, and removed 0 links and 0 folders.
+
+    """
+  arrivals = """
+    adieu.pdf,Adieu,Elgar,Piano,,
+    serenade.pdf,Serenade,Elgar,Piano,,
+    consolation.pdf,Consolation,Liszt,Piano,,
+    rhapsody.pdf,Rhapsody,Liszt,Piano,,
+
+    """
+  previewed = """
+    shelf (14)
+    ├── Composer - Bach (4)
+    ├── Composer - Chopin (3)
+    ├── Composer - Liszt (2)
+    ├── Other composers (4)
+    └── Unknown composer (1)
+
+    + Composer - Liszt/
+    + Composer - Liszt/Consolation - Liszt.pdf -> consolation.pdf
+    + Composer - Liszt/Rhapsody - Liszt.pdf -> rhapsody.pdf
+    + Other composers/Adieu - Elgar.pdf -> adieu.pdf
+    + Other composers/Serenade - Elgar.pdf -> serenade.pdf
+
+    Would add 4 links and 1 folder, and remove 0 links and 0 folders. To do that, add --apply.
+
+    """
+  with_stock(rows, () => {
+    expect run_command("{apply_command} -n 5") == CommandResult { stdout: applied }
+    stock_up(rows + arrivals)
+    expect run_command(preview_command) == CommandResult { stdout: previewed }
+  })
+}
+
 test "a division that breaks the limit is named" with scenarios {
   with_stock(stock, () => {
     expect run_command("{apply_command} -n 2").exit_code == 0
@@ -163,6 +264,14 @@ test "a folder that isn't a shelf is left alone" with scenarios {
       expect run_command("catalog.csv scores {folder} --apply")
         == refused(["the folder of scores can't be the shelf, or be inside it"])
     }
+  })
+}
+
+test "a folder that has a file in it isn't made into a shelf" with scenarios {
+  with_stock("air.pdf,Air,Bach,Piano,,", () => {
+    write_file("shelf/orders.txt", "two of the Air\n")
+    expect run_command(apply_command)
+      == refused(["shelf isn't a shelf, and isn't empty. Choose a new folder"])
   })
 }
 
