@@ -10,8 +10,8 @@ import ./cards { Attribute, Card, Details, Value, one_per_score, value_of }
 import ./catalog { Score }
 import ./divisions { Limit }
 import ./labels { Condition, Heading, Label }
-import ./shelf_paths { check_names }
-import ./marks { Marks, path_below }
+import ./shelf_paths { check_names, join_path }
+import ./marks { Marks }
 import ./tree { Contents, Divisions, Folder, has_link, leads_to }
 
 // Sections go by their values' ids, and the one for the blanks by "". One that's out of stock is
@@ -285,8 +285,8 @@ fn Section.path_among(self, ranges: Divisions) -> Text {
   while not @label.is_vague() and ranges.get(path) is some(division) {
     labels = division.labels()
     range = labels.first_where(label => label.admits(@stand_in)) else panic("ranges leave no gap")
-    path = path_below(path, range.folder_name())
+    path = join_path(path, range.folder_name())
   }
 
-  path_below(path, @label.folder_name())
+  join_path(path, @label.folder_name())
 }

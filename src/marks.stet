@@ -1,4 +1,5 @@
 // The folders that the report marks with `!`.
+import ./shelf_paths { join_path }
 
 // A folder may move in the run that marks it. One that's divided anew goes by its new path, and a
 // range that's split goes by its old one, since it has no other.
@@ -14,11 +15,12 @@ pub fn Marks.add(edit self, inner: Marks, from: Str, to: Str) {
   claim if from == "" { @split == old @split + inner.split }
   claim if from == "" { @rejoined == old @rejoined + inner.rejoined }
 
-  @redivided.append(inner.redivided.map(path => path_below(to, path)))
-  @split.append(inner.split.map(path => path_below(from, path)))
-  @rejoined.append(inner.rejoined.map(path => path_below(from, path)))
+  @redivided.append(paths_below(to, inner.redivided))
+  @split.append(paths_below(from, inner.split))
+  @rejoined.append(paths_below(from, inner.rejoined))
 }
 
-pub fn path_below(folder: Str, path: Str) -> Text {
-  if folder == "" or path == "" { folder + path } else { "{folder}/{path}" }
+// The path "" stands for the folder itself.
+fn paths_below(folder: Str, paths: [Text]) -> List<Text> {
+  paths.map(path => if path == "" { copy folder } else { join_path(folder, path) })
 }

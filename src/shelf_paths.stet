@@ -63,6 +63,12 @@ pub spec fn path_in(folder: [u8], name: [u8]) -> [u8] {
   if folder.size == 0 { name } else { folder + "/" + name }
 }
 
+pub fn join_path(folder: Str, name: Str) -> Text {
+  claim result == path_in(folder, name)
+
+  if folder == "" { name } else { "{folder}/{name}" }
+}
+
 pub spec fn is_within_folder(path: [u8], folder: [u8]) -> Bool {
   folder.size == 0 or is_at_or_below(path, folder)
 }

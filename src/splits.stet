@@ -8,7 +8,7 @@ part proofs/neighbors
 import ./divisions { Division, Limit, comfortable_size }
 import ./labels { Label }
 import ./revision { is_split, keeps_ranges, stays }
-import ./shelf_paths { is_within_folder, path_in }
+import ./shelf_paths { is_within_folder, join_path }
 import ./tree { Contents, Divisions }
 
 pub data Splits {
@@ -153,11 +153,7 @@ fn group(labels: [Label], limit: Limit) -> List<Label> {
   })
 }
 
-fn path_of(label: Label, above: Str) -> Text {
-  claim result == path_in(above, label.folder_name())
-
-  if above == "" { label.folder_name() } else { "{above}/{label.folder_name()}" }
-}
+fn path_of(label: Label, above: Str) -> Text { join_path(above, label.folder_name()) }
 
 // A split range's division is forgotten, and so are those inside a split or regrouped folder. They
 // would otherwise come back with any later range of the same name.

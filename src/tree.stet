@@ -8,7 +8,7 @@ import ./labels { Label }
 import ./revision { is_split, keeps_ranges, stays }
 import ./shelf_paths {
   Entry, check_names, has_folders_first, is_directly_in, is_at_or_below, is_name, is_prefix,
-  is_within_folder, names_part_paths, neighbors_are_apart, path_in,
+  is_within_folder, join_path, names_part_paths, neighbors_are_apart, path_in,
 }
 
 pub type Contents = links(List<Card>) | folders(List<Folder>)
@@ -303,7 +303,7 @@ fn fill_parts(
 
     name = names[at]
     spec before = divisions
-    inner_path = if path == "" { name } else { "{path}/{name}" }
+    inner_path = join_path(path, name)
     contents = fill(part.cards, trail + [part.label], inner_path, limit, menu, edit divisions)
     prove every other in names[..at] {
       every place: Text {
