@@ -57,7 +57,7 @@ pub spec fn stands_for(value: Value?, cell: Str) -> Bool {
 }
 
 // The instruments that staff may look for a score under. One that has none is under a blank.
-pub spec fn ways_to(score: Score) -> [Text] {
+pub spec fn instruments_or_blank(score: Score) -> [Text] {
   if score.instruments.size == 0 { [""] } else { score.instruments }
 }
 
@@ -76,7 +76,7 @@ pub spec fn is_card_of(card: Card, score: Score, instrument: Str) -> Bool {
 
 pub spec fn is_from(card: Card, scores: [Score]) -> Bool {
   any score in scores {
-    any instrument in ways_to(score) { is_card_of(card, score, instrument) }
+    any instrument in instruments_or_blank(score) { is_card_of(card, score, instrument) }
   }
 }
 
@@ -112,7 +112,7 @@ pub fn one_per_score(cards: [Card]) -> List<Card> {
 pub fn write_cards(scores: [Score], links: [LinkName]) -> List<Card> {
   require scores.size == links.size
   claim every score in scores {
-    every instrument in ways_to(score) {
+    every instrument in instruments_or_blank(score) {
       any card in result { is_card_of(card, score, instrument) }
     }
   }
@@ -122,7 +122,7 @@ pub fn write_cards(scores: [Score], links: [LinkName]) -> List<Card> {
   var cards = List<Card>()
   for at, score in scores {
     invariant every done in scores[..at] {
-      every instrument in ways_to(done) {
+      every instrument in instruments_or_blank(done) {
         any card in cards { is_card_of(card, done, instrument) }
       }
     }
@@ -134,8 +134,10 @@ pub fn write_cards(scores: [Score], links: [LinkName]) -> List<Card> {
 }
 
 fn cards_for(score: Score, link: LinkName) -> List<Card> {
-  claim result.size == ways_to(score).size
-  claim every at, instrument in ways_to(score) { is_card_of(result[at], score, instrument) }
+  claim result.size == instruments_or_blank(score).size
+  claim every at, instrument in instruments_or_blank(score) {
+    is_card_of(result[at], score, instrument)
+  }
 
   details = Details {
     file: score.file,

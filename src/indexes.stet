@@ -198,7 +198,7 @@ fn fill_in(
   limit: ProofOnly<Int>,
 ) -> Contents {
   proved require is_outline(outline, attribute, sections, limit)
-  claim tree.is_in_order(result, limit)
+  claim tree.keeps_rules(result, limit)
   claim is_made_of(result, attribute, sections)
   claim follows(result, outline, sections)
   claim every _, section in sections {
@@ -208,7 +208,7 @@ fn fill_in(
   match outline {
     :links(stand_ins) => tree.gather(stand_ins.map(card => section_folder(card.file, sections)))
     :folders(folders) => {
-      prove every folder in folders { folder.is_in_order(limit) } by {
+      prove every folder in folders { folder.keeps_rules(limit) } by {
         tree.only_links_matter(folder.contents, [folder.label])
       }
 
@@ -223,9 +223,9 @@ fn fill_in_folder(
   sections: Sections,
   limit: ProofOnly<Int>,
 ) -> Folder {
-  proved require folder.is_in_order(limit)
+  proved require folder.keeps_rules(limit)
     and is_outline(folder.contents, attribute, sections, limit)
-  claim result.is_in_order(limit)
+  claim result.keeps_rules(limit)
   claim (any _, section in sections { section.fills(result) })
     or (result.label.is_range_of(attribute) and is_made_of(result.contents, attribute, sections))
   claim follows(result.contents, folder.contents, sections)

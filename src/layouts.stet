@@ -26,7 +26,7 @@ fn lay_out_ways(
     invariant folders.size == at and memory.ways == chosen and memory.max_entries == limit
     invariant every folder in folders {
       folder.label.condition is :anything(_)
-        and folder.is_in_order(limit)
+        and folder.keeps_rules(limit)
         and tree.shelves(folder.contents, stock, limit)
     }
 

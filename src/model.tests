@@ -111,15 +111,20 @@ pub fn check_rules(rows: [Row], entries: [Entry], limit: Int) {
 
   for row in rows {
     paths = entries.filter(entry => entry.file == row.file).map(entry => entry.path)
-    ways: List<Text> = if row.instruments.is_empty() { [""] } else { row.instruments }
-    expect paths.size <= ways.size
+    played: List<Text> = if row.instruments.is_empty() { [""] } else { row.instruments }
+    expect paths.size <= played.size
     title = if row.composer == "" { row.title } else { "{row.title} - {row.composer}" }
     for path in paths {
       expect path[parent_of(path).size..].trim_prefix("/").starts_with(title)
     }
 
-    for way in ways { expect paths.any(path => fits_path(row, way, path, listing)) }
-    for path in paths { expect ways.any(way => fits_path(row, way, path, listing)) }
+    for instrument in played {
+      expect paths.any(path => fits_path(row, instrument, path, listing))
+    }
+
+    for path in paths {
+      expect played.any(instrument => fits_path(row, instrument, path, listing))
+    }
   }
 }
 

@@ -78,7 +78,7 @@ pub fn make(
   // A score is found by what its row says, under each of its instruments.
   claim if succeeds {
     every score in scores {
-      every instrument in cards.ways_to(score) {
+      every instrument in cards.instruments_or_blank(score) {
         any card in result.stock {
           cards.is_card_of(card, score, instrument) and tree.leads_to(result.contents, card)
         }
@@ -187,7 +187,7 @@ pub fn make(
   }
 
   pinned = pins.links_for(contents, scores, names, max_entries, is_new_shelf)
-  proof pins.paths_stay_in_order(contents, entries, pinned, max_entries)
+  proof pins.pinning_keeps_rules(contents, entries, pinned, max_entries)
   prove every score in scores {
     any entry in entries { entry.file == score.file }
   }

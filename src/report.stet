@@ -11,14 +11,19 @@ import ./ways { Ways }
 // Draws the folders, each with the number of scores below it.
 pub fn drawing(shelf_name: Str, plan: Plan, shows_links: Bool) -> List<Text> {
   pinned: List<Text> = if shows_links { plan.pinned.map(link => link.path) } else { [] }
-  ["{shelf_name} ({plan.score_count})"] + branches(plan.contents, "", shows_links, pinned)
+  ["{shelf_name} ({plan.score_count})"] + draw_contents(plan.contents, "", shows_links, pinned)
 }
 
 // `pinned` has the names of the links to draw after the folders.
-fn branches(contents: Contents, indent: Str, shows_links: Bool, pinned: [Text] = []) -> List<Text> {
+fn draw_contents(
+  contents: Contents,
+  indent: Str,
+  shows_links: Bool,
+  pinned: [Text] = [],
+) -> List<Text> {
   match contents {
     :links(cards) => if shows_links {
-      leaves(cards.map(card => card.link.spelling), indent)
+      draw_links(cards.map(card => card.link.spelling), indent)
     } else {
       []
     }
@@ -28,15 +33,15 @@ fn branches(contents: Contents, indent: Str, shows_links: Bool, pinned: [Text] =
         is_last = at == folders.size - 1 and pinned.is_empty()
         (twig, stem) = if is_last { ("└──", "    ") } else { ("├──", "│   ") }
         lines.push("{indent}{twig} {folder.name} ({folder.score_count})")
-        lines.append(branches(folder.contents, indent + stem, shows_links))
+        lines.append(draw_contents(folder.contents, indent + stem, shows_links))
       }
 
-      lines + leaves(pinned, indent)
+      lines + draw_links(pinned, indent)
     }
   }
 }
 
-fn leaves(names: [Text], indent: Str) -> List<Text> {
+fn draw_links(names: [Text], indent: Str) -> List<Text> {
   var lines = List<Text>()
   for at, name in names {
     lines.push("{indent}{if at == names.size - 1 { "└──" } else { "├──" }} {name}")

@@ -30,8 +30,8 @@ pub fn top_folder(label: Label, score_count: Size, take contents: Contents) -> F
 pub fn gather(take folders: List<Folder>) -> Contents {
   claim result is :folders(gathered) and gathered == old folders
   claim every limit: Int {
-    if (old folders).size <= limit and every folder in old folders { folder.is_in_order(limit) } {
-      is_in_order(result, limit)
+    if (old folders).size <= limit and every folder in old folders { folder.keeps_rules(limit) } {
+      keeps_rules(result, limit)
     }
   }
 
@@ -47,8 +47,8 @@ pub fn gather(take folders: List<Folder>) -> Contents {
   :folders(folders)
 }
 
-pub spec fn Folder.is_in_order(self, limit: Int) -> Bool {
-  @name == @label.folder_name() and is_in_order(@contents, limit) and links_fit(@contents, [@label])
+pub spec fn Folder.keeps_rules(self, limit: Int) -> Bool {
+  @name == @label.folder_name() and keeps_rules(@contents, limit) and links_fit(@contents, [@label])
 }
 
 // Each divided folder's division, by the folder's path. The top folder's is "". A folder that's out
@@ -109,13 +109,13 @@ pub spec fn is_well_named(contents: Contents) -> Bool {
   }
 }
 
-pub spec fn is_in_order(contents: Contents, limit: Int) -> Bool {
+pub spec fn keeps_rules(contents: Contents, limit: Int) -> Bool {
   is_truthful(contents, []) and is_within(contents, limit) and is_well_named(contents)
 }
 
-// The tree is in order, and has just this stock.
+// The tree keeps the rules, and has just this stock.
 pub spec fn shelves(contents: Contents, stock: [Card], limit: Int) -> Bool {
-  is_in_order(contents, limit)
+  keeps_rules(contents, limit)
     and (every card in stock { leads_to(contents, card) })
     and every card: Card {
       if has_link(contents, card) { stock.has(card) }

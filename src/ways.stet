@@ -12,9 +12,9 @@ pub table Way | folder_name: Str | attribute: Attribute? {
 }
 
 pub type Ways = List<Way>
-  where it.size > 0 and it == in_order(it), "must be one or more ways, in alphabetical order"
+  where it.size > 0 and it == sorted(it), "must be one or more ways, in alphabetical order"
 
-pub fn in_order(ways: [Way]) -> List<Way> { Way.all.filter(way => ways.has(way)) }
+pub fn sorted(ways: [Way]) -> List<Way> { Way.all.filter(way => ways.has(way)) }
 
 pub type Mistake = empty_list | unknown(name: Text) | repeated(name: Text)
 
@@ -28,7 +28,7 @@ pub fn parse(list: Str) -> Ways {
     named.push(way)
   }
 
-  in_order(named)
+  sorted(named)
 }
 
 pub fn describe(ways: [Way]) -> Text { ways.map(way => way.name).join(",") }

@@ -22,7 +22,7 @@ pub spec fn fit_beside(links: [Entry], top: Contents, limit: Int) -> Bool {
 }
 
 // No path comes twice or before its folder, and no folder is over the limit.
-pub spec fn are_in_order(entries: [Entry], limit: Int) -> Bool {
+pub spec fn paths_keep_rules(entries: [Entry], limit: Int) -> Bool {
   entries.all_distinct(entry => entry.path)
     and has_folders_first(entries, "")
     and every prefix: Text {
@@ -32,10 +32,10 @@ pub spec fn are_in_order(entries: [Entry], limit: Int) -> Bool {
     }
 }
 
-pub proof fn paths_stay_in_order(top: Contents, listed: [Entry], links: [Entry], limit: Int) {
+pub proof fn pinning_keeps_rules(top: Contents, listed: [Entry], links: [Entry], limit: Int) {
   require every entry in listed { tree.lists(top, "", entry) }
-  require are_in_order(listed, limit), fit_beside(links, top, limit)
-  claim are_in_order(listed + links, limit)
+  require paths_keep_rules(listed, limit), fit_beside(links, top, limit)
+  claim paths_keep_rules(listed + links, limit)
 
   :folders(folders) = top else return
   at_top = listed.filter(entry => is_directly_in(entry.path, ""))

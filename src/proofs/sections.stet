@@ -58,7 +58,7 @@ spec fn is_outline(
   sections: Sections,
   limit: Int,
 ) -> Bool {
-  tree.is_in_order(outline, limit)
+  tree.keeps_rules(outline, limit)
     and (every id, section in sections {
       section.stand_in.file == id and section.is_sound(attribute, limit)
     })
