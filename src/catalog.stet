@@ -2,6 +2,7 @@
 import csv
 import unicode
 import ./names
+import ./refusals { Refusal }
 
 // The text of an attribute is tidied, and is empty if the catalog doesn't give it.
 pub data Score {
@@ -14,9 +15,6 @@ pub data Score {
   difficulty: Text = "",
   is_pinned: Bool = false,
 }
-
-// The reasons why a run won't go on, with a line for each. Nothing has been changed.
-pub data Refusal { reasons: List<Text> }
 
 const required_columns: List<Text> = ["file", "composer", "instruments", "period", "difficulty"]
 const cell_separators: List<csv.Separator> = [',', ';', '\t', '|']

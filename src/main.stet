@@ -3,10 +3,11 @@ import cli
 import io
 import system
 import ./browser_files
-import ./catalog { Refusal, Score }
+import ./catalog { Score }
 import ./changes { Changes }
 import ./divisions { Limit }
 import ./plan { Memory, Plan }
+import ./refusals { Refusal }
 import ./report
 import ./score_files
 import ./shelf { Shelf }

@@ -3,9 +3,10 @@
 part proofs/pins
 
 import unicode
-import ./catalog { Refusal, Score }
+import ./catalog { Score }
 import ./divisions { Limit }
 import ./link_names { LinkName }
+import ./refusals { Refusal }
 import ./shelf_paths { Entry, check_names, has_folders_first, is_directly_in, is_name, is_prefix }
 import ./tree { Contents, Folder }
 

@@ -4,12 +4,13 @@ part layouts
 import json { Json }
 import ./branches
 import ./cards { Attribute, Card }
-import ./catalog { Refusal, Score }
+import ./catalog { Score }
 import ./divisions { Limit }
 import ./indexes { IndexMemory }
 import ./link_names { LinkName }
 import ./marks { Marks }
 import ./pins
+import ./refusals { Refusal }
 import ./shelf_paths { Entry, has_folders_first, is_directly_in, is_prefix }
 import ./tree { Contents, Divisions, Folder }
 import ./ways { Way, Ways }

@@ -1,6 +1,7 @@
 // Checks the catalog against the folder of score files. This only ever reads.
 import io
-import ./catalog { Refusal, Score }
+import ./catalog { Score }
+import ./refusals { Refusal }
 
 pub fn check_folder(folder: Path, shelf: Path) {
   _ = io.Folder.open_to_read(folder)  // If it's missing, say that once and not for each row.

@@ -5,10 +5,11 @@ import json
 import system
 import unix { FileControl }
 import ./browser_files
-import ./catalog { Refusal, Score }
+import ./catalog { Score }
 import ./changes { Changes }
 import ./link_targets { Places }
 import ./plan { Memory }
+import ./refusals { Refusal }
 import ./shelf_paths { Entry, can_be_opened, is_at_or_below }
 import ./ways { Ways }
 

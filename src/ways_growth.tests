@@ -1,10 +1,11 @@
 // Plans shelves with ways by an attribute, over many runs.
 import json
 import random
-import ./catalog { Refusal, Score }
+import ./catalog { Score }
 import ./model { Row, SmallLimit }
 import ./names
 import ./plan { Memory }
+import ./refusals { Refusal }
 import ./sample_plans { folders_in, plan_for }
 import ./ways_model { Shelved }
 
