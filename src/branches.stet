@@ -37,7 +37,7 @@ pub fn make(stock: [Card], was: Divisions, limit: Limit, menu: Menu = :any_divis
   }
 
   // A range is only split if it or a folder inside it would have too many entries.
-  claim every range in result.splits.split {
+  claim every range, _ in result.splits.replaced {
     any path: Text {
       is_within_folder(path, range)
         and tree.outgrows(result.draft, stock, "", path, was.get(path), limit)
@@ -64,7 +64,7 @@ pub fn make(stock: [Card], was: Divisions, limit: Limit, menu: Menu = :any_divis
   spec draft = contents
   found = splits.find(contents, Draft { was: was, now: divisions, limit: limit })
   revised = found.revise(was)
-  if not found.split.is_empty() {
+  if not found.replaced.is_empty() {
     divisions = revised
     contents = tree.arrange(stock, limit, edit divisions, menu)
   }
@@ -76,9 +76,9 @@ pub fn make(stock: [Card], was: Divisions, limit: Limit, menu: Menu = :any_divis
   uncut = Set.of(whole.filter(path => not found.has_change_above(path)))
   redivided =
     was.keys().filter(path => uncut.has(path) or is_redivided(path, found, revised, divisions))
-  prove every path in uncut { found.split.has(path) }
+  prove every path in uncut { found.replaced.has(path) }
   prove every path, _ in was {
-    found.split.has(path) or redivided.has(path) == is_redivided(path, found, revised, divisions)
+    found.replaced.has(path) or redivided.has(path) == is_redivided(path, found, revised, divisions)
   }
 
   prove every path, _ in found.divisions { was.has(path) }
@@ -101,10 +101,10 @@ pub fn make(stock: [Card], was: Divisions, limit: Limit, menu: Menu = :any_divis
 
 pub fn Branch.marks(self) -> Marks {
   claim result.redivided == @redivided and result.rejoined == @rejoined
-  claim every range in @splits.split { result.split.has(range) != @redivided.has(range) }
+  claim every range, _ in @splits.replaced { result.split.has(range) != @redivided.has(range) }
 
   redivided = Set.of(@redivided)
-  split = @splits.split.keys().filter(path => not redivided.has(path))
+  split = @splits.replaced.keys().filter(path => not redivided.has(path))
   Marks { redivided: @redivided, split, rejoined: @rejoined }
 }
 
@@ -149,7 +149,7 @@ pub proof fn scores_stay_put(
           and second.divisions.get(above) is some(now)
           and revision.stays(widened, now)
           and first.divisions.get(above) is some(familiar)
-          and revision.keeps_ranges(familiar, now, above, second.splits.split)
+          and revision.keeps_ranges(familiar, now, above, second.splits.replaced.keys())
       }
     } by {
       if above != folder
@@ -160,7 +160,14 @@ pub proof fn scores_stay_put(
       }
     }
 
-    tree.card_stays_put(first.filing(), second.filing(), second.splits.split, "", card, folder)
+    tree.card_stays_put(
+      first.filing(),
+      second.filing(),
+      second.splits.replaced.keys(),
+      "",
+      card,
+      folder,
+    )
   }
 }
 
@@ -169,7 +176,7 @@ spec fn should_stay(first: Branch, second: Branch, card: Card, folder: Str) -> B
     and second.stock.has(card)
     and tree.is_found_in(first.contents, "", card, folder)
     and not any marked in second.redivided { marked != folder and is_within_folder(folder, marked) }
-    and not any range in second.splits.split { is_within_folder(folder, range) }
+    and not any range, _ in second.splits.replaced { is_within_folder(folder, range) }
 }
 
 spec fn Branch.filing(self) -> tree.Filing {

@@ -16,15 +16,15 @@ pub spec fn stays(was: Division, now: Division) -> Bool {
     and every heading in new_headings[headings.size..] { not was.others.has(heading.id) }
 }
 
-// The folder at this path has every range that it had, but for those that are split.
-pub spec fn keeps_ranges(was: Division, now: Division, path: Str, split: Set<Text>) -> Bool {
+// The folder at this path has every range that it had, but for those that are replaced.
+pub spec fn keeps_ranges(was: Division, now: Division, path: Str, replaced: [Text]) -> Bool {
   now.scheme is :ranges(_) and every label in was.all_labels() {
-    now.all_labels().has(label) or is_split(label, path, split)
+    now.all_labels().has(label) or is_replaced(label, path, replaced)
   }
 }
 
-pub spec fn is_split(label: Label, above: Str, split: Set<Text>) -> Bool {
-  any range in split { range == path_in(above, label.folder_name()) }
+pub spec fn is_replaced(label: Label, above: Str, replaced: [Text]) -> Bool {
+  any range in replaced { range == path_in(above, label.folder_name()) }
 }
 
 // Decides which folders are reported as divided anew.

@@ -7,24 +7,24 @@ part proofs/neighbors
 
 import ./divisions { Division, Limit, comfortable_size }
 import ./labels { Label }
-import ./revision { is_split, keeps_ranges, stays }
+import ./revision { is_replaced, keeps_ranges, stays }
 import ./shelf_paths { is_within_folder, join_path }
 import ./tree { Contents, Divisions }
 
 pub data Splits {
-  split: Set<Text> = Set(),      // the paths of the ranges that give way
-  divisions: Divisions = Map(),  // the new divisions of the folders that they were in
-  regrouped: Set<Text> = Set(),  // the paths of those of them that had no room
-  places: List<Place> = [],      // where each split range was
+  replaced: Map<Text, Place> = Map(),  // the ranges that give way, by their paths
+  divisions: Divisions = Map(),        // the new divisions of the folders that they were in
+  regrouped: Set<Text> = Set(),        // the paths of those folders that had no room
 }
 
+// A range, and the path of the folder that it was in.
 pub data Place { above: Text, range: Label }
 
 // The divisions before and after the draft was arranged.
 pub data Draft { was: read Divisions, now: read Divisions, limit: Limit }
 
-// Only a folder that had a split range gets a new division. It keeps its other ranges, unless it's
-// regrouped.
+// Only a folder in which a range is replaced gets a new division. It keeps its other ranges, unless
+// it's regrouped.
 pub spec fn Splits.spares_neighbors(self, was: Divisions) -> Bool {
   if any path in @regrouped { not @divisions.has(path) } { return false }
   every path, now in @divisions {
@@ -33,8 +33,8 @@ pub spec fn Splits.spares_neighbors(self, was: Divisions) -> Bool {
 }
 
 spec fn Splits.spares(self, path: Str, familiar: Division, now: Division) -> Bool {
-  (any label in familiar.all_labels() { is_split(label, path, @split) })
-    and (@regrouped.has(path) or keeps_ranges(familiar, now, path, @split))
+  (any label in familiar.all_labels() { is_replaced(label, path, @replaced.keys()) })
+    and (@regrouped.has(path) or keeps_ranges(familiar, now, path, @replaced.keys()))
 }
 
 // The draft had to divide this folder, or one inside it, anew or for the first time.
@@ -47,7 +47,7 @@ pub spec fn Draft.changes_within(self, folder: Str) -> Bool {
 
 pub fn find(contents: Contents, draft: Draft) -> Splits {
   claim result.spares_neighbors(draft.was)
-  claim every path in result.split { draft.changes_within(path) }
+  claim every path, _ in result.replaced { draft.changes_within(path) }
 
   var splits = Splits {}
   _ = splits.visit(contents, "", 0, draft)
@@ -71,7 +71,7 @@ fn Splits.visit(
 ) -> List<Label>? {
   proved require @spares_neighbors(draft.was)
   claim @spares_neighbors(draft.was)
-  claim every range in @split { (old @split).has(range) or draft.changes_within(range) }
+  claim every range, _ in @replaced { (old @replaced).has(range) or draft.changes_within(range) }
   claim if result is not none { draft.changes_within(path) }
 
   :folders(folders) = contents else return none
@@ -114,8 +114,8 @@ fn Splits.record(
 ) {
   proved require full.size > 0 and @spares_neighbors(was)
   claim @spares_neighbors(was)
-  claim every range in @split {
-    (old @split).has(range) or any each in full { range == path_of(each.label, path) }
+  claim every range, _ in @replaced {
+    (old @replaced).has(range) or any each in full { range == path_of(each.label, path) }
   }
 
   spec before = self
@@ -125,13 +125,13 @@ fn Splits.record(
     invariant if at == 0 {
       division == familiar
     } else {
-      keeps_ranges(familiar, division, path, @split)
+      keeps_ranges(familiar, division, path, @replaced.keys())
     }
 
-    invariant at == 0 or any label in familiar.all_labels() { is_split(label, path, @split) }
+    invariant at == 0
+      or any label in familiar.all_labels() { is_replaced(label, path, @replaced.keys()) }
 
-    @split.add(path_of(range.label, path))
-    @places.push(Place { above: path, range: range.label })
+    @replaced[path_of(range.label, path)] = Place { above: path, range: range.label }
     division = division.replacing(range.label, range.successors)
   }
 
@@ -155,10 +155,10 @@ fn group(labels: [Label], limit: Limit) -> List<Label> {
 
 fn path_of(label: Label, above: Str) -> Text { join_path(above, label.folder_name()) }
 
-// A split range's division is forgotten, and so are those inside a split or regrouped folder. They
+// A replaced range's division is forgotten, and so are those inside it or a regrouped folder. They
 // would otherwise come back with any later range of the same name.
 pub spec fn Splits.forgets(self, path: Str) -> Bool {
-  @split.has(path) or is_inside(path, @split) or is_inside(path, @regrouped)
+  @replaced.has(path) or is_inside(path, @replaced.keys()) or is_inside(path, @regrouped.keys())
 }
 
 // Returns the divisions to arrange the tree by.
@@ -170,43 +170,36 @@ pub fn Splits.revise(self, was: Divisions) -> Divisions {
 
   var revised = Divisions()
   for path, familiar in was {
-    if @split.has(path) or @has_change_above(path) { continue }
+    if @replaced.has(path) or @has_change_above(path) { continue }
     revised[path] = @divisions.get(path) else familiar
   }
 
   revised
 }
 
-// Returns the paths of the split ranges that these divisions still have. This goes by their labels,
-// since a smaller range can have the same name.
+// Returns the paths of the replaced ranges that these divisions still have. This goes by their
+// labels, since a smaller range can have the same name.
 pub fn Splits.left_whole_by(self, now: Divisions) -> List<Text> {
-  claim every path in result { @split.has(path) }
+  claim every path in result { @replaced.has(path) }
 
-  whole = @places.filter(place => {
-    now.get(place.above) is some(division) and division.labels().has(place.range)
+  @replaced.filter_map((path, place) => {
+    if (try now.get(place.above)).labels().has(place.range) { copy path } else { none }
   })
-
-  paths = Set.of(whole.map(place => path_of(place.range, place.above)))
-  @split.keys().filter(path => paths.has(path))
 }
 
-// A folder above this one is split or regrouped.
+// A folder above this one is replaced or regrouped.
 pub fn Splits.has_change_above(self, path: Str) -> Bool {
-  claim result == (is_inside(path, @split) or is_inside(path, @regrouped))
-
-  is_inside_any(path, @split) or is_inside_any(path, @regrouped)
-}
-
-spec fn is_inside(path: Str, folders: Set<Text>) -> Bool {
-  any folder in folders { folder != path and is_within_folder(path, folder) }
-}
-
-fn is_inside_any(path: Str, folders: Set<Text>) -> Bool {
-  claim result == is_inside(path, folders)
+  claim result == (is_inside(path, @replaced.keys()) or is_inside(path, @regrouped.keys()))
 
   for at, byte in path.bytes {
-    if byte == '/' and folders.has(path[..at]) { return true }
+    if byte == '/' and @has_change_at(path[..at]) { return true }
   }
 
-  path != "" and folders.has("")
+  path != "" and @has_change_at("")
+}
+
+fn Splits.has_change_at(self, path: Str) -> Bool { @replaced.has(path) or @regrouped.has(path) }
+
+spec fn is_inside(path: Str, folders: [Text]) -> Bool {
+  any folder in folders { folder != path and is_within_folder(path, folder) }
 }

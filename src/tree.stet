@@ -5,7 +5,7 @@ import ./cards { Card, count_scores, one_per_score }
 import ./choice { Menu }
 import ./divisions { Division, Limit, Part }
 import ./labels { Label }
-import ./revision { is_split, keeps_ranges, stays }
+import ./revision { is_replaced, keeps_ranges, stays }
 import ./shelf_paths {
   Entry, check_names, has_folders_first, is_directly_in, is_at_or_below, is_name, is_prefix,
   is_within_folder, join_path, names_part_paths, neighbors_are_apart, path_in,

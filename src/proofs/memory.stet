@@ -55,7 +55,7 @@ pub spec data Filing { contents: Contents, stock: [Card], divisions: Divisions }
 pub proof fn card_stays_put(
   was: Filing,
   now: Filing,
-  split: Set<Text>,
+  replaced: [Text],
   path: Str,
   card: Card,
   place: Str,
@@ -66,11 +66,11 @@ pub proof fn card_stays_put(
   require every above, familiar in was.divisions {
     if above != place and is_within_folder(place, above) {
       now.divisions.get(above) is some(division)
-        and (stays(familiar, division) or keeps_ranges(familiar, division, above, split))
+        and (stays(familiar, division) or keeps_ranges(familiar, division, above, replaced))
     }
   }
 
-  require not any range in split { is_within_folder(place, range) }
+  require not any range in replaced { is_within_folder(place, range) }
   claim is_found_in(now.contents, path, card, place)
   decreases place.size - path.size
 
@@ -95,7 +95,7 @@ pub proof fn card_stays_put(
   if stays(familiar, division) {
     revision.card_keeps_its_folder(familiar, division, card, folder.label)
   } else {
-    prove not is_split(folder.label, path, split)
+    prove not is_replaced(folder.label, path, replaced)
     prove division.all_labels().has(folder.label)
   }
 
@@ -108,7 +108,7 @@ pub proof fn card_stays_put(
   card_stays_put(
     Filing { ..was, contents: folder.contents, stock: stock_in(folder, was.stock) },
     Filing { ..now, contents: successor.contents, stock: stock_in(successor, now.stock) },
-    split,
+    replaced,
     folder.path,
     card,
     place,

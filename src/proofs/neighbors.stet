@@ -4,7 +4,7 @@ part of splits
 // Recording one folder's splits doesn't undo what was true of the others.
 proof fn still_spares_neighbors(before: Splits, after: Splits, was: Divisions, path: Str) {
   require before.spares_neighbors(was)
-  require every range in before.split { after.split.has(range) }
+  require every range, _ in before.replaced { after.replaced.has(range) }
   require every folder in before.regrouped { after.regrouped.has(folder) }
   require every folder in after.regrouped { before.regrouped.has(folder) or folder == path }
   require every other: Text {
@@ -26,26 +26,28 @@ proof fn still_spares_neighbors(before: Splits, after: Splits, was: Divisions, p
 }
 
 proof fn still_spares(before: Splits, after: Splits, path: Str, familiar: Division, now: Division) {
-  require every range in before.split { after.split.has(range) }
+  require every range, _ in before.replaced { after.replaced.has(range) }
   require every folder in before.regrouped { after.regrouped.has(folder) }
   claim if before.spares(path, familiar, now) { after.spares(path, familiar, now) }
 }
 
-// What's forgotten is in a split range, or inside a regrouped folder that isn't forgotten itself.
+// What's forgotten is in a replaced range, or in a regrouped folder that isn't forgotten itself.
 pub proof fn forgets_for_a_reason(splits: Splits, path: Str) {
   claim if splits.forgets(path) {
-    (any range in splits.split { is_within_folder(path, range) }) or any top in splits.regrouped {
-      top != path and is_within_folder(path, top) and not splits.forgets(top)
-    }
+    (any range, _ in splits.replaced { is_within_folder(path, range) })
+      or any top in splits.regrouped {
+        top != path and is_within_folder(path, top) and not splits.forgets(top)
+      }
   }
 
   decreases path.size
 
   prove every above in splits.regrouped {
     if above != path and is_within_folder(path, above) {
-      (any range in splits.split { is_within_folder(path, range) }) or any top in splits.regrouped {
-        top != path and is_within_folder(path, top) and not splits.forgets(top)
-      }
+      (any range, _ in splits.replaced { is_within_folder(path, range) })
+        or any top in splits.regrouped {
+          top != path and is_within_folder(path, top) and not splits.forgets(top)
+        }
     }
   } by {
     if above != path and is_within_folder(path, above) { forgets_for_a_reason(splits, above) }
