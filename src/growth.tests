@@ -1,7 +1,7 @@
 // Delivers a series a little at a time.
 import ./model { Row }
 import ./plan { Memory }
-import ./sample_plans { plan_for }
+import ./sample_plans { plan_for, ranges_in }
 import ./shelf_paths { Entry }
 
 type Order = rising | falling | outward | inward | scattered
@@ -79,7 +79,7 @@ test "a folder is only marked if it was full, and nothing else moves" (series: S
   for at in 0..length / 4 {
     rows.push(row(series.varying, "Hymn {number_at(series.order, at)}"))
     after = plan_for(rows, before.memory, series.limit)
-    marked = after.redivided + after.split
+    marked = after.marks.redivided + ranges_in(after.marks)
     for path in marked {
       expect before.entries.count(entry => model.parent_of(entry.path) == path) == series.limit
     }

@@ -11,7 +11,6 @@ import ./catalog { Score }
 import ./divisions { Limit }
 import ./labels { Condition, Heading, Label }
 import ./shelf_paths { check_names, join_path }
-import ./marks { Marks }
 import ./tree { Contents, Divisions, Folder, has_link, leads_to }
 
 // Sections go by their values' ids, and the one for the blanks by "". One that's out of stock is
@@ -267,20 +266,8 @@ fn files_in(contents: Contents) -> Set<Text> {
   files
 }
 
-// `was` is the memory that the index was made from.
-pub fn Index.marks(self, was: IndexMemory) -> Marks {
-  var found = @outline.marks()
-  if @memory.ranges.has("") and not was.ranges.has("") { found.redivided.push("") }
-  for _, section in @sections {
-    inner = section.branch.marks()
-    if inner == Marks {} { continue }
-    found.add(inner, from: section.path_among(was.ranges), to: section.path_among(@memory.ranges))
-  }
-
-  found
-}
-
-fn Section.path_among(self, ranges: Divisions) -> Text {
+// Returns the path of the section's folder, in an index that has these ranges.
+pub fn Section.path_among(self, ranges: Divisions) -> Text {
   var path = ""
   while not @label.is_vague() and ranges.get(path) is some(division) {
     labels = division.labels()

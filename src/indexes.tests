@@ -1,3 +1,4 @@
+import ./marks { Marks }
 import ./sample_plans { folders_in }
 import ./samples { cards_of }
 
@@ -75,14 +76,11 @@ test "an index is marked when it first needs ranges, when one is split, and when
     ("ABC", Marks {}),
     ("ABCD", Marks { redivided: [""] }),
     ("ABCDE", Marks {}),
-    ("ABCDEF", Marks { split: ["Composers C to Z"] }),
-    (
-      "ABCDEFGH",
-      Marks { redivided: [""], split: ["Composers E to Z"], rejoined: ["Composers E to Z"] },
-    ),
+    ("ABCDEF", Marks { cut_apart: ["Composers C to Z"] }),
+    ("ABCDEFGH", Marks { redivided: [""], rejoined: ["Composers E to Z"] }),
   ] {
     index = lettered(letters, 3, was)
-    expect index.marks(was) == expected
+    expect marks.of_index(index, was) == expected
     was = index.memory
   }
 }
@@ -92,7 +90,7 @@ test "ranges that leave no room for the first blank are merged" {
   index = lettered("ABCDEF", 3, was, "1.pdf,Air,,,,\n")
   expect index.folders().filter(path => not path.has('/'))
     == ["Composers A to D", "Composers E to Z", "Unknown composer"]
-  expect index.marks(was) == Marks { redivided: [""] }
+  expect marks.of_index(index, was) == Marks { redivided: [""] }
 }
 
 fn titled(letters: Str, composer: Str) -> Text {
@@ -101,14 +99,15 @@ fn titled(letters: Str, composer: Str) -> Text {
 
 test "in a section that moves, a split range is marked where it was" {
   was = lettered("B", 3, IndexMemory {}, titled("ABCD", "Z") + titled("ABCD", "")).memory
-  expect lettered("BC", 3, was, titled("ABCDEF", "Z") + titled("ABCDEF", "")).marks(was) == Marks {
+  index = lettered("BC", 3, was, titled("ABCDEF", "Z") + titled("ABCDEF", ""))
+  expect marks.of_index(index, was) == Marks {
     redivided: [""],
-    split: ["Unknown composer/Titles C to Z", "Composer - Z/Titles C to Z"],
+    cut_apart: ["Unknown composer/Titles C to Z", "Composer - Z/Titles C to Z"],
   }
 }
 
 test "a section that moves and is divided anew is marked where it is" {
   was = lettered("AB", 4, IndexMemory {}, titled("ABCDEFGHIJKL", "Z")).memory
-  expect lettered("ABC", 3, was, titled("ABCDEFGHIJKL", "Z")).marks(was)
-    == Marks { redivided: ["", "Composers C to Z/Composer - Z"] }
+  index = lettered("ABC", 3, was, titled("ABCDEFGHIJKL", "Z"))
+  expect marks.of_index(index, was) == Marks { redivided: ["", "Composers C to Z/Composer - Z"] }
 }

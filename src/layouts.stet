@@ -116,14 +116,14 @@ fn lay_out(way: Way, stock: [Card], was: Memory, limit: Limit) -> Layout {
   } else {
     branch = branches.make(stock, was.divisions, limit)
     result.contents == branch.contents
-      and result.marks == branch.marks()
+      and result.marks == marks.of_branch(branch, was.divisions)
       and identical(result.memory, :mixed(branch.divisions))
   }
 
   attribute = way.attribute else {
     branch = branches.make(stock, was.divisions, limit)
     return Layout {
-      marks: branch.marks(),
+      marks: marks.of_branch(branch, was.divisions),
       contents: take branch.contents,
       memory: :mixed(take branch.divisions),
     }
@@ -132,7 +132,7 @@ fn lay_out(way: Way, stock: [Card], was: Memory, limit: Limit) -> Layout {
   familiar = was.indexes.get(attribute)
   index = indexes.make(attribute, stock, familiar else IndexMemory {}, limit)
   Layout {
-    marks: if familiar is some(before) { index.marks(before) } else { Marks {} },
+    marks: marks.of_index(index, familiar),
     contents: take index.contents,
     memory: :index(attribute, take index.memory),
   }

@@ -37,9 +37,7 @@ pub data Plan {
   entries: List<Entry>,  // those of the tree, and then the pinned links
   score_count: Size,
   memory: Memory,
-  redivided: List<Text>,  // the paths of the folders whose divisions had too many entries
-  split: List<Text>,      // the paths of the ranges that give way
-  rejoined: List<Text>,   // those of them that a folder above put together again
+  marks: Marks,
 }
 
 // Refuses ways that no tree could fit within the limit.
@@ -144,19 +142,14 @@ pub fn make(
   }
 
   // Each way is laid out from its own memory, whatever the others are. The claims on
-  // `branches.make` and `indexes.make` say which divisions stay, and which are marked.
+  // `branches.make` and `indexes.make` say which divisions stay, and those on `marks.of_branch` say
+  // which are marked.
   claim if succeeds {
     result.memory.max_entries == max_entries and result.memory.ways == (by else was.ways)
   }
 
   claim if succeeds {
-    has_its_ways(
-      result.contents,
-      Marks { redivided: result.redivided, split: result.split, rejoined: result.rejoined },
-      result.stock,
-      was,
-      result.memory,
-    )
+    has_its_ways(result.contents, result.marks, result.stock, was, result.memory)
   }
 
   names = link_names.name_links(scores, was.links, reserved)
@@ -205,8 +198,6 @@ pub fn make(
     entries: entries + pinned,
     score_count: scores.size,
     memory,
-    redivided: marked.redivided,
-    split: marked.split,
-    rejoined: marked.rejoined,
+    marks: marked,
   }
 }

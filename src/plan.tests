@@ -2,7 +2,7 @@ import random
 import ./catalog
 import ./model { Batch, Row, SmallLimit }
 import ./names
-import ./sample_plans { folders_in, plan_catalog, plan_for }
+import ./sample_plans { folders_in, plan_catalog, plan_for, ranges_in }
 import ./samples
 import ./shelf_paths { Entry }
 
@@ -24,15 +24,15 @@ fn check_history(first_limit: Limit, weeks: [Week]) {
     plan = plan_for(rows, memory, limit)
     after = plan.entries
     model.check_rules(rows, after, limit)
-    model.check_nothing_moved(before, after, plan.redivided + plan.split)
+    model.check_nothing_moved(before, after, plan.marks.redivided + ranges_in(plan.marks))
     expect plan.memory.is_sound()
 
     // A division that was changed had to be: with it put back, its folder is over the limit, or
     // has a range that's split. growth.tests checks that there was no room for that.
-    for path in plan.redivided {
+    for path in plan.marks.redivided {
       familiar = memory.divisions.get(path) else panic("only a division that existed can change")
       expect familiar.split(cards_below(path, rows, plan)).size > limit
-        or plan.split.any(range => model.parent_of(range) == path)
+        or ranges_in(plan.marks).any(range => model.parent_of(range) == path)
     }
 
     // A run that's repeated, as after a crash, reaches the same shelf, whatever the rows' order.

@@ -66,25 +66,10 @@ pub fn change_list(old_ways: Ways?, present: [Entry], plan: Plan, changes: Chang
   removals = changes.removals().sorted_by(entry => entry.path[..])
   limit = plan.memory.max_entries
   ways_notice(old_ways, plan.memory.ways)
-    + plan.redivided.map(path => notice(path, "divided anew", limit))
-    + split_folders(plan, present, removals).map(entry => notice(entry.path, "split", limit))
+    + plan.marks.redivided.map(path => notice(path, "divided anew", limit))
+    + plan.marks.split_folders(present, removals).map(entry => notice(entry.path, "split", limit))
     + removals.map(entry => "- {describe(entry)}")
     + changes.additions.sorted_by(entry => entry.path[..]).map(entry => "+ {describe(entry)}")
-}
-
-// A range that had no stock has no folder to mark. One that's rejoined where it was needs no mark
-// but that of the folder above.
-fn split_folders(plan: Plan, present: [Entry], removals: [Entry]) -> List<Entry> {
-  claim every entry in result { present.has(entry) and plan.split.has(entry.path) }
-  claim every entry in present {
-    if plan.split.has(entry.path) and not plan.rejoined.has(entry.path) { result.has(entry) }
-  }
-
-  (split, rejoined) = (Set.of(plan.split), Set.of(plan.rejoined))
-  moved = Set.of(removals.filter(entry => rejoined.has(entry.path)))
-  present
-    .filter(entry => split.has(entry.path) and (not rejoined.has(entry.path) or moved.has(entry)))
-    .sorted_by(entry => entry.path[..])
 }
 
 fn ways_notice(was: Ways?, now: Ways) -> List<Text> {

@@ -169,22 +169,17 @@ pub fn Splits.revise(self, was: Divisions) -> Divisions {
   }
 
   var revised = Divisions()
-  for path, familiar in was {
-    if @replaced.has(path) or @has_change_above(path) { continue }
-    revised[path] = @divisions.get(path) else familiar
+  for path, _ in was {
+    if @revised_at(path, was) is some(division) { revised[path] = division }
   }
 
   revised
 }
 
-// Returns the paths of the replaced ranges that these divisions still have. This goes by their
-// labels, since a smaller range can have the same name.
-pub fn Splits.left_whole_by(self, now: Divisions) -> List<Text> {
-  claim every path in result { @replaced.has(path) }
-
-  @replaced.filter_map((path, place) => {
-    if (try now.get(place.above)).labels().has(place.range) { copy path } else { none }
-  })
+// Returns one of those divisions, or none if it's forgotten.
+pub fn Splits.revised_at(self, path: Str, was: Divisions) -> read Division? {
+  if @replaced.has(path) or @has_change_above(path) { return none }
+  @divisions.get(path) else was.get(path)
 }
 
 // A folder above this one is replaced or regrouped.

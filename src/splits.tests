@@ -1,3 +1,4 @@
+import ./marks { Marks }
 import ./plan { Memory, Plan }
 import ./sample_plans { folders_in, plan_catalog }
 import ./samples
@@ -19,12 +20,12 @@ fn by_title(divisions: [(Str, List<Text>)]) -> Memory {
 test "a lower limit splits the ranges that are over it, and no others" {
   planned = plan_titles("ABCDEFGHIJ", by_title([("", ["a", "f", "\{"])]), 5)
   expect folders_in(planned.entries) == ["Titles A to E", "Titles F to Z"]
-    and planned.split.is_empty()
+    and planned.marks == Marks {}
 
   lowered = plan_titles("ABCDEFGHIJ", planned.memory, 4)
   expect folders_in(lowered.entries)
     == ["Titles A to B", "Titles C to E", "Titles F to G", "Titles H to Z"]
-  expect lowered.split == ["Titles A to E", "Titles F to Z"] and lowered.redivided.is_empty()
+  expect lowered.marks == Marks { cut_apart: ["Titles A to E", "Titles F to Z"] }
 }
 
 test "a deep shelf keeps its divisions, and its full range is split where it lies" {
@@ -39,7 +40,7 @@ test "a deep shelf keeps its divisions, and its full range is split where it lie
 
   after = plan_titles("ABCDEFGHIJK", before.memory, 4)
   bottom = "Titles C to Z/Titles E to Z"
-  expect after.split == ["{bottom}/Titles G to Z"] and after.redivided.is_empty()
+  expect after.marks == Marks { cut_apart: ["{bottom}/Titles G to Z"] }
   expect folders_in(after.entries).filter(path => not folders_in(before.entries).has(path))
     == ["{bottom}/Titles G to H", "{bottom}/Titles I to Z"]
 }
@@ -47,15 +48,15 @@ test "a deep shelf keeps its divisions, and its full range is split where it lie
 test "a range that has no room for a split is split in its turn" {
   was = by_title([("", ["a", "c", "\{"]), ("Titles C to Z", ["c", "e", "g", "i", "\{"])])
   planned = plan_titles("ABCDEFGHIJKLM", was, 4)
-  expect planned.split == ["Titles C to Z/Titles I to Z", "Titles C to Z"]
-  expect planned.redivided.is_empty() and not planned.memory.divisions.has("Titles C to Z")
+  expect planned.marks == Marks { cut_apart: ["Titles C to Z/Titles I to Z", "Titles C to Z"] }
+  expect not planned.memory.divisions.has("Titles C to Z")
   expect folders_in(planned.entries).filter(path => not path.has('/'))
     == ["Titles A to B", "Titles C to F", "Titles G to Z"]
 }
 
 test "a top folder that has no room for a split is divided anew" {
   planned = plan_titles("ABCDEFGHIJK", by_title([("", ["a", "c", "e", "g", "\{"])]), 4)
-  expect planned.split == ["Titles G to Z"] and planned.redivided == [""]
+  expect planned.marks == Marks { redivided: [""], cut_apart: ["Titles G to Z"] }
   expect folders_in(planned.entries) == [
     "Titles A to D",
     "Titles E to Z",
@@ -67,12 +68,12 @@ test "a top folder that has no room for a split is divided anew" {
 
 test "a folder with no room is marked even if its ranges come out the same" {
   planned = plan_titles("ABCDE", by_title([("", ["a", "c", "\{"])]), 2)
-  expect planned.redivided == [""] and folders_in(planned.entries).has("Titles C to Z")
+  expect planned.marks.redivided == [""] and folders_in(planned.entries).has("Titles C to Z")
 }
 
 test "a large delivery's ranges are divided inside themselves, near the top" {
   planned = plan_titles("ABCDEFGHIJKLMNO", by_title([("", ["a", "c", "\{"])]), 4)
-  expect planned.split == ["Titles C to Z"] and planned.redivided.is_empty()
+  expect planned.marks == Marks { cut_apart: ["Titles C to Z"] }
   expect folders_in(planned.entries).filter(path => not path.has('/'))
     == ["Titles A to B", "Titles C to F", "Titles G to J", "Titles K to Z"]
   expect folders_in(planned.entries).has("Titles K to Z/Titles M to Z")
@@ -91,5 +92,5 @@ test "a new shelf has ranges inside ranges" {
   planned = plan_titles("ABCDEFGHIJKLM", Memory {}, 4)
   expect folders_in(planned.entries).has("Titles A to D")
     and folders_in(planned.entries).has("Titles I to Z/Titles K to Z")
-  expect planned.split.is_empty()
+  expect planned.marks == Marks {}
 }

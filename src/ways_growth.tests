@@ -2,11 +2,12 @@
 import json
 import random
 import ./catalog { Score }
+import ./marks { Marks }
 import ./model { Row, SmallLimit }
 import ./names
 import ./plan { Memory }
 import ./refusals { Refusal }
-import ./sample_plans { folders_in, plan_for }
+import ./sample_plans { folders_in, plan_for, ranges_in }
 import ./ways_model { Shelved }
 
 fn row(file: Str, title: Str, composer: Str) -> Row {
@@ -37,8 +38,10 @@ test "values get the same ranges and marks as titles would" (seed: u64, limits: 
 
     is_first = titles.divisions.size == 0 and by_title.memory.divisions.size > 0
     expect as_titles(folders_in(by_composer.entries)) == folders_in(by_title.entries)
-    expect as_titles(by_composer.split) == by_title.split
-    expect as_titles(by_composer.redivided) == if is_first { [""] } else { by_title.redivided }
+    expect as_titles(by_composer.marks.cut_apart) == by_title.marks.cut_apart
+    expect as_titles(by_composer.marks.rejoined) == by_title.marks.rejoined
+    expect as_titles(by_composer.marks.redivided)
+      == if is_first { [""] } else { by_title.marks.redivided }
     titles = by_title.memory
     composers = by_composer.memory
   }
@@ -89,7 +92,7 @@ fn check_long_history(seed: u64) {
     planned = plan_for(rows, memory, limit, chosen.join(","))
     after = Shelved { ways: chosen, entries: planned.entries }
     ways_model.check_rules(rows, after, limit)
-    ways_model.check_nothing_moved(before, after, planned.redivided, planned.split)
+    ways_model.check_nothing_moved(before, after, planned.marks.redivided, ranges_in(planned.marks))
 
     // Each way is just what it would be on a shelf of its own, begun when the way was added.
     lone_shelves.retain((way, _) => chosen.has(way))
@@ -102,7 +105,7 @@ fn check_long_history(seed: u64) {
     memory = json.decode<Memory>(json.encode(planned.memory))
     again = plan_for(rows.reversed(), memory, limit, chosen.join(","))
     expect memory.is_sound() and again.entries == planned.entries and again.memory == planned.memory
-    expect again.redivided.is_empty() and again.split.is_empty()
+    expect again.marks == Marks {}
     before = after
   }
 }
