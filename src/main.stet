@@ -6,7 +6,8 @@ import ./browser_files
 import ./catalog { Score }
 import ./changes { Changes }
 import ./divisions { Limit }
-import ./plan { Memory, Plan }
+import ./pins
+import ./plan { Memory, Plan, Settings }
 import ./refusals { Refusal }
 import ./report
 import ./score_files
@@ -93,13 +94,11 @@ fn apply(options: Options, by: Ways?) -> Text {
 }
 
 fn check_new_shelf(scores: [Score], max_entries: Limit?, by: Ways?) {
-  limit = max_entries else Memory {}.max_entries
-  if by is some(chosen) { plan.check_ways(chosen, scores, limit) }
+  settings = settings_for(Memory {}, max_entries, by)
+  plan.check_ways(scores, settings)
 
   // It takes a whole plan to tell whether the pinned links fit.
-  if scores.any(score => score.is_pinned) {
-    _ = plan.make(scores, Memory {}, limit, by, is_new_shelf: true)
-  }
+  if scores.any(score => score.is_pinned) { _ = make_plan(none, scores, settings) }
 }
 
 fn work_out(
@@ -115,17 +114,16 @@ fn work_out(
   }
 
   memory = existing?.memory else Memory {}
-  limit = max_entries else memory.max_entries
-  plan.check_ways(by else memory.ways, scores, limit)
-  is_new_shelf = existing?.is_new else true
-  var planned = plan.make(scores, memory, limit, by, is_new_shelf: is_new_shelf)
+  settings = settings_for(memory, max_entries, by)
+  plan.check_ways(scores, settings)
+  var planned = make_plan(existing, scores, settings)
 
   // A score can be called Thumbs.db too, and it's the link that gives way. But pinning mustn't
   // rename a score's links, so `Shelf.check` refuses a pinned link that's blocked.
   if existing is some(found) {
     blocked = planned.entries.filter(entry => found.has_browser_file_in_way(entry))
     if blocked.any(link => not planned.pinned.has(link)) {
-      planned = plan.make(scores, memory, limit, by, browser_files.names, is_new_shelf)
+      planned = make_plan(existing, scores, settings, browser_files.names)
     }
   }
 
@@ -133,6 +131,26 @@ fn work_out(
   needed = changes.between(existing?.entries else [], planned.entries)
   if existing is some(found) { found.check(needed, scores) }
   (planned, needed)
+}
+
+fn settings_for(was: Memory, max_entries: Limit?, by: Ways?) -> Settings {
+  Settings { max_entries: max_entries else was.max_entries, ways: by else was.ways }
+}
+
+fn make_plan(
+  existing: read Shelf?,
+  scores: [Score],
+  settings: Settings,
+  reserved: [Text] = [],
+) -> Plan {
+  plan.make(
+    scores,
+    existing?.memory else Memory {},
+    settings,
+    reserved,
+  ) catch pins.NoRoom(problem) {
+    fail problem.refusal(is_new_shelf: existing?.is_new else true)
+  }
 }
 
 fn complain(message: Str) { Log.line("shelves: {system.unquoted_line(message)}") }

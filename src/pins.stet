@@ -12,13 +12,7 @@ import ./tree { Contents, Folder }
 
 // Returns the links that go beside the top folder's folders, in the order of their names. An
 // undivided folder needs none, since it has every score's link already.
-pub fn links_for(
-  top: Contents,
-  scores: [Score],
-  names: [LinkName],
-  limit: Limit,
-  is_new_shelf: Bool,
-) -> List<Entry> {
+pub fn links_for(top: Contents, scores: [Score], names: [LinkName], limit: Limit) -> List<Entry> {
   require scores.size == names.size
 
   // A run is only refused if a link has no room, or has a folder's name.
@@ -53,7 +47,7 @@ pub fn links_for(
     if score.is_pinned { links.push(link_to(score, names[at])) }
   }
 
-  check_fit(links, folders, limit, is_new_shelf)
+  check_fit(links, folders, limit)
   links.sort_by(link => link_names.sort_key(link.path))
   check_names(links.map(link => link.path))
   links
@@ -63,15 +57,12 @@ fn link_to(score: Score, name: LinkName) -> Entry { Entry { path: name.text, fil
 
 // Nothing may give way to a pinned link, so the run is refused if one has no room, or if its name
 // is taken. This ignores case, as some disks do.
-fn check_fit(links: [Entry], folders: [Folder], limit: Limit, is_new_shelf: Bool) {
+fn check_fit(links: [Entry], folders: [Folder], limit: Limit) {
   claim fails
     == (folders.size + links.size > limit or any link in links { is_taken(link.path, folders) })
 
   if folders.size + links.size > limit {
-    pinned = links.size.with_noun("pinned score", "pinned scores")
-    entries = "{folders.size.with_noun("folder", "folders")} and {pinned}"
-    problem = "the top folder would have over {limit} entries: {entries}"
-    fail Refusal { reasons: ["{problem}. {advice_on_room(is_new_shelf)}"] }
+    fail NoRoom { limit, folders: folders.size, links: links.size }
   }
 
   taken = Set.of(folders.map(folder => unicode.name_key(folder.name)))
@@ -85,9 +76,18 @@ fn check_fit(links: [Entry], folders: [Folder], limit: Limit, is_new_shelf: Bool
   }
 }
 
-// A new shelf may spend a higher limit on more folders, and still leave no room.
-fn advice_on_room(is_new_shelf: Bool) -> Text {
-  advice = "Pin fewer, change --by, or raise --max-entries"
-  if not is_new_shelf { return advice }
-  "{advice}. For a new shelf, apply it without pins first, and then raise the limit"
+// The top folder's folders and the pinned links would be over the limit together.
+pub data NoRoom { limit: Limit, folders: Size, links: Size }
+
+pub fn NoRoom.refusal(self, is_new_shelf: Bool) -> Refusal {
+  pinned = @links.with_noun("pinned score", "pinned scores")
+  entries = "{@folders.with_noun("folder", "folders")} and {pinned}"
+  var advice = "Pin fewer, change --by, or raise --max-entries"
+
+  // A new shelf may spend a higher limit on more folders, and still leave no room.
+  if is_new_shelf {
+    advice.add(". For a new shelf, apply it without pins first, and then raise the limit")
+  }
+
+  Refusal { reasons: ["the top folder would have over {@limit} entries: {entries}. {advice}"] }
 }

@@ -20,7 +20,8 @@ test "nothing is added to an undivided top folder, so it may be full" {
 
 test "a pinned link that would put the top folder over the limit is refused" {
   by = each("instrument", "instrument,mixed")
-  expect plan_catalog(strings, Memory {}, 2, by) fails Refusal {
+  expect plan_catalog(strings, Memory {}, 2, by) fails NoRoom { limit: 2, folders: 2, links: 1 }
+  expect NoRoom { limit: 2, folders: 2, links: 1 }.refusal(is_new_shelf: false) == Refusal {
     reasons: [
       "the top folder would have over 2 entries: 2 folders and 1 pinned score. Pin fewer, change --by, or raise --max-entries",
     ],

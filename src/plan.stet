@@ -30,6 +30,9 @@ pub fn Memory.is_sound(self) -> Bool {
   tree.are_sound(@divisions) and @indexes.all((attribute, index) => index.is_sound(attribute))
 }
 
+// What a run goes by, whether it was given or remembered.
+pub data Settings { max_entries: Limit, ways: Ways }
+
 pub data Plan {
   stock: ProofOnly<List<Card>>,
   contents: Contents,
@@ -41,7 +44,8 @@ pub data Plan {
 }
 
 // Refuses ways that no tree could fit within the limit.
-pub fn check_ways(chosen: Ways, scores: [Score], limit: Limit) {
+pub fn check_ways(scores: [Score], settings: Settings) {
+  (chosen, limit) = (settings.ways, settings.max_entries)
   var problems = List<Text>()
   if chosen.size > limit {
     problems.push("there are too many ways in: {chosen.size}, for a folder of {limit} entries")
@@ -61,18 +65,10 @@ pub fn check_ways(chosen: Ways, scores: [Score], limit: Limit) {
   }
 }
 
-// The ways in stay as they were, unless `by` gives others. They have to pass `check_ways`. No link
-// gets one of the `reserved` names. Fails if the pinned links don't fit in the top folder, with
-// advice that depends on `is_new_shelf`.
-pub fn make(
-  scores: [Score],
-  was: Memory,
-  max_entries: Limit,
-  by: Ways? = none,
-  reserved: [Text] = [],
-  is_new_shelf: Bool = false,
-) -> Plan {
-  require (by else was.ways).size <= max_entries
+// The settings have to pass `check_ways`. No link gets one of the `reserved` names. Fails if the
+// pinned links don't fit in the top folder.
+pub fn make(scores: [Score], was: Memory, settings: Settings, reserved: [Text] = []) -> Plan {
+  require settings.ways.size <= settings.max_entries
 
   // A score is found by what its row says, under each of its instruments.
   claim if succeeds {
@@ -93,7 +89,7 @@ pub fn make(
   }
 
   claim if succeeds { tree.is_truthful(result.contents, []) }
-  claim if succeeds { tree.is_within(result.contents, max_entries) }
+  claim if succeeds { tree.is_within(result.contents, settings.max_entries) }
   claim if succeeds { tree.is_well_named(result.contents) }
 
   // The entries are that tree and the pinned links, and the rules hold of their paths too.
@@ -116,7 +112,7 @@ pub fn make(
 
   claim every prefix: Text {
     if succeeds and is_prefix(prefix) {
-      result.entries.count(entry => is_directly_in(entry.path, prefix)) <= max_entries
+      result.entries.count(entry => is_directly_in(entry.path, prefix)) <= settings.max_entries
     }
   }
 
@@ -145,15 +141,16 @@ pub fn make(
   // `branches.make` and `indexes.make` say which divisions stay, and those on `marks.of_branch` say
   // which are marked.
   claim if succeeds {
-    result.memory.max_entries == max_entries and result.memory.ways == (by else was.ways)
+    result.memory.max_entries == settings.max_entries and result.memory.ways == settings.ways
   }
 
   claim if succeeds {
     has_its_ways(result.contents, result.marks, result.stock, was, result.memory)
   }
 
+  max_entries = settings.max_entries
   names = link_names.name_links(scores, was.links, reserved)
-  var memory = Memory { max_entries, ways: by else was.ways }
+  var memory = Memory { max_entries, ways: settings.ways }
   for at, score in scores { memory.links[score.file] = names[at] }
   stock = cards.write_cards(scores, names)
   (contents, marked) = lay_out_ways(stock, scores.size, was, edit memory)
@@ -180,7 +177,7 @@ pub fn make(
     )
   }
 
-  pinned = pins.links_for(contents, scores, names, max_entries, is_new_shelf)
+  pinned = pins.links_for(contents, scores, names, max_entries)
   proof pins.pinning_keeps_rules(contents, entries, pinned, max_entries)
   prove every score in scores {
     any entry in entries { entry.file == score.file }

@@ -110,7 +110,7 @@ test "any names give a memory that can be read back" (
     })
   }
 
-  memory = make(scores, Memory {}, limit).memory
+  memory = make(scores, Memory {}, Settings { max_entries: limit, ways: [:mixed] }).memory
   expect json.decode<Memory>(json.encode(memory)) == memory
   expect memory.is_sound()
 }
@@ -147,8 +147,9 @@ test "each of several ways has a folder, even with no stock" {
 }
 
 test "more ways than the limit are refused" {
-  check_ways([:composer, :mixed, :period], [], 3)
-  expect check_ways([:composer, :mixed, :period], [], 2) fails Refusal {
+  settings = Settings { max_entries: 3, ways: [:composer, :mixed, :period] }
+  check_ways([], settings)
+  expect check_ways([], Settings { ..settings, max_entries: 2 }) fails Refusal {
     reasons: [
       "there are too many ways in: 3, for a folder of 2 entries. Change --by, or raise --max-entries",
     ],
@@ -158,9 +159,9 @@ test "more ways than the limit are refused" {
 test "values that sort alike are refused if they alone are over the limit" {
   groups = [(1, "Dvořák,,,"), (3, "Dvorak,,,"), (1, "DVORAK,,,"), (1, "Dvorák,,,"), (1, "Bach,,,")]
   scores = catalog.parse(samples.catalog_of(groups))
-  check_ways([:composer], scores, 3)
-  check_ways([:mixed, :period], scores, 2)
-  expect check_ways([:composer], scores, 2) fails Refusal {
+  check_ways(scores, Settings { max_entries: 3, ways: [:composer] })
+  check_ways(scores, Settings { max_entries: 2, ways: [:mixed, :period] })
+  expect check_ways(scores, Settings { max_entries: 2, ways: [:composer] }) fails Refusal {
     reasons: [
       `the composers "Dvorak", "Dvorák", "Dvořák" sort alike, and are too many for a folder of 2 entries. Change --by, or raise --max-entries`,
     ],

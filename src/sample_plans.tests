@@ -3,13 +3,13 @@ import ./catalog
 import ./divisions { Limit }
 import ./marks { Marks }
 import ./model { Row }
-import ./plan { Memory, Plan }
+import ./plan { Memory, Plan, Settings }
 import ./shelf_paths { Entry }
 import ./ways
 
 // `by` lists the ways in, as --by does.
 pub fn plan_catalog(text: Str, was: Memory, limit: Limit, by: Str = "mixed") -> Plan {
-  plan.make(catalog.parse(text), was, limit, ways.parse(by))
+  plan.make(catalog.parse(text), was, Settings { max_entries: limit, ways: ways.parse(by) })
 }
 
 pub fn plan_for(rows: [Row], was: Memory, limit: Limit, by: Str = "mixed") -> Plan {

@@ -1,6 +1,5 @@
 import system { FakeDisk }
-import ./catalog
-import ./plan
+import ./sample_plans { plan_catalog }
 import ./samples
 
 const stock: Text = samples.catalog_of([(2, "Bach,Oboe,,"), (1, "Bach,Harp,,")])
@@ -18,7 +17,7 @@ with Fs, Disk, FileInfo, FileControl = disk_with_scores()
 
 fn shelve(limit: Int) -> Changes {
   opened = open_to_change("shelf", "scores")
-  planned = plan.make(catalog.parse(stock), opened.memory, limit)
+  planned = plan_catalog(stock, opened.memory, limit)
   needed = changes.between(opened.entries, planned.entries)
   opened.apply(planned.memory, needed)
   needed

@@ -5,7 +5,7 @@ import ./catalog { Score }
 import ./marks { Marks }
 import ./model { Row, SmallLimit }
 import ./names
-import ./plan { Memory }
+import ./plan { Memory, Settings }
 import ./refusals { Refusal }
 import ./sample_plans { folders_in, plan_for, ranges_in }
 import ./ways_model { Shelved }
@@ -126,8 +126,9 @@ test "any values are shelved, unless too many sort alike" (cells: List<Text>, li
     })
   }
 
-  plan.check_ways([:period], scores, limit) catch Refusal(_) { return }
-  planned = plan.make(scores, Memory {}, limit, by: [:period])
+  settings = Settings { max_entries: limit, ways: [:period] }
+  plan.check_ways(scores, settings) catch Refusal(_) { return }
+  planned = plan.make(scores, Memory {}, settings)
   expect planned.entries.count(entry => entry.file is not none) == scores.size
   expect json.decode<Memory>(json.encode(planned.memory)).is_sound()
 }
