@@ -230,6 +230,5 @@ Only tested:
 
 A catalog of 100,000 scores took 2 to 5 seconds to preview and 4 to 8 to apply, in about 350 MB.
 A run that splits a range took about a second more. With all five ways, it took about 8 seconds to
-preview and 15 to apply, in about 1 GB. If scores are pinned, the run that makes a shelf's folder
-plans it twice, which adds about the time of a preview.
+preview and 15 to apply, in about 1 GB.
 NOTES.md has the finer rules.

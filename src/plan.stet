@@ -33,6 +33,8 @@ pub fn Memory.is_sound(self) -> Bool {
 // What a run goes by, whether it was given or remembered.
 pub data Settings { max_entries: Limit, ways: Ways }
 
+pub fn Memory.settings(self) -> Settings { Settings { max_entries: @max_entries, ways: @ways } }
+
 pub data Plan {
   stock: ProofOnly<List<Card>>,
   contents: Contents,
