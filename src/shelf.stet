@@ -26,6 +26,7 @@ pub type Shelf {
   pub readonly memory: Memory,
   pub readonly is_new: Bool,  // no run has been applied to it yet
 }
+  claim if @is_new { identical(@memory, Memory {}) }
 
 pub fn Shelf.ways(self) -> Ways? {
   if @is_new { none } else { @memory.ways }
