@@ -189,7 +189,6 @@ pub fn make(scores: [Score], was: Memory, settings: Settings, reserved: [Text] =
     every entry in entries { is_directly_in(entry.path, "") }
   }
 
-  prove every link in pinned { is_directly_in(link.path, "") }
   Plan {
     stock: proof_only(stock),
     contents,

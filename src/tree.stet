@@ -305,6 +305,8 @@ fn fill_parts(
     spec before = divisions
     inner_path = join_path(path, name)
     contents = fill(part.cards, trail + [part.label], inner_path, limit, menu, edit divisions)
+
+    // Neighbors have no path in common, so filling this folder left the earlier ones as they were.
     prove every other in names[..at] {
       every place: Text {
         not (is_within_folder(place, path_in(path, other)) and is_within_folder(place, inner_path))
