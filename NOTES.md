@@ -40,7 +40,7 @@
   spelling that it first had, even after being out of stock.
 - The ranges that hold a way's values follow the rules below for ranges of titles, with each value
   as one score, and "Unknown" as one entry of the way's folder. A way that first needs ranges is
-  marked as divided anew.
+  marked as divided anew. 500 composers at the default limit lie at most three ranges deep.
 - A range beside values that sort alike may be nearly empty, if there's no other place to cut.
 - A value's folder, or "Unknown", has its own divisions, and takes them along when the ranges above
   it change. The rules below apply inside it, and in the mixed way.

@@ -155,8 +155,10 @@ and isn't refused:
 - A folder keeps its division unless it would have too many entries, or a range is split in it or in
   a folder above it. A range is only split if it, or a folder inside it, would have too many.
 - A score whose row and link name haven't changed stays in each folder that it was in, unless that
-  folder is split, or one above it is split or divided anew. This is proved separately for the mixed
-  way, a value's folder and a way's ranges.
+  folder is split, or one above it is split or divided anew.
+
+The last two are proved separately for the mixed way, for the inside of a value's folder, and for a
+way's ranges, where each value counts as one score.
 
 It's also proved that a preview writes nothing. Applying saves no file but the shelf's
 `.shelves.json`, and renames nothing. It adds just what it found missing, and only removes unwanted
@@ -168,7 +170,7 @@ missing folders above it. It stops if the divisions in `.shelves.json` are damag
 on two more checks: that no name is repeated in its folder, is hidden or has a slash, and that in a
 way by an attribute, all the spellings of a value sort alike.
 
-Everything else is only tested, including these:
+These are only tested:
 
 - The catalog and the shelf are read correctly, and so are the options and what's remembered of
   them.
@@ -176,11 +178,12 @@ Everything else is only tested, including these:
   from the code.
 - A folder's name says what's in it, and no value has a second folder in its way.
 - A link has its score's title, keeps its number through a correction, and opens the right file.
-- Pinning changes no other link, and no shelf is made if the pinned links don't fit.
+- A pinned link has the same name as the score's others, and pinning changes no other link. No shelf
+  is made if the pinned links don't fit.
 - The printed tree, changes and `!` marks match what happens on the disk.
 - A browser's file only goes with its folder, and a score with such a name is never removed.
 - A score can be found throughout its move, two runs at once don't undo each other, and the next run
   finishes the job after a power cut or a failing disk.
-- A run always finishes, and chooses well. In the tests, 2,500 hymns lie at most four folders deep,
-  and 500 composers three ranges deep. The proofs would allow nearly empty folders, and a tree
-  that's far deeper than it needs to be.
+- A run always finishes, chooses good divisions, and splits a full range so that a long series stays
+  shallow. The proofs would allow nearly empty folders, and a tree that's far deeper than it needs
+  to be.
